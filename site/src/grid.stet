@@ -1,0 +1,37 @@
+// The sea is a grid of square tiles. Distances are in tiles, and y points south.
+
+pub const columns = 24
+pub const rows = 16
+pub const tile_count = columns * rows
+
+pub type Column = Int where 0 <= it < columns
+pub type Row = Int where 0 <= it < rows
+
+pub data Tile { x: Column, y: Row }
+
+pub data Point { x: F64 = 0.0, y: F64 = 0.0 }
+pub Point is vector
+
+pub const all_tiles: List<Tile> =
+  List.filled_by(tile_count, i => Tile { x: i % columns, y: i / columns })
+
+// This is none over the edge of the sea.
+pub fn tile_at(x: Int, y: Int) -> Tile? { Tile { x: try Column.of(x), y: try Row.of(y) } }
+
+pub fn Tile.index(self) -> Int { @y * columns + @x }
+
+pub fn Tile.center(self) -> Point { Point { x: F64(@x) + 0.5, y: F64(@y) + 0.5 } }
+
+pub fn Tile.is_on_rim(self) -> Bool { @x == 0 or @y == 0 or @x == columns - 1 or @y == rows - 1 }
+
+// Tiles touch if they share a side or a corner.
+pub fn Tile.touches(self, other: Tile) -> Bool {
+  -1 <= @x - other.x <= 1 and -1 <= @y - other.y <= 1
+}
+
+pub fn Point.length(self) -> F64 { (@x * @x + @y * @y).sqrt() }
+
+pub fn Point.distance_to(self, other: Point) -> F64 { (self - other).length() }
+
+// This is none over the edge of the sea.
+pub fn Point.tile(self) -> Tile? { tile_at(try @x.floor().to_int(), try @y.floor().to_int()) }

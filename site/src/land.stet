@@ -1,0 +1,64 @@
+// Which tiles are land, and which island each of them is part of.
+import ./grid { Point, Tile, all_tiles, tile_count }
+
+// An island is known by the index of its first tile, so its number changes as it's reshaped.
+pub type Island = Int where 0 <= it < tile_count
+
+pub type Land { islands: List<Island?> }
+  claim @islands.size == tile_count
+  // Land that touches is one island, even at a corner, since no water could pass between.
+  claim every a: Tile {
+    every b: Tile {
+      if a.touches(b) and @islands[a.index()] is not none and @islands[b.index()] is not none {
+        @islands[a.index()] == @islands[b.index()]
+      }
+    }
+  }
+
+pub fn Land.new() -> Land { Land { islands: List.filled(tile_count, none) } }
+
+pub fn Land.from_tiles(tiles: [Tile]) -> Land {
+  claim every tile: Tile { result.has(tile) == tiles.has(tile) }
+
+  var land = Land()
+  for tile in tiles { land.raise(tile) }
+  land
+}
+
+pub fn Land.island_at(self, tile: Tile) -> Island? { @islands[tile.index()] }
+
+pub fn Land.has(self, tile: Tile) -> Bool { @island_at(tile) is not none }
+
+pub fn Land.covers(self, point: Point) -> Bool { point.tile() is some(tile) and @has(tile) }
+
+pub fn Land.tiles(self) -> List<Tile> { all_tiles.filter(tile => @has(tile)) }
+
+pub fn Land.joins(self, a: Tile, b: Tile) -> Bool { @has(a) and @island_at(a) == @island_at(b) }
+
+// All the tiles of the island that `tile` is part of, or none of them if it's water.
+pub fn Land.tiles_joined_to(self, tile: Tile) -> List<Tile> {
+  all_tiles.filter(other => @joins(tile, other))
+}
+
+pub fn Land.raise(edit self, tile: Tile) {
+  claim every other: Tile { @has(other) == (other == tile or old @has(other)) }
+
+  touched = @islands_around(tile)
+  merged: Island = min(tile.index(), touched.filter_map(island => island).min() else tile.index())
+  @islands = List.filled_by(tile_count, i => {
+    is_joined = @islands[i] is not none and touched.has(@islands[i])
+    if i == tile.index() or is_joined { some(merged) } else { @islands[i] }
+  })
+}
+
+// Digging can cut an island in two, so the islands are found afresh.
+pub fn Land.without(self, tile: Tile) -> Land {
+  Land.from_tiles(@tiles().filter(other => other != tile))
+}
+
+// This is none in the water and over the edge.
+pub fn Land.island_at_xy(self, x: Int, y: Int) -> Island? { @island_at(try grid.tile_at(x, y)) }
+
+fn Land.islands_around(self, tile: Tile) -> List<Island?> {
+  List.filled_by(9, i => @island_at_xy(tile.x + i % 3 - 1, tile.y + i / 3 - 1))
+}
