@@ -62,3 +62,13 @@ pub fn Land.island_at_xy(self, x: Int, y: Int) -> Island? { @island_at(try grid.
 fn Land.islands_around(self, tile: Tile) -> List<Island?> {
   List.filled_by(9, i => @island_at_xy(tile.x + i % 3 - 1, tile.y + i / 3 - 1))
 }
+
+pub proof fn touching_land_is_one_island(land: Land, tile: Tile, x: Int, y: Int) {
+  require land.has(tile) and -1 <= tile.x - x <= 1 and -1 <= tile.y - y <= 1
+  claim land.island_at_xy(x, y) is none or land.island_at_xy(x, y) == land.island_at(tile)
+
+  if grid.tile_at(x, y) is some(other) {
+    prove tile.touches(other)
+    prove not land.has(other) or land.joins(tile, other)
+  }
+}

@@ -1,4 +1,4 @@
-fn at(x: grid.Column, y: grid.Row) -> Tile { Tile { x, y } }
+import ./helpers { at }
 
 test "tiles that meet at a corner are one island, and a gap makes two" {
   land = Land.from_tiles([at(3, 3), at(4, 4), at(6, 4)])
