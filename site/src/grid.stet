@@ -12,6 +12,8 @@ pub data Tile { x: Column, y: Row }
 pub data Point { x: F64 = 0.0, y: F64 = 0.0 }
 pub Point is vector
 
+pub const middle = Point { x: F64(columns) / 2.0, y: F64(rows) / 2.0 }
+
 pub const all_tiles: List<Tile> =
   List.filled_by(tile_count, i => Tile { x: i % columns, y: i / columns })
 
@@ -35,3 +37,22 @@ pub fn Point.distance_to(self, other: Point) -> F64 { (self - other).length() }
 
 // This is none over the edge of the sea.
 pub fn Point.tile(self) -> Tile? { tile_at(try @x.floor().to_int(), try @y.floor().to_int()) }
+
+pub table Direction | x: Int | y: Int {
+  north             | 0      | -1
+  east              | 1      | 0
+  south             | 0      | 1
+  west              | -1     | 0
+}
+
+pub fn Direction.turned(self) -> Direction { Direction.all[(Int(self) + 1) % Direction.all.size] }
+
+pub fn Direction.step(self) -> Point { Point { x: F64(@x), y: F64(@y) } }
+
+pub fn Tile.toward(self, direction: Direction) -> Tile? {
+  tile_at(@x + direction.x, @y + direction.y)
+}
+
+pub fn nearest_to(point: Point, tiles: [Tile]) -> Tile? {
+  tiles.min_by(tile => tile.center().distance_to(point))
+}

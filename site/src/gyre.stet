@@ -12,7 +12,6 @@ pub type Gyre = single | twin
 // In tiles a second.
 pub const open_water_speed = 2.2
 
-const middle = Point { x: F64(grid.columns) / 2.0, y: F64(grid.rows) / 2.0 }
 const twin_offset = Point { x: 5.0 }
 
 // The water slows down within about this distance of an eye.
@@ -46,7 +45,7 @@ pub fn Gyre.heights_around(self, land: Land) -> List<F64> {
 }
 
 fn Gyre.open_height(self, point: Point) -> F64 {
-  offset = point - middle
+  offset = point - grid.middle
   radius = match self {
     :single => rounded_length(Point { x: offset.x * 0.86, y: offset.y * 1.14 })
     :twin =>
