@@ -2,7 +2,7 @@
 //
 // The water that passes between two corners of the mesh is the difference between their heights.
 // Heights are whole numbers, so "none" is exactly none, however roughly gyre.stet has worked.
-import ./grid { Point, Tile }
+import ./grid { Direction, Point }
 import ./gyre { Gyre }
 import ./land { Island, Land }
 import ./mesh { Cell, corner_count }
@@ -79,11 +79,21 @@ pub fn Current.velocity_at(self, point: Point) -> Point {
 }
 
 // Whatever drifts with the water stays at one height.
-pub fn Current.height_at(self, point: Point) -> F64 {
+pub fn Current.height_at(self, point: Point) -> Int {
   (cell, within) = mesh.locate(point)
   north = blend(@heights[cell.northwest()], @heights[cell.northeast()], within.x)
   south = blend(@heights[cell.southwest()], @heights[cell.southeast()], within.x)
-  (north + (south - north) * within.y) / height_unit
+  (north + (south - north) * within.y).round().to_int_clamped()
+}
+
+// Water leaves by a side whose left corner is higher than its right.
+pub fn Current.heights_along(self, cell: Cell, side: Direction) -> (Int, Int) {
+  // So it never leaves toward land.
+  claim if cell.toward(side) is some(next) and @land.has(next.tile()) { result.0 == result.1 }
+
+  prove if cell.toward(side) is some(next) and @land.has(next.tile()) { is_level(@heights, next) }
+  (left, right) = cell.corners_along(side)
+  (@heights[left], @heights[right])
 }
 
 fn blend(from: Int, to: Int, share: F64) -> F64 { F64(from) + F64(to - from) * share }

@@ -1,3 +1,4 @@
+import ./grid { Tile }
 import ./helpers { block }
 
 fn velocity(tiles: [Tile], x: F64, y: F64, gyre: Gyre = :single) -> Point {

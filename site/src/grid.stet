@@ -35,6 +35,8 @@ pub fn Point.length(self) -> F64 { (@x * @x + @y * @y).sqrt() }
 
 pub fn Point.distance_to(self, other: Point) -> F64 { (self - other).length() }
 
+pub fn Point.toward(self, other: Point, share: F64) -> Point { self + (other - self) * share }
+
 // This is none over the edge of the sea.
 pub fn Point.tile(self) -> Tile? { tile_at(try @x.floor().to_int(), try @y.floor().to_int()) }
 
@@ -46,6 +48,8 @@ pub table Direction | x: Int | y: Int {
 }
 
 pub fn Direction.turned(self) -> Direction { Direction.all[(Int(self) + 1) % Direction.all.size] }
+
+pub fn Direction.opposite(self) -> Direction { @turned().turned() }
 
 pub fn Direction.step(self) -> Point { Point { x: F64(@x), y: F64(@y) } }
 

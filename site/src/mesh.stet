@@ -1,6 +1,6 @@
 // The water is worked out on a mesh that's finer than the tiles, so that it can curve round them.
 // Each tile is two cells across and two down, and values are kept at the cells' corners.
-import ./grid { Point, Tile }
+import ./grid { Direction, Point, Tile }
 import ./land { Island, Land, touching_land_is_one_island }
 
 pub const cells_per_tile = 2
@@ -22,6 +22,21 @@ pub fn Cell.northwest(self) -> Int { @y * corners_across + @x }
 pub fn Cell.northeast(self) -> Int { @northwest() + 1 }
 pub fn Cell.southwest(self) -> Int { @northwest() + corners_across }
 pub fn Cell.southeast(self) -> Int { @southwest() + 1 }
+
+// The corners on the left and the right of someone who leaves by this side.
+pub fn Cell.corners_along(self, side: Direction) -> (Int, Int) {
+  match side {
+    :north => (@northwest(), @northeast())
+    :east => (@northeast(), @southeast())
+    :south => (@southeast(), @southwest())
+    :west => (@southwest(), @northwest())
+  }
+}
+
+// This is none over the edge of the sea.
+pub fn Cell.toward(self, side: Direction) -> Cell? {
+  Cell { x: try CellColumn.of(@x + side.x), y: try CellRow.of(@y + side.y) }
+}
 
 // The cell that's nearest to a point, and how far across and down it the point is, from 0 to 1.
 pub fn locate(point: Point) -> (Cell, Point) {

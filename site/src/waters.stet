@@ -1,0 +1,92 @@
+// A chart together with the current around it, which is all that decides where a bottle goes.
+import ./chart { Chart, Village }
+import ./current { Current }
+import ./drift
+import ./grid { Point, Tile }
+import ./gyre { Gyre }
+import ./land { Land }
+import ./ledger { Fate }
+import ./mesh
+import ./people { People }
+import ./track { Track, Waypoint, stays_off }
+
+// A bottle washes up when it comes this near to an island that has a village.
+pub const surf_width = 0.3
+
+pub data Forecast { village: Village, track: Track }
+
+pub type Waters { pub readonly chart: Chart, pub readonly current: Current }
+  claim @current.land == @chart.land
+
+pub fn Waters.new(gyre: Gyre, take chart: Chart) -> Waters {
+  Waters { current: Current(gyre, chart.land), chart }
+}
+
+// The track of the next letter from each beach.
+pub fn Waters.forecasts(self) -> List<Forecast> {
+  @chart.villages.map(village => Forecast {
+    village,
+    track: @track(village.people, @chart.launch_point(village)),
+  })
+}
+
+pub fn Waters.track(self, sender: People, from: Point) -> Track {
+  claim stays_off(result, @chart.land)
+  claim result.fate != :delivered(sender)
+
+  start = drift.nearest_water(@chart.land, from)
+  (first_cell, _) = mesh.locate(start)
+  contour = drift.contour_at(@current, start)
+  var way = Track { waypoints: [Waypoint { cell: first_cell, point: start }] }
+  first_exit = drift.way_out(@current, contour, first_cell, :north) else return way
+
+  // Contours never merge, so this one either leaves the sea or comes back to where it began.
+  var exit = first_exit
+  loop {
+    invariant stays_off(way, @chart.land) and drift.leads_to_water(exit, @chart.land)
+    invariant way.fate is :afloat
+
+    entrance = exit.point(@current, contour)
+    cell = exit.cell.toward(exit.side) else {
+      way.extend(@current, way.end().cell, entrance)
+      return Track { ..way, fate: :lost }
+    }
+
+    exit = drift.way_out(@current, contour, cell, exit.side.opposite())
+      else panic("what flows in flows out")
+    if exit == first_exit {
+      way.extend(@current, first_cell, start)
+      return way
+    }
+
+    // Leaving out the ends of each crossing rounds off the bends between cells.
+    for share in [0.25, 0.75] {
+      invariant stays_off(way, @chart.land) and way.fate is :afloat
+
+      point = entrance.toward(exit.point(@current, contour), share)
+      way.extend(@current, cell, point)
+      if @surf_at(point) is some(finder) and finder != sender {
+        return Track { ..way, fate: :delivered(finder) }
+      }
+    }
+  }
+}
+
+// Whose surf a point is in. Islands are at least a tile apart, so it's never in two.
+fn Waters.surf_at(self, point: Point) -> People? {
+  for x in [-surf_width, surf_width] {
+    for y in [-surf_width, surf_width] {
+      tile = (point + Point { x, y }).tile() else continue
+      if @chart.land.has(tile) and distance_from(tile, point) < surf_width {
+        return @chart.village_at(tile)?.people
+      }
+    }
+  }
+
+  none
+}
+
+fn distance_from(tile: Tile, point: Point) -> F64 {
+  offset = point - tile.center()
+  Point { x: max(offset.x.abs() - 0.5, 0.0), y: max(offset.y.abs() - 0.5, 0.0) }.length()
+}

@@ -1,0 +1,72 @@
+import ./helpers { at, block, coralie, limone, neighbors }
+
+fn fates(chart: Chart) -> List<Fate> {
+  Waters(:single, chart).forecasts().map(forecast => forecast.track.fate)
+}
+
+test "islands on one current reach each other, unless a beach faces away from it" {
+  expect fates(neighbors(:north, :south)) == [:delivered(limone), :delivered(coralie)]
+  expect fates(neighbors(:east, :south)) == [:afloat, :delivered(coralie)]
+}
+
+test "a bare island catches nothing" {
+  var chart = neighbors(:north, :south)
+  chart.villages.truncate(1)
+  expect fates(chart) == [:afloat]
+}
+
+fn among(rocks: [Tile], gyre: Gyre = :single) -> Waters {
+  Waters(gyre, Chart { land: Land.from_tiles(rocks) })
+}
+
+fn points_of(way: Track) -> List<Point> { way.waypoints.map(waypoint => waypoint.point) }
+
+test "in the open sea a bottle goes once round an ellipse, or over the edge" {
+  lap = among([]).track(coralie, Point { x: 12.0, y: 3.0 })
+  expect lap.fate is :afloat and lap.end().point == Point { x: 12.0, y: 3.0 }
+  for point in points_of(lap) {
+    expect ((point.x - 12.0) * 0.86).hypot((point.y - 8.0) * 1.14).is_near(5.7, 0.02)
+  }
+
+  // By calculus, a lap takes 2π √(5.7² + 2²) / (0.86 × 1.14 × 2.2) seconds.
+  expect lap.end().seconds.is_near(17.6, 0.1)
+  expect lap.point_at(4.4).distance_to(Point { x: 18.63, y: 8.0 }) < 0.1
+  expect among([]).track(coralie, Point { x: 1.0, y: 8.0 }).fate is :lost
+}
+
+test "a bottle goes round a wall" {
+  points = points_of(among(block(12, 2, 1, 4)).track(coralie, Point { x: 8.5, y: 4.5 }))
+  past = points.first_where(point => point.x > 12.5) else panic("it never got past")
+  expect past.y < 2.0 or past.y > 6.0
+}
+
+test "a bottle that hugs a corner still closes its lap" {
+  points = points_of(among([at(14, 4), at(15, 2), at(15, 1)]).track(coralie, at(14, 1).center()))
+  expect points.size > 1 and points.first() == points.last()
+}
+
+test "among any rocks a bottle keeps to its current, cuts no corner and never sticks" (
+  tiles: List<Tile>,
+  start: Tile,
+  gyre: Gyre,
+) {
+  waters = among(tiles.filter(tile => not tile.is_on_rim()), gyre: gyre)
+  way = waters.track(coralie, start.center())
+  (points, end) = (points_of(way), way.end().point)
+  is_on_edge = [0.0, 24.0].has(end.x) or [0.0, 16.0].has(end.y)
+  expect points.size > 1
+  expect if way.fate is :lost { is_on_edge } else { end == points[0] }
+  for i in 1..points.size {
+    (from, to) = (points[i - 1], points[i])
+    expect from.distance_to(to) < 1.0
+    expect [0.0, 0.25, 0.5, 0.75].all(share => not waters.chart.land.covers(from.toward(to, share)))
+  }
+
+  // A track crosses each cell in a straight line, so it's the cells that keep to one contour.
+  height = waters.current.height_at(points[0])
+  for waypoint in way.waypoints {
+    corners = grid.Direction.all.map(side => waters.current.heights_along(waypoint.cell, side).0)
+    expect corners.any(corner => corner <= height) and corners.any(corner => corner >= height)
+    expect mesh.locate(waypoint.point).0 == waypoint.cell
+  }
+}
