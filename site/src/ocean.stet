@@ -1,0 +1,109 @@
+// The post in motion: villages launch bottles, which drift until they wash up or go over the edge.
+import ./grid { Point }
+import ./ledger { Entry, Ledger }
+import ./people { People }
+import ./track { Track, stays_off }
+import ./waters { Forecast, Waters }
+
+const first_post = 1.0
+const seconds_between_posts = 5.0
+
+// A village whose track reaches nobody stops writing once it has this many bottles afloat.
+const most_idle_bottles = 2
+
+pub data Bottle { track: Track, set_off_at: F64 }
+
+// A bottle whose journey has just ended, and where.
+pub data Ending { bottle: Int, point: Point }
+
+pub type Ocean {
+  pub readonly waters: Waters,
+  pub readonly ledger: Ledger = Ledger(),
+  pub readonly bottles: Map<Int, Bottle> = Map(),
+  pub readonly seconds: F64 = 0.0,
+  next_post: F64 = first_post,
+}
+  // The bottles in the water are exactly those that the ledger lists as afloat.
+  claim every number: Int { @bottles.has(number) == @ledger.is_afloat(number) }
+  // However the land has changed since a bottle set off, its way lies through water.
+  claim every _, bottle in @bottles { stays_off(bottle.track, @waters.chart.land) }
+
+pub fn Ocean.new(take waters: Waters) -> Ocean { Ocean { waters } }
+
+pub fn Bottle.point_at(self, seconds: F64) -> Point {
+  (age, whole) = (seconds - @set_off_at, @track.end().seconds)
+  @track.point_at(if @track.fate is :afloat and whole > 0.0 { age.floor_mod(whole) } else { age })
+}
+
+// Each bottle goes on from where it is, by the new current.
+pub fn Ocean.reshape(edit self, take waters: Waters) {
+  claim identical(@ledger, old @ledger)
+
+  var rerouted = Map<Int, Bottle>()
+  for number, bottle in @bottles {
+    invariant every other: Int {
+      rerouted.has(other) == (@bottles.has(other) and not _rest.has(other))
+    }
+
+    invariant every _, moved in rerouted { stays_off(moved.track, waters.chart.land) }
+
+    way = waters.track(@ledger.entries[number].from, bottle.point_at(@seconds))
+    rerouted[number] = Bottle { track: way, set_off_at: @seconds }
+  }
+
+  @bottles = rerouted
+  @waters = waters
+}
+
+// Returns the new bottle's place in the ledger.
+pub fn Ocean.launch(edit self, sender: People, point: Point) -> Int {
+  claim @ledger.entries == old @ledger.entries + [Entry { from: sender, fate: :afloat }]
+
+  way = @waters.track(sender, point)
+  number = @ledger.launch(sender)
+  @bottles[number] = Bottle { track: way, set_off_at: @seconds }
+  number
+}
+
+pub fn Ocean.advance(edit self, seconds: F64) -> List<Ending> {
+  @seconds += seconds
+  endings = @bottles.keys().filter_map(number => @end_if_due(number))
+  if @seconds >= @next_post {
+    @next_post += seconds_between_posts
+    @post_letters()
+  }
+
+  endings
+}
+
+fn Ocean.end_if_due(edit self, number: Int) -> Ending? {
+  // A letter isn't counted as delivered, or as lost, until its bottle has gone the whole way.
+  claim if result is none {
+    identical(@ledger, old @ledger)
+  } else {
+    (old @bottles).get(number) is some(was)
+      and was.has_ended(@seconds)
+      and @ledger.entries.get(number)?.fate == was.track.fate
+  }
+
+  if not (try @bottles.get(number)).has_ended(@seconds) { return none }
+  bottle = try @bottles.swap_remove(number)
+  @ledger.record(number, bottle.track.fate)
+  Ending { bottle: number, point: bottle.track.end().point }
+}
+
+fn Bottle.has_ended(self, seconds: F64) -> Bool {
+  @track.fate is not :afloat and seconds - @set_off_at >= @track.end().seconds
+}
+
+fn Ocean.post_letters(edit self) {
+  for forecast in @waters.forecasts() {
+    if not @is_worth_writing(forecast) { continue }
+    _ = @launch(forecast.village.people, @waters.chart.launch_point(forecast.village))
+  }
+}
+
+fn Ocean.is_worth_writing(self, forecast: Forecast) -> Bool {
+  afloat = @bottles.count((number, _) => @ledger.entries[number].from == forecast.village.people)
+  forecast.track.fate is :delivered(_) or afloat < most_idle_bottles
+}

@@ -1,0 +1,68 @@
+import ./chart { Chart }
+import ./grid { Tile }
+import ./helpers { at, coralie, limone, neighbors }
+import ./ledger { Tally }
+
+fn ocean_of(chart: Chart) -> Ocean { Ocean(Waters(:single, chart)) }
+
+fn Ocean.run(edit self, seconds: Int) {
+  for _ in 0..seconds * 4 { _ = @advance(0.25) }
+}
+
+test "pen pals wait for the letters themselves, and not just their tracks" {
+  var ocean = ocean_of(neighbors(:north, :south))
+  ocean.run(5)
+  expect ocean.ledger.tally == Tally { afloat: 2 }
+  expect not ocean.ledger.are_pen_pals(coralie, limone)
+  ocean.run(5)
+  expect ocean.ledger.tally == Tally { afloat: 2, delivered: 2 }
+  expect ocean.ledger.are_pen_pals(coralie, limone)
+}
+
+test "a village whose bottles only circle stops at two" {
+  var ocean = ocean_of(neighbors(:east, :south))
+  ocean.run(60)
+  expect ocean.ledger.entries.count(entry => entry.from == coralie) == 2
+  expect ocean.ledger.letters(limone, coralie) == 11
+  expect not ocean.ledger.are_pen_pals(coralie, limone)
+}
+
+test "a bottle that goes over the edge is lost, and reported once" {
+  var ocean = ocean_of(Chart { ..neighbors(:north, :south), villages: [] })
+  number = ocean.launch(coralie, at(1, 5).center())
+  [ending] = ocean.advance(10.0) else panic("one bottle should have ended")
+  expect ending.bottle == number and ending.point.y == 0.0
+  expect ocean.advance(10.0).is_empty() and ocean.ledger.tally == Tally { lost: 1 }
+}
+
+test "a bottle rolls off land that rises under it" {
+  var chart = neighbors(:north, :south), ocean = ocean_of(chart)
+  number = ocean.launch(coralie, Point { x: 12.9, y: 3.5 })
+  chart.raise(at(12, 3))
+  ocean.reshape(Waters(:single, chart))
+  expect ocean.bottles.get(number)?.point_at(0.0) == at(13, 3).center()
+}
+
+test "a bottle isn't delivered to an island that's dug up while it's on the way" {
+  var chart = neighbors(:north, :south), ocean = ocean_of(chart)
+  ocean.run(5)
+  for tile in helpers.block(17, 7, 2, 2) { chart.dig(tile) }
+  ocean.reshape(Waters(:single, chart))
+  ocean.run(30)
+  expect ocean.ledger.letters(coralie, limone) == 0
+}
+
+test "every letter meets the fate that its dotted track foretold" (rocks: List<Tile>) {
+  var chart = neighbors(:north, :west)
+  for rock in rocks {
+    chart.raise(rock) catch _ { continue }
+  }
+
+  var ocean = ocean_of(chart)
+  forecasts = ocean.waters.forecasts()
+  for _ in 0..20 { _ = ocean.advance(5.0) }
+  for i, forecast in forecasts {
+    expect ocean.ledger.entries[i]
+      == Entry { from: forecast.village.people, fate: forecast.track.fate }
+  }
+}
