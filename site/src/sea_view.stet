@@ -2,6 +2,7 @@
 import browser
 import ./paint/pen
 import ./paint/terrain
+import ./paint/towns
 import ./play
 
 // How many of the screen's own pixels the picture is across.
@@ -17,13 +18,18 @@ fn paint_scenery(canvas: HTMLCanvasElement) {
   brush = pen.fresh(canvas, @pixels) else return
   terrain.sea(brush, play.waters.current)
   terrain.land(brush, play.waters.chart)
+  for town in play.towns {
+    towns.buildings(brush, play.waters.chart, town)
+    towns.flags(brush, town, 0.0)
+    towns.name(brush, play.waters.chart, town, 0.36)
+  }
 }
 
 pub view Sea() {
   var scenery: HTMLCanvasElement? = none
 
   task repaint {
-    restart on @scenery is none, @pixels, play.waters
+    restart on @scenery is none, @pixels, play.waters, play.towns
 
     paint_scenery(@scenery else return)
   }

@@ -26,7 +26,7 @@ pub fn sea(pen: Pen, current: Current) {
   pen.draw_image(swatch, 0, 0, grid.columns, grid.rows)
 }
 
-fn water_color(pace: F64) -> Text { "hsl({210.0 - 14.0 * pace} 62% {22.0 + 14.0 * pace}%)" }
+fn water_color(pace: F64) -> Text { "hsl({207.0 - 13.0 * pace} 62% {29.0 + 12.0 * pace}%)" }
 
 pub fn land(pen: Pen, chart: Chart) {
   coasts = coastline.coastlines(chart.land)
@@ -38,21 +38,21 @@ pub fn land(pen: Pen, chart: Chart) {
 }
 
 fn green_islands(pen: Pen, coasts: [List<Shore>]) {
-  outline(pen, coasts, 0.0, 0.07)
+  outline(pen, coasts, -0.07, 0.1)
   stroke(pen, "rgb(150 240 225 / 0.14)", surf_width * 3.6)
   stroke(pen, "rgb(160 245 228 / 0.45)", surf_width * 2.2)
   stroke(pen, "rgb(255 255 255 / 0.85)", 0.14)
   fill(pen, "#f5e0a9")
-  outline(pen, coasts, 0.13, 0.14)
+  outline(pen, coasts, 0.07, 0.16)
   stroke(pen, "#cfd686", 0.07)
   fill(pen, "#93c470")
 }
 
 fn bare_rocks(pen: Pen, coasts: [List<Shore>]) {
-  outline(pen, coasts, 0.0, 0.1)
+  outline(pen, coasts, -0.04, 0.08)
   stroke(pen, "rgb(255 255 255 / 0.6)", 0.12)
   fill(pen, "#8b8c92")
-  outline(pen, coasts, 0.1, 0.1)
+  outline(pen, coasts, 0.06, 0.1)
   fill(pen, "#aaa9a6")
 }
 
@@ -71,10 +71,10 @@ fn crag(pen: Pen, tile: Tile) {
 fn outline(pen: Pen, coasts: [List<Shore>], inset: F64, wobble: F64) {
   pen.begin_path()
   for coast in coasts {
-    corners = List.filled_by(coast.size, i => {
+    corners = softened(List.filled_by(coast.size, i => {
       seed = coast[i].tile.index() * 4 + Int(coast[i].side)
       coast[i].corner(coast[(i + 1) % coast.size], inset + wobble * scatter(seed))
-    })
+    }))
 
     start = corners[corners.size - 1].toward(corners[0], 0.5)
     pen.move_to(start.x, start.y)
@@ -83,4 +83,12 @@ fn outline(pen: Pen, coasts: [List<Shore>], inset: F64, wobble: F64) {
       pen.quadratic_curve_to(corner.x, corner.y, end.x, end.y)
     }
   }
+}
+
+// Pulls each corner of a loop a little toward its neighbors.
+fn softened(corners: [Point]) -> List<Point> {
+  List.filled_by(corners.size, i => {
+    before = corners[(i + corners.size - 1) % corners.size]
+    corners[i].toward(before.toward(corners[(i + 1) % corners.size], 0.5), 0.2)
+  })
 }

@@ -33,6 +33,8 @@ pub fn Tile.touches(self, other: Tile) -> Bool {
 
 pub fn Point.length(self) -> F64 { (@x * @x + @y * @y).sqrt() }
 
+pub fn Point.angle(self) -> F64 { @y.atan2(@x) }
+
 pub fn Point.distance_to(self, other: Point) -> F64 { (self - other).length() }
 
 pub fn Point.toward(self, other: Point, share: F64) -> Point { self + (other - self) * share }

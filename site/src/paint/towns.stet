@@ -1,0 +1,85 @@
+// Paints each village, with the roofs, trees and flags that it has made or borrowed.
+import browser
+import ../rules/chart { Chart, Village }
+import ../rules/grid { Point, Tile }
+import ../rules/town { Town }
+import ./pen { Pen, line, paper, placed, scatter, slab }
+import ./sprites
+
+pub fn buildings(pen: Pen, chart: Chart, town: Town) {
+  village = town.village
+  placed(pen, chart.beach(village).center(), 1.0, () => {
+    pen.rotate(village.facing.step().angle())
+    sprites.jetty(pen, village.people.culture())
+  })
+
+  // The plots take the styles in turn. They begin with a borrowed one, so small islands show it.
+  (roofs, trees) = (town.styles(:roofs), town.styles(:trees))
+  var plot = 0
+  for tile in chart.land.tiles_joined_to(village.home) {
+    if tile == village.home {
+      placed(pen, spot(tile, 0.04, 0.26), 1.4, () => sprites.house(pen, roofs[0]))
+      continue
+    }
+
+    plot += 1
+    side = if scatter(tile.index()) < 0.5 { -1.0 } else { 1.0 }
+    size = 0.95 + 0.3 * scatter(tile.index() + 1)
+    placed(
+      pen,
+      spot(tile, 0.2 * side, 0.0),
+      size,
+      () => sprites.tree(pen, trees[plot % trees.size]),
+    )
+    placed(
+      pen,
+      spot(tile, -0.1 * side, 0.26),
+      0.95,
+      () => sprites.house(pen, roofs[plot % roofs.size]),
+    )
+  }
+}
+
+fn spot(tile: Tile, x: F64, y: F64) -> Point { tile.center() + Point { x, y } }
+
+// The mast grows to hold each flag, with the town's own on top.
+pub fn flags(pen: Pen, town: Town, seconds: F64) {
+  flown = town.styles(:flag)
+  height = 0.75 + 0.29 * F64(flown.size)
+
+  // Near the north edge, a tall mast shrinks to stay in the picture.
+  foot = spot(town.village.home, -0.36, 0.24)
+  placed(pen, foot, min(1.0, (foot.y - 0.1) / height), () => {
+    line(pen, sprites.timber, 0.05, [(0.0, 0.0), (0.0, -height)])
+    for i, culture in flown {
+      placed(pen, Point { x: 0.03, y: 0.15 + 0.29 * F64(i) - height }, 1.0, () => {
+        pen.transform(1, 0.12 * (seconds * 3.0 + F64(Int(culture))).sin_full_range(), 0, 1, 0, 0)
+        sprites.flag(pen, culture)
+      })
+    }
+  })
+}
+
+// `text_height` is in tiles. The font is set large and scaled down, since tiny fonts are rounded.
+pub fn name(pen: Pen, chart: Chart, town: Town, text_height: F64) {
+  village = town.village
+  side = if village.facing is :south { 1.45 } else { 0.95 }
+  south_end = chart.beach(Village { ..village, facing: :south })
+  pen.font = "italic bold 20px Georgia, serif"
+  pen.text_align = :center
+  pen.text_baseline = :middle
+  (scale, width) = (text_height / 20.0, pen.measure_text(village.people.name()).width + 20.0)
+
+  wanted = spot(south_end, 0.0, side)
+  margin = width * scale / 2.0
+  at = Point {
+    x: wanted.x.clamp(margin, F64(grid.columns) - margin),
+    y: min(wanted.y, F64(grid.rows) - text_height),
+  }
+
+  placed(pen, at, scale, () => {
+    slab(pen, "rgb(16 48 72 / 0.6)", -width / 2.0, -14.0, width, 27.0, radius: 13.0)
+    pen.fill_style = paper
+    pen.fill_text(village.people.name(), 0, 0)
+  })
+}

@@ -1,0 +1,17 @@
+import ./helpers { at, coralie, iris, limone }
+
+test "a town takes its styles from pen pals, and not from those who only write to it" {
+  var ledger = Ledger()
+  for route in [(coralie, limone), (limone, coralie), (limone, coralie), (iris, coralie)] {
+    bottle = ledger.launch(route.0)
+    ledger.record(bottle, :delivered(route.1))
+  }
+
+  villages =
+    [coralie, limone, iris].map(people => Village { people, home: at(1, 1), facing: :east })
+  found = towns(villages, ledger)
+  expect found.map(town => town.styles(:roofs)) == [[:coral, :amber], [:amber, :coral], [:violet]]
+  expect found.map(town => town.styles(:trees)) == [[:coral, :amber], [:amber], [:violet]]
+  expect found[2].contacts
+    == [Contact { people: coralie, sent: 1, received: 0, is_pen_pal: false, borrowed: [] }]
+}
