@@ -1,4 +1,4 @@
-import test_tabs { BrowserTab, TestColor, css }
+import test_tabs { BrowserTab, TestColor, css, open_tab, wait }
 import ./rules/people { Culture }
 
 // Places on the sea are given in tiles.
@@ -23,4 +23,20 @@ pub fn culture_of(color: TestColor) -> Culture? {
 
 pub fn roof_at(tab: BrowserTab, x: Int, y: Int) -> Culture? {
   culture_of(color_at(tab, "#scenery", F64(x) + 0.5, F64(y) + 0.43))
+}
+
+// Whether a dot of this color is within a third of a tile of a place.
+pub fn has_dots(tab: BrowserTab, culture: Culture, x: F64, y: F64) -> Bool {
+  nudges = [0.0, -0.08, 0.08, -0.16, 0.16, -0.24, 0.24]
+  nudges.any(across => {
+    nudges.any(down => culture_of(color_at(tab, "#traffic", x + across, y + down)) == culture)
+  })
+}
+
+// Few frames make a long wait quick to test.
+pub fn open_sea() -> BrowserTab {
+  tab = open_tab("/")
+  tab.set_frame_rate(4)
+  wait(500ms)
+  tab
 }

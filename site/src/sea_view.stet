@@ -1,27 +1,40 @@
-// The picture of the sea.
+// The picture of the sea. The scenery is painted when it changes, and the traffic on every frame.
 import browser
 import ./paint/pen
-import ./paint/terrain
-import ./paint/towns
+import ./paint/ripples { Ripples }
+import ./paint/scene
 import ./play
+import ./rules/grid
 
-// How many of the screen's own pixels the picture is across.
+// A hidden tab gets no frames, so a long gap counts as a short one.
+const longest_frame_seconds = 0.25
+
+// In CSS pixels, and then in the screen's own.
+var width = 960.0
 var pixels = 960
+
+// In tiles. On a small screen, names don't shrink with the rest of the picture.
+live text_height = max(0.36, 9.5 * F64(grid.columns) / @width)
 
 fn watch_size(element: HTMLElement) {
   ResizeObserver(_ => {
-    @pixels = (F64(element.client_width) * window.device_pixel_ratio).to_int_clamped(24, 3000)
+    @width = max(F64(element.client_width), 100.0)
+    @pixels = (@width * window.device_pixel_ratio).to_int_clamped(100, 3000)
   }).observe(element)
 }
 
-fn paint_scenery(canvas: HTMLCanvasElement) {
-  brush = pen.fresh(canvas, @pixels) else return
-  terrain.sea(brush, play.waters.current)
-  terrain.land(brush, play.waters.chart)
-  for town in play.towns {
-    towns.buildings(brush, play.waters.chart, town)
-    towns.flags(brush, town, 0.0)
-    towns.name(brush, play.waters.chart, town, 0.36)
+fn animate(canvas: HTMLCanvasElement) {
+  var foam = Ripples(), last_frame = await Window.next_frame()
+  loop {
+    now = await Window.next_frame()
+    seconds = min((now - last_frame) / 1000.0, longest_frame_seconds)
+    last_frame = now
+    play.advance(seconds)
+    foam.advance(play.waters.current, seconds)
+
+    brush = pen.fresh(canvas, @pixels) else continue
+    foam.paint(brush, play.waters.current)
+    scene.traffic(brush, play.ocean, play.forecasts, play.towns, @text_height)
   }
 }
 
@@ -31,10 +44,12 @@ pub view Sea() {
   task repaint {
     restart on @scenery is none, @pixels, play.waters, play.towns
 
-    paint_scenery(@scenery else return)
+    brush = pen.fresh(@scenery else return, @pixels) else return
+    scene.scenery(brush, play.waters, play.towns)
   }
 
   <div class="sea" on.mount={watch_size(element)}>
     <canvas id="scenery" aria-hidden="true" on.mount={@scenery = element}></canvas>
+    <canvas id="traffic" aria-hidden="true" on.mount={await animate(element)}></canvas>
   </div>
 }

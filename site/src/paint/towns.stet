@@ -70,13 +70,7 @@ pub fn name(pen: Pen, chart: Chart, town: Town, text_height: F64) {
   pen.text_baseline = :middle
   (scale, width) = (text_height / 20.0, pen.measure_text(village.people.name()).width + 20.0)
 
-  wanted = spot(south_end, 0.0, side)
-  margin = width * scale / 2.0
-  at = Point {
-    x: wanted.x.clamp(margin, F64(grid.columns) - margin),
-    y: min(wanted.y, F64(grid.rows) - text_height),
-  }
-
+  at = spot(south_end, 0.0, side).kept_inside(width * scale / 2.0, text_height)
   placed(pen, at, scale, () => {
     slab(pen, "rgb(16 48 72 / 0.6)", -width / 2.0, -14.0, width, 27.0, radius: 13.0)
     pen.fill_style = paper

@@ -37,6 +37,11 @@ pub fn Point.angle(self) -> F64 { @y.atan2(@x) }
 
 pub fn Point.distance_to(self, other: Point) -> F64 { (self - other).length() }
 
+// The nearest point that's at least this far in from the edges of the sea.
+pub fn Point.kept_inside(self, across: F64, down: F64) -> Point {
+  Point { x: max(across, min(@x, F64(columns) - across)), y: max(down, min(@y, F64(rows) - down)) }
+}
+
 pub fn Point.toward(self, other: Point, share: F64) -> Point { self + (other - self) * share }
 
 // This is none over the edge of the sea.

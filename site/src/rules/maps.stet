@@ -35,13 +35,13 @@ pub const open_sea = """
   ........................
   ................##......
   ....##.........#>##.....
-  ...#^##.........##......
+  ...#>##.........##......
   ...###..................
   ....#...................
   ..........##............
   ..........#^#...........
   ...................##...
-  ..................#<##..
+  ..................#>##..
   ...................##...
   ........................
   ........................
