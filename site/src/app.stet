@@ -1,8 +1,26 @@
+// Post by Ocean Current: place islands in a circling sea, so that it carries their letters.
+import widgets/shortcuts
+import widgets/tooltips
 import ./sea_view { Sea }
+import ./toolbar { Toolbar }
 
 view Page() {
-  <main>
-    <h1>"Post by Ocean Current"</h1>
-    <Sea/>
-  </main>
+  var listener = shortcuts.Listener()
+
+  <div
+    class="page light"
+    on.keydown={if @listener.press(event, toolbar.commands) is some(id) { toolbar.run(id) }}
+  >
+    <header class="masthead">
+      <hgroup>
+        <h1>"Post by Ocean Current"</h1>
+        <p>"The islanders have no boats, but they love to write."</p>
+      </hgroup>
+    </header>
+    <main>
+      <Sea/>
+      <Toolbar/>
+    </main>
+    <tooltips.Tooltips/>
+  </div>
 }

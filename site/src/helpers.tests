@@ -9,7 +9,9 @@ pub fn color_at(tab: BrowserTab, canvas: Str, x: F64, y: F64) -> TestColor {
 
 pub fn is_water(tab: BrowserTab, x: Int, y: Int) -> Bool {
   color = color_at(tab, "#scenery", F64(x) + 0.5, F64(y) + 0.5)
-  color.b > color.r + 40 and color.g > color.r + 20
+
+  // Water is greener than a blue roof.
+  color.b > color.r + 40 and color.g > color.r + 20 and color.g > color.b - 80
 }
 
 // Whose color this is. Painting a color over itself can round a channel by one.
@@ -40,3 +42,23 @@ pub fn open_sea() -> BrowserTab {
   wait(500ms)
   tab
 }
+
+pub fn point_at(tab: BrowserTab, x: Int, y: Int) {
+  tab.point_at(css(".sea"), pixels(tab, x), pixels(tab, y))
+}
+
+// How far the middle of a column or a row is from the corner of the sea.
+pub fn pixels(tab: BrowserTab, tiles: Int) -> F64 {
+  (F64(tiles) + 0.5) * tab.bounding_box(css(".sea")).width / 24.0
+}
+
+pub fn drag(tab: BrowserTab, path: [(Int, Int)]) {
+  for i, tile in path {
+    point_at(tab, tile.0, tile.1)
+    if i == 0 { tab.pointer_down() }
+  }
+
+  tab.pointer_up()
+}
+
+pub fn remark(tab: BrowserTab) -> Text { tab.texts(css(".remark")).join("") }

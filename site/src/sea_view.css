@@ -1,7 +1,13 @@
 .sea {
   position: relative;
   aspect-ratio: 3 / 2;
+  overflow: hidden;
+  border-radius: 12px;
   background: #22749a;
+  box-shadow: 0 2px 10px rgb(34 56 74 / 0.25);
+  cursor: crosshair;
+  touch-action: none;
+  user-select: none;
 }
 
 canvas {
@@ -9,4 +15,19 @@ canvas {
   inset: 0;
   width: 100%;
   height: 100%;
+}
+
+.remark {
+  min-height: 1.75rem;
+  margin: 0;
+  padding-block: 0.25rem;
+  font-size: 0.85rem;
+  line-height: 1.25rem;
+}
+
+.remark.refused { color: var(--postal-red); font-weight: 600 }
+
+/* Room is kept for a second line, so that the toolbar doesn't move under a finger. */
+@media (width < 40rem) {
+  .remark { min-height: 3rem }
 }

@@ -1,10 +1,11 @@
 // The picture of the sea. The scenery is painted when it changes, and the traffic on every frame.
 import browser
+import ./editing
 import ./paint/pen
 import ./paint/ripples { Ripples }
 import ./paint/scene
 import ./play
-import ./rules/grid
+import ./rules/grid { Point }
 
 // A hidden tab gets no frames, so a long gap counts as a short one.
 const longest_frame_seconds = 0.25
@@ -27,7 +28,7 @@ fn animate(canvas: HTMLCanvasElement) {
   var foam = Ripples(), last_frame = await Window.next_frame()
   loop {
     now = await Window.next_frame()
-    seconds = min((now - last_frame) / 1000.0, longest_frame_seconds)
+    seconds = min((now - last_frame) / 1000.0, longest_frame_seconds) * play.pace.speed
     last_frame = now
     play.advance(seconds)
     foam.advance(play.waters.current, seconds)
@@ -35,7 +36,33 @@ fn animate(canvas: HTMLCanvasElement) {
     brush = pen.fresh(canvas, @pixels) else continue
     foam.paint(brush, play.waters.current)
     scene.traffic(brush, play.ocean, play.forecasts, play.towns, @text_height)
+    if editing.cursor is some(tile) { scene.cursor(brush, tile, editing.preview) }
   }
+}
+
+fn point_of(event: PointerEvent) -> Point {
+  Point { x: event.x, y: event.y } * (F64(grid.columns) / event.width)
+}
+
+fn press(event: PointerEvent) {
+  match event.button {
+    0 => editing.press(editing.tool, event.id, point_of(event))
+    2 => editing.press(:dig, event.id, point_of(event))
+    else => {}
+  }
+}
+
+fn press_key(event: KeyEvent) {
+  match event.key {
+    "ArrowUp" => editing.move_cursor(:north)
+    "ArrowRight" => editing.move_cursor(:east)
+    "ArrowDown" => editing.move_cursor(:south)
+    "ArrowLeft" => editing.move_cursor(:west)
+    "Enter" | " " => editing.use_at_cursor()
+    else => return
+  }
+
+  event.prevent_default()
 }
 
 pub view Sea() {
@@ -48,8 +75,23 @@ pub view Sea() {
     scene.scenery(brush, play.waters, play.towns)
   }
 
-  <div class="sea" on.mount={watch_size(element)}>
+  <div
+    class="sea"
+    role="application"
+    aria-label="The sea. The arrow keys pick a tile, and Enter uses the tool on it."
+    tabindex="0"
+    on.mount={watch_size(element)}
+    on.pointerdown={press(event)}
+    on.pointermove={editing.move(event.id, point_of(event))}
+    on.pointerup={editing.release(event.id)}
+    on.pointercancel={editing.release(event.id)}
+    on.pointerleave={editing.point_at(none)}
+    on.blur={editing.point_at(none)}
+    on.contextmenu={event.prevent_default()}
+    on.keydown={press_key(event)}
+  >
     <canvas id="scenery" aria-hidden="true" on.mount={@scenery = element}></canvas>
     <canvas id="traffic" aria-hidden="true" on.mount={await animate(element)}></canvas>
   </div>
+  <p class="remark" class.refused={editing.was_refused} role="status">{editing.remark}</p>
 }

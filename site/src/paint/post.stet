@@ -18,6 +18,16 @@ pub fn track(pen: Pen, forecast: Forecast, seconds: F64) {
   track_end(pen, forecast)
 }
 
+// A thin line shows where a track would move to.
+pub fn possible_track(pen: Pen, forecast: Forecast) {
+  pen.global_alpha = 0.75
+  trace_track(pen, forecast)
+  stroke(pen, "rgb(255 250 240 / 0.5)", 0.085)
+  stroke(pen, forecast.village.people.culture().color, 0.05)
+  track_end(pen, forecast)
+  pen.global_alpha = 1
+}
+
 fn trace_track(pen: Pen, forecast: Forecast) {
   pen.begin_path()
   for waypoint in forecast.track.waypoints { pen.line_to(waypoint.point.x, waypoint.point.y) }

@@ -1,9 +1,10 @@
 // Puts the picture together, in two layers: what stands still, and what moves.
 import browser
+import ../rules/grid { Tile }
 import ../rules/ocean { Ocean }
 import ../rules/town { Town }
 import ../rules/waters { Forecast, Waters }
-import ./pen { Pen }
+import ./pen { Pen, paper, slab, stroke }
 import ./post
 import ./terrain
 import ./towns
@@ -21,4 +22,11 @@ pub fn traffic(pen: Pen, ocean: Ocean, forecasts: [Forecast], settled: [Town], t
   for number, bottle in ocean.bottles {
     post.bottle(pen, bottle, ocean.ledger.entries[number].from.culture(), ocean.seconds)
   }
+}
+
+pub fn cursor(pen: Pen, tile: Tile, preview: [Forecast]) {
+  for forecast in preview { post.possible_track(pen, forecast) }
+  shade = if preview.is_empty() { "transparent" } else { "rgb(245 224 169 / 0.5)" }
+  slab(pen, shade, F64(tile.x), F64(tile.y), 1.0, 1.0, radius: 0.25)
+  stroke(pen, paper, 0.05)
 }

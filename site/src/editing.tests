@@ -1,0 +1,81 @@
+import test_tabs { BrowserTab, css, wait }
+import ./helpers { drag, has_dots, is_water, open_sea, pixels, roof_at }
+
+with test_tabs
+
+// The open sea starts with no land in this row.
+fn land_in_row_2(tab: BrowserTab) -> List<Int> {
+  [7, 8, 9, 10, 11, 12].filter(x => not is_water(tab, x, 2))
+}
+
+test "a quick drag leaves no gaps, draws settlers when it ends, and is undone as one step" {
+  tab = open_sea()
+  expect tab.is_disabled("Undo")
+  drag(tab, [(8, 2), (11, 2)])
+  expect land_in_row_2(tab) == [8, 9, 10, 11] and roof_at(tab, 10, 2) == :cobalt
+  tab.click("Undo")
+  expect land_in_row_2(tab).is_empty() and tab.is_disabled("Undo")
+  tab.click("Redo")
+  expect land_in_row_2(tab) == [8, 9, 10, 11] and roof_at(tab, 10, 2) == :cobalt
+}
+
+test "land is dug with the shovel, or with a right click" {
+  tab = open_sea()
+  drag(tab, [(8, 2), (10, 2)])
+  helpers.point_at(tab, 10, 2)
+  tab.right_click(css(".sea"))
+  expect land_in_row_2(tab) == [8, 9]
+  tab.press("2")
+  drag(tab, [(8, 2)])
+  expect land_in_row_2(tab) == [9]
+}
+
+test "a refused tile says why, and leaves nothing to undo" {
+  tab = open_sea()
+  drag(tab, [(8, 0)])
+  expect helpers.remark(tab) == "That's too near the edge of the world to build on."
+  expect is_water(tab, 8, 0) and tab.is_disabled("Undo")
+  drag(tab, [(6, 5), (14, 5)])
+  expect helpers.remark(tab) == "That would join two villages, and then who would write?"
+  expect not is_water(tab, 13, 5) and is_water(tab, 14, 5)
+}
+
+test "pointing says what a click would do, and the click does it" {
+  tab = open_sea()
+  tab.click("Move beach")
+  helpers.point_at(tab, 4, 6)
+  expect helpers.remark(tab) == "Limone's letters would circle and reach nobody."
+  drag(tab, [(4, 6), (5, 6), (5, 7)])
+  tab.hover("Undo")
+  wait(300ms)
+  expect has_dots(tab, :amber, 4.5, 9.5) and not has_dots(tab, :amber, 10.9, 3.3)
+}
+
+test "Undo in the middle of a stroke ends it, and takes it back" {
+  tab = open_sea()
+  helpers.point_at(tab, 8, 2)
+  tab.pointer_down()
+  helpers.point_at(tab, 9, 2)
+  tab.press("ctrl+z")
+  helpers.point_at(tab, 11, 2)
+  tab.pointer_up()
+  expect land_in_row_2(tab).is_empty()
+}
+
+test "a second finger is ignored, and an interrupted touch keeps what it drew" {
+  tab = open_sea()
+  tab.finger_down(css(".sea"), pixels(tab, 7), pixels(tab, 2))
+  tab.finger_down(css(".sea"), pixels(tab, 12), pixels(tab, 2), finger: 2)
+  tab.finger_up(finger: 2)
+  tab.finger_move(css(".sea"), pixels(tab, 8), pixels(tab, 2))
+  tab.cancel_touch()
+  drag(tab, [(10, 2)])
+  expect land_in_row_2(tab) == [7, 8, 10]
+}
+
+test "the arrow keys and Enter place land" {
+  tab = open_sea()
+  tab.focus(css(".sea"))
+  for key in ["up", "up", "up", "right", "enter"] { tab.press(key) }
+  expect not is_water(tab, 13, 6) and is_water(tab, 12, 6)
+}

@@ -1,0 +1,27 @@
+// What the player can do to a chart.
+import ./chart { Chart }
+import ./grid { Point, Tile }
+
+pub type Tool = raise | dig | turn_beach
+
+pub fn Tool.used_on(self, take chart: Chart, tile: Tile) -> Chart {
+  match self {
+    :raise => chart.raise(tile)
+    :dig => chart.dig(tile)
+    :turn_beach => chart.turn_beach(tile)
+  }
+
+  chart
+}
+
+// The tiles that a drag enters, in order, since a quick one skips many between two events.
+pub fn tiles_entered(from: Point, to: Point) -> List<Tile> {
+  steps = (from.distance_to(to) * 4.0).ceil().to_int_clamped(1, 1000)
+  var tiles = List<Tile>()
+  for step in 1..=steps {
+    tile = from.toward(to, F64(step) / F64(steps)).tile() else continue
+    if tile != from.tile() and tile != tiles.last() { tiles.push(tile) }
+  }
+
+  tiles
+}

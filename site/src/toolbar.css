@@ -1,0 +1,22 @@
+.toolbar {
+  display: flex;
+  flex-wrap: wrap;
+  justify-content: space-between;
+  gap: 0.4rem 1rem;
+}
+
+.tools, .controls {
+  display: flex;
+  gap: 0.35rem;
+}
+
+button[aria-pressed="true"] {
+  background: var(--primary);
+  border-color: var(--primary);
+  color: var(--primary-foreground);
+}
+
+@media (width < 40rem) {
+  .tools, .controls { flex: 1 0 100%; justify-content: space-between }
+  .tools button { flex: auto; padding-inline: 0.5rem }
+}
