@@ -1,6 +1,7 @@
 // Post by Ocean Current: place islands in a circling sea, so that it carries their letters.
 import widgets/shortcuts
 import widgets/tooltips
+import ./post_office { PostOffice }
 import ./sea_view { Sea }
 import ./toolbar { Toolbar }
 
@@ -21,6 +22,7 @@ view Page() {
       <Sea/>
       <Toolbar/>
     </main>
+    <PostOffice/>
     <tooltips.Tooltips/>
   </div>
 }

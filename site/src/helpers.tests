@@ -62,3 +62,6 @@ pub fn drag(tab: BrowserTab, path: [(Int, Int)]) {
 }
 
 pub fn remark(tab: BrowserTab) -> Text { tab.texts(css(".remark")).join("") }
+
+// How many bottles are launched, afloat, delivered and lost.
+pub fn tally(tab: BrowserTab) -> List<Text> { tab.texts(css(".tally dd")) }

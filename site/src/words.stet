@@ -1,5 +1,6 @@
 // The sentences that tell the player what's happening.
 import ./rules/ledger { Fate }
+import ./rules/town { Contact }
 import ./rules/waters { Forecast }
 
 // This follows "letters" or "would".
@@ -21,4 +22,26 @@ pub fn changes(before: [Forecast], after: [Forecast]) -> Text {
   }
 
   sentences.join(" ")
+}
+
+pub fn status(fate: Fate) -> Text {
+  match fate {
+    :afloat => "Afloat"
+    :delivered(finder) => "Delivered to {finder.name()}"
+    :lost => "Lost over the edge"
+  }
+}
+
+pub fn borrowings(contact: Contact) -> Text {
+  culture = contact.people.culture()
+  listed(contact.borrowed.map(custom => match custom {
+    :roofs => "{culture.roof_name} roofs"
+    :trees => "{culture.tree_name}"
+    :flag => "the {culture.flag_name} flag"
+  }))
+}
+
+fn listed(items: [Text]) -> Text {
+  if items.size < 2 { return items.join("") }
+  "{items[..items.size - 1].join(", ")} and {items[items.size - 1]}"
 }

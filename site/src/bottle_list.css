@@ -1,0 +1,14 @@
+.bottles {
+  display: grid;
+  grid-template: auto minmax(0, 1fr) / minmax(0, 1fr);
+  gap: 0.5rem;
+  height: 100%;
+  padding-block: 0.6rem;
+}
+
+.ledger { max-height: min(100%, 80dvh) }
+.ledger :global(:is(td, th)) { padding: 0.3rem 0.4rem; font-size: 0.8rem; white-space: nowrap }
+
+@media (width < 60rem) {
+  .ledger { max-height: 20rem }
+}

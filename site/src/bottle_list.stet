@@ -1,0 +1,39 @@
+// The ledger as a table, with a row for every bottle that has been launched.
+import fields
+import extra/data_table
+import ./play
+import ./rules/ledger { Entry }
+import ./words
+
+data Row { number: Int, sender: Text, fate: Text }
+pub Row is fields.Fields
+
+fn newest_first(entries: [Entry]) -> List<Row> {
+  var rows = List<Row>()
+  for i, entry in reverse entries {
+    rows.push(Row { number: i + 1, sender: entry.from.name(), fate: words.status(entry.fate) })
+  }
+
+  rows
+}
+
+pub view BottleList() {
+  live columns = [
+    data_table.column("number", "No.", numeric: true),
+    data_table.column("sender", "From"),
+    data_table.column("fate", "Fate"),
+  ]
+  live rows = newest_first(play.ledger.entries)
+  live table = data_table.table(@rows, row => "{row.number}", @columns, is_paged: false)
+
+  <div class="bottles">
+    <data_table.Search table={@table} label="Search the bottles"/>
+    <data_table.Table
+      table={@table}
+      label="Every bottle"
+      empty="No bottle has been launched yet."
+      cards={false}
+      class="ledger"
+    />
+  </div>
+}

@@ -1,0 +1,58 @@
+import test_tabs { css, wait }
+import ./helpers { drag, open_sea, tally }
+
+// Everyone writes at 1, 6, 11 seconds and so on. A letter takes 11.8 seconds from Coralie to Limone
+// and 6.2 back. Rosehip's is lost after 3.2, and Iris Cay's circles, so it writes only twice.
+with test_tabs
+
+test "every bottle is counted and listed once, as afloat, delivered or lost" {
+  tab = open_sea()
+  tab.click("Bottles")
+  expect tally(tab) == ["0", "0", "0", "0"] and tab.is_visible("No bottle has been launched yet.")
+  wait(8s)
+  expect tab.texts(css(".tally dt")) == ["Launched", "Afloat", "Delivered", "Lost"]
+  expect tally(tab) == ["8", "6", "1", "1"]
+  wait(5s)
+  expect tally(tab) == ["11", "6", "3", "2"]
+  expect tab.texts(css("tbody tr")).filter(row => row != "") == [
+    "11 Rosehip Afloat",
+    "10 Limone Afloat",
+    "9 Coralie Afloat",
+    "8 Rosehip Lost over the edge",
+    "7 Iris Cay Afloat",
+    "6 Limone Delivered to Coralie",
+    "5 Coralie Afloat",
+    "4 Rosehip Lost over the edge",
+    "3 Iris Cay Afloat",
+    "2 Limone Delivered to Coralie",
+    "1 Coralie Delivered to Limone",
+  ]
+}
+
+test "the islands say where their letters go, and are pen pals after one has arrived each way" {
+  tab = open_sea()
+  expect tab.texts(css(".island h2")) == ["Coralie", "Limone", "Iris Cay", "Rosehip"]
+  expect tab.texts(css(".forecast")) == [
+    "Letters wash up on Limone",
+    "Letters wash up on Coralie",
+    "Letters circle and reach nobody",
+    "Letters go over the edge",
+  ]
+  wait(10s)
+  expect tab.texts(css(".contact")) == ["Limone 0 to, 1 from", "Coralie 1 to, 0 from"]
+  wait(10s)
+  expect tab.texts(css(".contact")) == [
+    "Pen pal: Limone 2 to, 3 from Borrowed yellow roofs, lemon trees and the striped flag",
+    "Pen pal: Coralie 3 to, 2 from Borrowed red roofs and palms",
+  ]
+}
+
+test "Pause stops the post, and Fast forward runs it three times as fast" {
+  tab = open_sea()
+  tab.click("Pause")
+  wait(5s)
+  expect tally(tab) == ["0", "0", "0", "0"]
+  tab.click("Fast forward")
+  wait(2500ms)
+  expect tally(tab) == ["8", "6", "1", "1"]
+}
