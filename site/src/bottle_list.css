@@ -7,7 +7,8 @@
 }
 
 .ledger { max-height: min(100%, 80dvh) }
-.ledger :global(:is(td, th)) { padding: 0.3rem 0.4rem; font-size: 0.8rem; white-space: nowrap }
+.ledger :global(tr) { height: 2rem; --row-background: var(--paper) }
+.ledger :global(:is(td, th)) { height: 2rem; padding: 0.3rem 0.4rem; font-size: 0.8rem; white-space: nowrap }
 
 @media (width < 60rem) {
   .ledger { max-height: 20rem }

@@ -19,9 +19,9 @@ fn newest_first(entries: [Entry]) -> List<Row> {
 
 pub view BottleList() {
   live columns = [
-    data_table.column("number", "No.", numeric: true),
-    data_table.column("sender", "From"),
-    data_table.column("fate", "Fate"),
+    data_table.column("number", "No.", width: 56, numeric: true),
+    data_table.column("sender", "From", width: 86),
+    data_table.column("fate", "Fate", width: 160),
   ]
   live rows = newest_first(play.ledger.entries)
   live table = data_table.table(@rows, row => "{row.number}", @columns, is_paged: false)

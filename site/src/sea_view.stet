@@ -35,8 +35,8 @@ fn animate(canvas: HTMLCanvasElement) {
 
     brush = pen.fresh(canvas, @pixels) else continue
     foam.paint(brush, play.waters.current)
-    scene.traffic(brush, play.ocean, play.forecasts, play.towns, @text_height)
     if editing.cursor is some(tile) { scene.cursor(brush, tile, editing.preview) }
+    scene.traffic(brush, play.ocean, play.forecasts, play.towns, @text_height)
   }
 }
 

@@ -10,6 +10,8 @@
   gap: 0.35rem;
 }
 
+.tools button[aria-pressed="false"] { background: var(--paper); border-color: var(--rule) }
+
 button[aria-pressed="true"] {
   background: var(--primary);
   border-color: var(--primary);
