@@ -1,5 +1,6 @@
 // Post by Ocean Current: place islands in a circling sea, so that it carries their letters.
 import widgets/shortcuts
+import widgets/toasts
 import widgets/tooltips
 import ./post_office { PostOffice }
 import ./sea_view { Sea }
@@ -23,6 +24,7 @@ view Page() {
       <Toolbar/>
     </main>
     <PostOffice/>
+    <toasts.ToastList/>
     <tooltips.Tooltips/>
   </div>
 }

@@ -1,7 +1,7 @@
 // The game that's being played.
 import ./rules/chart { Chart }
 import ./rules/maps
-import ./rules/ocean { Ocean }
+import ./rules/ocean { Ending, Ocean }
 import ./rules/town
 import ./rules/waters { Forecast, Waters }
 
@@ -21,13 +21,14 @@ pub live waters = @ocean.waters
 pub live chart = @waters.chart
 pub live ledger = @ocean.ledger
 pub live towns = town.towns(@chart.villages, @ledger)
+pub live friendships = town.friendships(@towns)
 pub live forecasts = @waters.forecasts()
 
 pub fn toggle_pace(chosen: Pace) {
   @pace = if @pace == chosen { :normal } else { chosen }
 }
 
-pub fn advance(seconds: F64) { _ = @ocean.advance(seconds) }
+pub fn advance(seconds: F64) -> List<Ending> { @ocean.advance(seconds) }
 
 pub fn reshape(edited: Chart) { @ocean.reshape(Waters(:single, edited)) }
 

@@ -24,3 +24,31 @@ aside {
 @media (width >= 60rem) {
   aside { contain: size }
 }
+
+.letter {
+  flex: none;
+  min-height: 9.5rem;
+  margin: 0;
+  padding: 0.6rem 0.8rem;
+  border: 5px solid;
+  border-image: repeating-linear-gradient(-45deg,
+    var(--postal-red) 0 9px, var(--paper) 9px 18px, #1b6489 18px 27px, var(--paper) 27px 36px) 5;
+  background: var(--paper);
+  box-shadow: 0 2px 6px rgb(34 56 74 / 0.18);
+  rotate: -0.7deg;
+}
+
+.letter figcaption {
+  margin: 0 0 0.3rem;
+  font-size: 0.65rem;
+  letter-spacing: 0.08em;
+  text-transform: uppercase;
+  color: var(--muted-foreground);
+}
+
+.letter p { margin: 0; font: italic 1rem/1.3 var(--font-heading); animation: unroll 0.6s }
+.letter .signature { text-align: end }
+
+@keyframes unroll {
+  from { opacity: 0 }
+}

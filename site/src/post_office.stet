@@ -2,6 +2,7 @@
 import widgets/tabs
 import ./bottle_list { BottleList }
 import ./island_list { IslandList }
+import ./news
 import ./play
 
 table Book | title: Str {
@@ -37,5 +38,20 @@ pub view PostOffice() {
         }
       </tabs.Panel>
     </div>
+    <OpenLetter/>
   </aside>
+}
+
+view OpenLetter() {
+  <figure class="letter" key={news.letter?.number else 0}>
+    if news.letter is some(letter) {
+      <figcaption>"From bottle no. {letter.number}"</figcaption>
+      <p>"Dear {letter.to.name()},"</p>
+      <p>{letter.body}</p>
+      <p class="signature">"Yours, {letter.from.name()}"</p>
+    } else {
+      <figcaption>"Waiting for the post"</figcaption>
+      <p>"When a bottle washes up, you can read its letter here."</p>
+    }
+  </figure>
 }

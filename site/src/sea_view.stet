@@ -1,6 +1,7 @@
 // The picture of the sea. The scenery is painted when it changes, and the traffic on every frame.
 import browser
 import ./editing
+import ./news
 import ./paint/pen
 import ./paint/ripples { Ripples }
 import ./paint/scene
@@ -30,13 +31,14 @@ fn animate(canvas: HTMLCanvasElement) {
     now = await Window.next_frame()
     seconds = min((now - last_frame) / 1000.0, longest_frame_seconds) * play.pace.speed
     last_frame = now
-    play.advance(seconds)
+    news.advance(seconds)
     foam.advance(play.waters.current, seconds)
 
     brush = pen.fresh(canvas, @pixels) else continue
     foam.paint(brush, play.waters.current)
     if editing.cursor is some(tile) { scene.cursor(brush, tile, editing.preview) }
     scene.traffic(brush, play.ocean, play.forecasts, play.towns, @text_height)
+    for splash in news.recent_splashes { splash.paint(brush) }
   }
 }
 

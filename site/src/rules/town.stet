@@ -39,3 +39,12 @@ pub fn Town.styles(self, custom: Custom) -> List<Culture> {
   lenders = @contacts.filter(other => other.borrowed.has(custom))
   [@village.people.culture()] + lenders.map(lender => lender.people.culture())
 }
+
+// Each pair of pen pals, once.
+pub fn friendships(settled: [Town]) -> List<(People, People)> {
+  settled.flat_map(town => {
+    us = town.village.people
+    friends = town.contacts.filter(other => other.is_pen_pal and us.number < other.people.number)
+    friends.map(friend => (us, friend.people))
+  })
+}
