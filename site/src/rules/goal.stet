@@ -1,0 +1,51 @@
+// What a level asks for, and how near the player is to it.
+import ./ledger { Fate, Ledger }
+import ./people { People }
+
+pub table Goal | unit: Str {
+  a_pal_each   | "islands with a pen pal"
+  all_pals     | "pairs of pen pals"
+  chain_letter | "links in the chain"
+}
+
+// Where a village's track leads now.
+pub data Route { from: People, fate: Fate }
+
+pub data Progress { done: Int, needed: Int }
+
+pub fn Progress.is_complete(self) -> Bool { @done >= @needed }
+
+pub fn Goal.progress(self, routes: [Route], ledger: Ledger) -> Progress {
+  everyone = routes.map(route => route.from)
+  pal_counts = everyone.map(us => Int(everyone.count(them => ledger.are_pen_pals(us, them))))
+
+  // It takes two to write, so emptying the sea wins nothing.
+  count = max(everyone.size, 2)
+  match self {
+    :a_pal_each => Progress { done: pal_counts.count(pals => pals > 0), needed: count }
+    :all_pals => Progress { done: pal_counts.sum() / 2, needed: count * (count - 1) / 2 }
+    :chain_letter => {
+      longest = everyone.map(first => chain_length(routes, ledger, first)).max() else 0
+      Progress { done: longest, needed: count }
+    }
+  }
+}
+
+// A link is a track that leads to a new village, which has had a letter from this one. The link
+// back to the first village counts only once the chain has been to them all.
+fn chain_length(routes: [Route], ledger: Ledger, first: People) -> Int {
+  var visited: List<People> = [first], last = first
+  while next_in_chain(routes, ledger, last) is some(next) {
+    if next == first and visited.size == routes.size { return visited.size }
+    if visited.has(next) { break }
+    visited.push(next)
+    last = next
+  }
+
+  visited.size - 1
+}
+
+fn next_in_chain(routes: [Route], ledger: Ledger, from: People) -> People? {
+  :delivered(to) = (try routes.first_where(route => route.from == from)).fate else return none
+  if ledger.letters(from, to) > 0 { to } else { none }
+}
