@@ -13,6 +13,7 @@ pub table Refusal | reason: Str {
   bridge          | "That would join two villages, and then who would write?"
   out_of_land     | "You're out of land. Dig some up to use it again."
   bedrock         | "That land was here before you, and can't be dug up."
+  old_beach       | "That village likes its beach where it is."
   no_village      | "Pick an island with a village to move its beach."
 }
 

@@ -1,6 +1,7 @@
 // What a level asks for, and how near the player is to it.
 import ./ledger { Fate, Ledger }
 import ./people { People }
+import ./waters { Forecast }
 
 pub table Goal | unit: Str {
   a_pal_each   | "islands with a pen pal"
@@ -10,6 +11,10 @@ pub table Goal | unit: Str {
 
 // Where a village's track leads now.
 pub data Route { from: People, fate: Fate }
+
+pub fn routes_of(forecasts: [Forecast]) -> List<Route> {
+  forecasts.map(forecast => Route { from: forecast.village.people, fate: forecast.track.fate })
+}
 
 pub data Progress { done: Int, needed: Int }
 

@@ -46,3 +46,136 @@ pub const open_sea = """
   ........................
   ........................
   """
+
+pub const anybody_there = """
+  ........................
+  ........................
+  ........................
+  ........................
+  ........................
+  ........................
+  .....##.................
+  ....#^#.................
+  ....###.................
+  .....#..................
+  ........................
+  ........................
+  ........................
+  ........................
+  ........................
+  ........................
+  """
+
+pub const no_reply = """
+  ........................
+  ........................
+  ........................
+  ........................
+  ........................
+  ........................
+  ........................
+  ..................###...
+  ..................#^##..
+  ...................#....
+  ...##...................
+  ...#v#..................
+  ........................
+  ........................
+  ........................
+  ........................
+  """
+
+pub const edge_of_the_world = """
+  ........................
+  ........................
+  ....##.............##...
+  ...#<#............#v#...
+  ...##.............##....
+  ........................
+  ........................
+  ........................
+  ........................
+  ........................
+  ........................
+  ........................
+  ........................
+  ........................
+  ........................
+  ........................
+  """
+
+pub const chain_letter = """
+  ........................
+  ........................
+  ........................
+  .......#.......##.......
+  ......#<#.....#<#.......
+  ......###......#........
+  ........................
+  ........................
+  ........................
+  ........................
+  ........##..............
+  ........^##.............
+  ........##..............
+  ........................
+  ........................
+  ........................
+  """
+
+pub const two_eyes = """
+  ........................
+  ........................
+  ........................
+  ........................
+  .....##.................
+  ....#<#.................
+  ....##..................
+  ........................
+  ........................
+  ........................
+  ...................##...
+  ..................#v#...
+  ...................#....
+  ........................
+  ........................
+  ........................
+  """
+
+pub const threes_company = """
+  ........................
+  ........................
+  ........##..............
+  .......#^##.............
+  ........##..............
+  ........................
+  ........................
+  ........................
+  .....##.................
+  ....#>#.........##......
+  ....##..........<##.....
+  ................##......
+  ........................
+  ........................
+  ........................
+  ........................
+  """
+
+pub const grand_tour = """
+  ........................
+  ........................
+  ........##.....#........
+  .......#<#....#v#.......
+  .......##.....###.......
+  ........................
+  ........................
+  ........................
+  ...###..................
+  ...#v##.................
+  ....#...................
+  ................##......
+  ................<##.....
+  ................##......
+  ........................
+  ........................
+  """

@@ -1,0 +1,55 @@
+// One level being played: its ocean, and what the player is allowed to do to it.
+import ./chart { Chart, Refusal }
+import ./grid { Tile }
+import ./level { Level }
+import ./ocean { Ocean }
+import ./tools { Tool }
+import ./waters { Waters }
+
+// In a puzzle, the land and the beaches that it began with stay put, and there's only so much more.
+pub data Limits { given: Chart, allowance: Int? }
+
+pub fn limits_of(level: Level) -> Limits {
+  Limits { given: level.first_chart(), allowance: level.allowance }
+}
+
+// This is none if there's no limit.
+pub fn Limits.land_left(self, chart: Chart) -> Int? {
+  (try @allowance) + @given.land.tiles().size - chart.land.tiles().size
+}
+
+// The chart as it would be after the tool was used. It fails with a Refusal.
+pub fn Limits.edited(self, chart: Chart, tool: Tool, tile: Tile) -> Chart {
+  claim if succeeds and @land_left(result) is some(left) { left >= 0 }
+
+  if @allowance is not none {
+    if tool is :dig and @given.land.has(tile) { fail Refusal.bedrock }
+    if tool is :turn_beach
+        and chart.village_at(tile) is some(village)
+        and @given.villages.has(village) {
+      fail Refusal.old_beach
+    }
+  }
+
+  changed = tool.used_on(chart, tile)
+  if @land_left(changed) is some(spare) and spare < 0 { fail Refusal.out_of_land }
+  changed
+}
+
+// Undo doesn't turn `next_people` back, so new settlers never inherit the letters of those who've
+// gone.
+pub data Game { level: Level, ocean: Ocean, next_people: Size }
+
+pub fn Game.new(level: Level) -> Game {
+  chart = level.first_chart()
+  next_people = chart.villages.map(village => village.people.number + 1).max() else 0
+  Game { level, ocean: Ocean(Waters(level.gyre, chart)), next_people }
+}
+
+pub fn Game.reshape(edit self, chart: Chart) { @ocean.reshape(Waters(@level.gyre, chart)) }
+
+pub fn Game.settle(edit self) {
+  var chart = copy @ocean.waters.chart
+  chart.settle(edit @next_people)
+  if chart != @ocean.waters.chart { @reshape(chart) }
+}

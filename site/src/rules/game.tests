@@ -1,0 +1,81 @@
+import ./goal
+import ./helpers { at, block }
+
+fn Game.use(edit self, tool: Tool, tiles: [Tile]) {
+  limits = limits_of(@level)
+  var chart = copy @ocean.waters.chart
+  for tile in tiles { chart = limits.edited(chart, tool, tile) }
+  @reshape(chart)
+  @settle()
+}
+
+fn Game.wait_for_post(edit self) {
+  for _ in 0..8 { _ = @ocean.advance(5.0) }
+}
+
+fn Game.is_won(self) -> Bool {
+  @level.goal.progress(goal.routes_of(@ocean.waters.forecasts()), @ocean.ledger).is_complete()
+}
+
+// Each stage is land to raise, and to dig up again before the next.
+fn solution(level: Level) -> List<List<Tile>> {
+  match level {
+    :open_sea => []
+    :anybody_there => [block(18, 7, 2, 2)]
+    :no_reply => [[at(5, 9)]]
+    :edge_of_the_world => [[at(7, 4)]]
+    :chain_letter => [[at(9, 6)]]
+    :threes_company => [[at(2, 11)], [at(17, 12), at(17, 13)], [at(6, 3)], [at(10, 5)]]
+    :two_eyes => [block(2, 3, 3, 1)]
+    :grand_tour => [[at(15, 9), at(15, 10)]]
+  }
+}
+
+test "no puzzle solves itself, and each can be solved with the land that it allows" {
+  level = Level.all[each(1..Level.all.size)]
+  var game = Game(level), raised = List<Tile>()
+  game.wait_for_post()
+  expect not game.is_won()
+  for stage in solution(level) {
+    game.use(:dig, raised)
+    game.use(:raise, stage)
+    game.wait_for_post()
+    raised = stage
+  }
+
+  expect game.is_won()
+}
+
+test "a puzzle keeps what it began with, and gives back land that's dug up" {
+  var game = Game(:no_reply)
+  expect game.use(:dig, [at(3, 10)]) fails Refusal.bedrock
+  expect game.use(:turn_beach, [at(3, 10)]) fails Refusal.old_beach
+  game.use(:raise, [at(10, 3), at(10, 3), at(12, 3), at(12, 3)])
+  expect game.use(:raise, [at(14, 3)]) fails Refusal.out_of_land
+  game.use(:dig, [at(10, 3)])
+  expect game.use(:raise, [at(14, 3)]) succeeds
+}
+
+// These are in and around Limone and Iris Cay, where edits are likeliest to collide.
+type NearColumn = Int where 3 <= it <= 12
+type NearRow = Int where 5 <= it <= 10
+
+test "however the land is edited, villages keep to their own islands and bottles to the water" (
+  strokes: [(Tool, NearColumn, NearRow); 6],
+) {
+  set_time_limit(5m)
+  var game = Game(:open_sea)
+  for stroke in strokes {
+    game.use(stroke.0, block(stroke.1, stroke.2, 2, 2)) catch Refusal(_) { continue }
+    _ = game.ocean.advance(1.3)
+    chart = game.ocean.waters.chart
+    for village in chart.villages {
+      expect chart.villages.count(other => chart.land.joins(village.home, other.home)) == 1
+      expect not chart.land.covers(chart.launch_point(village))
+    }
+
+    for _, bottle in game.ocean.bottles {
+      expect not chart.land.covers(bottle.point_at(game.ocean.seconds))
+    }
+  }
+}

@@ -1,0 +1,30 @@
+// The open sea, where anything goes, and the puzzles, which allow just a few tiles of land.
+import ./chart { Chart }
+import ./goal { Goal }
+import ./gyre { Gyre }
+import ./maps
+
+pub table Level     | title: Str              | gyre: Gyre | goal: Goal    | allowance: Int? {
+  open_sea          | "The Open Sea"          | :single    | :a_pal_each   | none
+  anybody_there     | "Anybody There?"        | :single    | :a_pal_each   | 7
+  no_reply          | "No Reply"              | :single    | :a_pal_each   | 2
+  edge_of_the_world | "The Edge of the World" | :single    | :a_pal_each   | 2
+  chain_letter      | "Chain Letter"          | :single    | :chain_letter | 3
+  threes_company    | "Three's Company"       | :single    | :all_pals     | 3
+  two_eyes          | "Two Eyes"              | :twin      | :a_pal_each   | 3
+  grand_tour        | "The Grand Tour"        | :twin      | :chain_letter | 3
+}
+
+// The levels number their villages from different places, so that the player meets new ones.
+pub fn Level.first_chart(self) -> Chart {
+  match self {
+    :open_sea => maps.read(maps.open_sea)
+    :anybody_there => maps.read(maps.anybody_there)
+    :no_reply => maps.read(maps.no_reply, first_number: 9)
+    :edge_of_the_world => maps.read(maps.edge_of_the_world, first_number: 5)
+    :chain_letter => maps.read(maps.chain_letter, first_number: 11)
+    :threes_company => maps.read(maps.threes_company, first_number: 16)
+    :two_eyes => maps.read(maps.two_eyes, first_number: 7)
+    :grand_tour => maps.read(maps.grand_tour, first_number: 19)
+  }
+}
