@@ -1,7 +1,9 @@
 // Post by Ocean Current: place islands in a circling sea, so that it carries their letters.
+import widgets/dialog
 import widgets/shortcuts
 import widgets/toasts
 import widgets/tooltips
+import ./levels_view { Briefing, Stamps }
 import ./post_office { PostOffice }
 import ./sea_view { Sea }
 import ./toolbar { Toolbar }
@@ -18,12 +20,15 @@ view Page() {
         <h1>"Post by Ocean Current"</h1>
         <p>"The islanders have no boats, but they love to write."</p>
       </hgroup>
+      <Stamps/>
     </header>
     <main>
+      <Briefing/>
       <Sea/>
       <Toolbar/>
     </main>
     <PostOffice/>
+    <dialog.ConfirmDialog/>
     <toasts.ToastList/>
     <tooltips.Tooltips/>
   </div>

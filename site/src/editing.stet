@@ -29,8 +29,15 @@ pub live remark: Text = @refusal?.reason else words.changes(play.forecasts, @pre
 
 fn try_at_cursor() -> List<Forecast>? {
   if @stroke is not none { return none }
-  edited = @tool.used_on(play.chart, try @cursor) catch _ { return none }
+  edited = play.limits.edited(play.chart, @tool, try @cursor) catch _ { return none }
   if edited == play.chart { none } else { play.forecasts_for(edited) }
+}
+
+// Call this before another game takes this one's place.
+pub fn reset() {
+  finish_stroke()
+  @history.clear()
+  choose(:raise)
 }
 
 pub fn choose(chosen: Tool) {
@@ -64,7 +71,7 @@ pub fn release(pointer: Int) {
 }
 
 // Settlers wait for the end of a stroke, so that they build in the middle of the finished island.
-pub fn finish_stroke() {
+fn finish_stroke() {
   held = @stroke.take() else return
   if held.before == play.chart { return }
   play.settle()
@@ -74,7 +81,7 @@ pub fn finish_stroke() {
 fn apply(used: Tool, tiles: [Tile]) {
   var edited = play.chart
   for tile in tiles {
-    edited = used.used_on(edited, tile) catch reason {
+    edited = play.limits.edited(edited, used, tile) catch reason {
       @refusal = reason
       continue
     }

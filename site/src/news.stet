@@ -20,6 +20,17 @@ pub fn advance(seconds: F64) {
   for pair in play.friendships {
     if not old_friends.has(pair) { celebrate(pair.0, pair.1) }
   }
+
+  if play.progress.is_complete() and not play.stamps.has(play.level) {
+    play.award_stamp()
+    toasts.show("You've earned the stamp for “{play.level.title}”", kind: :success)
+  }
+}
+
+pub fn clear() {
+  show.stop()
+  @letter = none
+  @recent_splashes = []
 }
 
 fn report(ending: Ending) {

@@ -1,7 +1,9 @@
 // The game that's being played.
 import ./rules/chart { Chart }
-import ./rules/maps
-import ./rules/ocean { Ending, Ocean }
+import ./rules/game { Game, limits_of }
+import ./rules/goal
+import ./rules/level { Level }
+import ./rules/ocean { Ending }
 import ./rules/town
 import ./rules/waters { Forecast, Waters }
 
@@ -11,36 +13,39 @@ pub table Pace | speed: F64 {
   fast         | 3.0
 }
 
-pub var ocean = Ocean(Waters(:single, maps.read(maps.open_sea)))
+pub var game = Game(:open_sea)
 pub var pace = Pace.normal
 
-// Undo doesn't turn this back, so new settlers never inherit the letters of those who've gone.
-var next_people: Size = 4
+// The levels whose goals have been met.
+pub var stamps: List<Level> = []
 
-pub live waters = @ocean.waters
+pub live level = @game.level
+pub live limits = limits_of(@level)
+pub live waters = @game.ocean.waters
 pub live chart = @waters.chart
-pub live ledger = @ocean.ledger
+pub live ledger = @game.ocean.ledger
 pub live towns = town.towns(@chart.villages, @ledger)
 pub live friendships = town.friendships(@towns)
 pub live forecasts = @waters.forecasts()
+pub live progress = @level.goal.progress(goal.routes_of(@forecasts), @ledger)
+
+pub fn begin(chosen: Level) { @game = Game(chosen) }
+
+pub fn award_stamp() { @stamps.push(@level) }
 
 pub fn toggle_pace(chosen: Pace) {
   @pace = if @pace == chosen { :normal } else { chosen }
 }
 
-pub fn advance(seconds: F64) -> List<Ending> { @ocean.advance(seconds) }
+pub fn advance(seconds: F64) -> List<Ending> { @game.ocean.advance(seconds) }
 
-pub fn reshape(edited: Chart) { @ocean.reshape(Waters(:single, edited)) }
+pub fn reshape(edited: Chart) { @game.reshape(edited) }
 
-pub fn settle() {
-  var settled = copy @chart
-  settled.settle(edit @next_people)
-  if settled != @chart { reshape(settled) }
-}
+pub fn settle() { @game.settle() }
 
 // Where the letters would go on another chart, once any settlers had come.
 pub fn forecasts_for(take edited: Chart) -> List<Forecast> {
-  var next_number = @next_people
+  var next_number = @game.next_people
   edited.settle(edit next_number)
-  Waters(:single, edited).forecasts()
+  Waters(@level.gyre, edited).forecasts()
 }

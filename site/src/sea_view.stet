@@ -37,7 +37,7 @@ fn animate(canvas: HTMLCanvasElement) {
     brush = pen.fresh(canvas, @pixels) else continue
     foam.paint(brush, play.waters.current)
     if editing.cursor is some(tile) { scene.cursor(brush, tile, editing.preview) }
-    scene.traffic(brush, play.ocean, play.forecasts, play.towns, @text_height)
+    scene.traffic(brush, play.game.ocean, play.forecasts, play.towns, @text_height)
     for splash in news.recent_splashes { splash.paint(brush) }
   }
 }

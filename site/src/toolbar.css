@@ -10,6 +10,9 @@
   gap: 0.35rem;
 }
 
+.controls { flex: auto; justify-content: end }
+.land-left { margin-block: auto; margin-inline-end: auto; font: bold 1.05rem var(--font-heading) }
+
 .tools button[aria-pressed="false"] { background: var(--paper); border-color: var(--rule) }
 
 button[aria-pressed="true"] {

@@ -46,6 +46,9 @@ pub view Toolbar() {
       </ToolButton>
     </div>
     <div class="controls">
+      if play.limits.land_left(play.chart) is some(left) {
+        <span class="land-left">"{left.with_noun("tile", "tiles")} left"</span>
+      }
       <IconButton runs={:undo} disabled={not editing.can_undo}>
         <Icon name={icons.undo_2}/>
       </IconButton>

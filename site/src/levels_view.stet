@@ -1,0 +1,93 @@
+// The row of stamps that picks a level, and the bar that says what the level asks for.
+import icons { Icon }
+import widgets/dialog
+import ./editing
+import ./news
+import ./play
+import ./rules/level { Level }
+import ./rules/people { Culture }
+import ./words
+
+fn visit(chosen: Level) {
+  if chosen != play.level { begin(chosen) }
+}
+
+fn begin(chosen: Level) {
+  editing.reset()
+  news.clear()
+  play.begin(chosen)
+}
+
+action start_over() {
+  skip if running
+
+  detail = "Your land, letters and pen pals on this sea will be washed away. You keep your stamps."
+  if await dialog.confirm(
+    "Start this sea over?",
+    detail: detail,
+    accept: "Wash it away",
+    is_destructive: true,
+  ) {
+    begin(play.level)
+  }
+}
+
+pub view Stamps() {
+  <nav class="stamps" aria-label="Seas">
+    for choice in Level.all {
+      is_earned = play.stamps.has(choice)
+      label = if is_earned { "{choice.title}, stamp earned" } else { "{choice.title}" }
+      <button
+        class="plain stamp"
+        class.earned={is_earned}
+        aria-label={label}
+        aria-pressed={choice == play.level}
+        data-tip={label}
+        on.click={visit(choice)}
+      >
+        <span class="face" style.color={Culture.all[Int(choice)].color}>
+          <Picture of={choice}/>
+          <small>
+            if choice is :open_sea { "Free" } else { "{Int(choice)}¢" }
+          </small>
+        </span>
+      </button>
+    }
+  </nav>
+}
+
+view Picture(of: Level) {
+  live icon = match of {
+    :open_sea => icons.tree_palm
+    :anybody_there => icons.telescope
+    :no_reply => icons.mailbox
+    :edge_of_the_world => icons.compass
+    :chain_letter => icons.link
+    :threes_company => icons.heart
+    :two_eyes => icons.infinity
+    :grand_tour => icons.crown
+  }
+
+  <Icon name={@icon}/>
+}
+
+pub view Briefing() {
+  live is_earned = play.stamps.has(play.level)
+  live next = Level.all.get(Int(play.level) + 1)
+
+  <div class="briefing">
+    <div class="brief">
+      <h2>{play.level.title}</h2>
+      <span class="badge progress" class.success={play.progress.is_complete()}>
+        "{play.progress.done} of {play.progress.needed} {play.level.goal.unit}"
+      </span>
+      <p>{words.brief(play.level)}</p>
+    </div>
+    if @is_earned and @next is some(next) {
+      <button class="primary small" on.click={visit(next)}>
+        "Next sea" <Icon name={icons.arrow_right}/>
+      </button>
+    }
+    <button class="ghost small" on.click={start_over()}>"Start over"</button>
+  </div>
+}

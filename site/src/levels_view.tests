@@ -1,0 +1,49 @@
+import test_tabs { BrowserTab, css, wait }
+import ./helpers { drag, is_water, open_sea, remark, tally }
+
+with test_tabs
+
+fn progress(tab: BrowserTab) -> Text { tab.texts(css(".progress")).join("") }
+
+test "a puzzle's stamp is earned when the letters arrive, and leads on to the next" {
+  set_time_limit(2m)
+  tab = open_sea()
+  tab.click("No Reply")
+  tab.click("Fast forward")
+  drag(tab, [(5, 9)])
+  expect tab.texts(css(".forecast")) == ["Letters wash up on Damson", "Letters wash up on Saffron"]
+  expect progress(tab) == "0 of 2 islands with a pen pal" and not tab.is_visible("Next sea")
+  wait(8s)
+  expect progress(tab) == "2 of 2 islands with a pen pal"
+    and tab.is_visible("No Reply, stamp earned")
+  tab.click("Next sea")
+  expect tab.texts(css(".brief h2")) == ["The Edge of the World"] and tab.count(css(".earned")) == 1
+  expect tab.is_disabled("Undo") and tab.is_visible("Waiting for the post")
+}
+
+test "a puzzle counts its land, and a stroke stops when that runs out" {
+  tab = open_sea()
+  expect tab.count(css(".land-left")) == 0
+  tab.click("No Reply")
+  expect tab.texts(css(".land-left")) == ["2 tiles left"]
+  drag(tab, [(10, 3), (13, 3)])
+  expect tab.texts(css(".land-left")) == ["0 tiles left"]
+  expect remark(tab) == "You're out of land. Dig some up to use it again."
+  expect not is_water(tab, 11, 3) and is_water(tab, 12, 3)
+  tab.click("Dig")
+  drag(tab, [(10, 3)])
+  tab.click("No Reply")
+  expect tab.texts(css(".land-left")) == ["1 tile left"]
+}
+
+test "starting over asks first" {
+  tab = open_sea()
+  drag(tab, [(8, 2)])
+  wait(1s)
+  tab.click("Start over")
+  tab.press("escape")
+  expect not is_water(tab, 8, 2) and tally(tab) == ["4", "4", "0", "0"]
+  tab.click("Start over")
+  tab.click("Wash it away")
+  expect is_water(tab, 8, 2) and tally(tab) == ["0", "0", "0", "0"] and tab.is_disabled("Undo")
+}
