@@ -1,5 +1,6 @@
 // The player's hand: the tool that it holds, where it points, and the stroke that it's making.
 import extra/undo
+import ./album
 import ./play
 import ./rules/chart { Chart, Refusal }
 import ./rules/grid { Direction, Point, Tile }
@@ -20,6 +21,7 @@ var history = undo.History<Chart>.new(max_steps: 200)
 
 pub live can_undo = @history.can_undo()
 pub live can_redo = @history.can_redo()
+pub live is_drawing = @stroke is not none
 pub live was_refused = @refusal is not none
 
 // The tracks as they'd be if the tool were used at the cursor.
@@ -76,6 +78,7 @@ fn finish_stroke() {
   if held.before == play.chart { return }
   play.settle()
   @history.record(held.before)
+  album.keep(play.game)
 }
 
 fn apply(used: Tool, tiles: [Tile]) {
@@ -108,5 +111,7 @@ fn travel(step: fn(edit Chart) -> Bool) {
   finish_stroke()
   @refusal = none
   var chart = copy play.chart
-  if step(edit chart) { play.reshape(chart) }
+  if not step(edit chart) { return }
+  play.reshape(chart)
+  album.keep(play.game)
 }

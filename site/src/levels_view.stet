@@ -1,22 +1,12 @@
 // The row of stamps that picks a level, and the bar that says what the level asks for.
 import icons { Icon }
 import widgets/dialog
-import ./editing
-import ./news
+import ./album
 import ./play
 import ./rules/level { Level }
 import ./rules/people { Culture }
+import ./session
 import ./words
-
-fn visit(chosen: Level) {
-  if chosen != play.level { begin(chosen) }
-}
-
-fn begin(chosen: Level) {
-  editing.reset()
-  news.clear()
-  play.begin(chosen)
-}
 
 action start_over() {
   skip if running
@@ -28,14 +18,14 @@ action start_over() {
     accept: "Wash it away",
     is_destructive: true,
   ) {
-    begin(play.level)
+    session.start_over()
   }
 }
 
 pub view Stamps() {
   <nav class="stamps" aria-label="Seas">
     for choice in Level.all {
-      is_earned = play.stamps.has(choice)
+      is_earned = album.stamps.has(choice)
       label = if is_earned { "{choice.title}, stamp earned" } else { "{choice.title}" }
       <button
         class="plain stamp"
@@ -43,7 +33,7 @@ pub view Stamps() {
         aria-label={label}
         aria-pressed={choice == play.level}
         data-tip={label}
-        on.click={visit(choice)}
+        on.click={session.visit(choice)}
       >
         <span class="face" style.color={Culture.all[Int(choice)].color}>
           <Picture of={choice}/>
@@ -72,7 +62,7 @@ view Picture(of: Level) {
 }
 
 pub view Briefing() {
-  live is_earned = play.stamps.has(play.level)
+  live is_earned = album.stamps.has(play.level)
   live next = Level.all.get(Int(play.level) + 1)
 
   <div class="briefing">
@@ -84,7 +74,7 @@ pub view Briefing() {
       <p>{words.brief(play.level)}</p>
     </div>
     if @is_earned and @next is some(next) {
-      <button class="primary small" on.click={visit(next)}>
+      <button class="primary small" on.click={session.visit(next)}>
         "Next sea" <Icon name={icons.arrow_right}/>
       </button>
     }

@@ -1,5 +1,6 @@
 // Runs the post, and makes an occasion of what happens: splashes, opened letters and new friends.
 import widgets/toasts
+import ./album
 import ./letters { Letter }
 import ./paint/splashes { Splash }
 import ./play
@@ -21,8 +22,8 @@ pub fn advance(seconds: F64) {
     if not old_friends.has(pair) { celebrate(pair.0, pair.1) }
   }
 
-  if play.progress.is_complete() and not play.stamps.has(play.level) {
-    play.award_stamp()
+  if play.progress.is_complete() and not album.stamps.has(play.level) {
+    album.add_stamp(play.level)
     toasts.show("You've earned the stamp for “{play.level.title}”", kind: :success)
   }
 }

@@ -1,8 +1,8 @@
 // The game that's being played.
+import ./album
 import ./rules/chart { Chart }
 import ./rules/game { Game, limits_of }
 import ./rules/goal
-import ./rules/level { Level }
 import ./rules/ocean { Ending }
 import ./rules/town
 import ./rules/waters { Forecast, Waters }
@@ -13,11 +13,8 @@ pub table Pace | speed: F64 {
   fast         | 3.0
 }
 
-pub var game = Game(:open_sea)
+pub var game = album.last_game()
 pub var pace = Pace.normal
-
-// The levels whose goals have been met.
-pub var stamps: List<Level> = []
 
 pub live level = @game.level
 pub live limits = limits_of(@level)
@@ -29,9 +26,7 @@ pub live friendships = town.friendships(@towns)
 pub live forecasts = @waters.forecasts()
 pub live progress = @level.goal.progress(goal.routes_of(@forecasts), @ledger)
 
-pub fn begin(chosen: Level) { @game = Game(chosen) }
-
-pub fn award_stamp() { @stamps.push(@level) }
+pub fn begin(take chosen: Game) { @game = chosen }
 
 pub fn toggle_pace(chosen: Pace) {
   @pace = if @pace == chosen { :normal } else { chosen }

@@ -1,5 +1,6 @@
 // The panel beside the sea, which accounts for the bottles and the friendships.
 import widgets/tabs
+import ./album
 import ./bottle_list { BottleList }
 import ./island_list { IslandList }
 import ./news
@@ -15,6 +16,9 @@ pub view PostOffice() {
   live tally = play.ledger.tally
 
   <aside aria-label="Post office">
+    if album.has_failed {
+      <p class="alert warning" role="alert">"This browser isn't saving your seas."</p>
+    }
     <dl class="tally">
       <div><dt>"Launched"</dt><dd>{play.ledger.entries.size.with_commas()}</dd></div>
       <div><dt>"Afloat"</dt><dd>{@tally.afloat.with_commas()}</dd></div>

@@ -31,7 +31,7 @@ pub fn Limits.edited(self, chart: Chart, tool: Tool, tile: Tile) -> Chart {
     }
   }
 
-  changed = tool.used_on(chart, tile)
+  changed = tool.used_on(copy chart, tile)
   if @land_left(changed) is some(spare) and spare < 0 { fail Refusal.out_of_land }
   changed
 }

@@ -1,4 +1,5 @@
 // The sea is a grid of square tiles. Distances are in tiles, and y points south.
+import json { Json }
 
 pub const columns = 24
 pub const rows = 16
@@ -53,6 +54,8 @@ pub table Direction | x: Int | y: Int {
   south             | 0      | 1
   west              | -1     | 0
 }
+
+pub Direction is Json
 
 pub fn Direction.turned(self) -> Direction { Direction.all[(Int(self) + 1) % Direction.all.size] }
 

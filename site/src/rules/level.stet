@@ -1,4 +1,5 @@
 // The open sea, where anything goes, and the puzzles, which allow just a few tiles of land.
+import json { Json }
 import ./chart { Chart }
 import ./goal { Goal }
 import ./gyre { Gyre }
@@ -14,6 +15,8 @@ pub table Level     | title: Str              | gyre: Gyre | goal: Goal    | all
   two_eyes          | "Two Eyes"              | :twin      | :a_pal_each   | 3
   grand_tour        | "The Grand Tour"        | :twin      | :chain_letter | 3
 }
+
+pub Level is Json
 
 // The levels number their villages from different places, so that the player meets new ones.
 pub fn Level.first_chart(self) -> Chart {

@@ -1,6 +1,6 @@
 // The post in motion: villages launch bottles, which drift until they wash up or go over the edge.
 import ./grid { Point }
-import ./ledger { Entry, Ledger }
+import ./ledger { Entry, Fate, Ledger }
 import ./people { People }
 import ./track { Track, stays_off }
 import ./waters { Forecast, Waters }
@@ -63,6 +63,15 @@ pub fn Ocean.launch(edit self, sender: People, point: Point) -> Int {
   number = @ledger.launch(sender)
   @bottles[number] = Bottle { track: way, set_off_at: @seconds }
   number
+}
+
+// Lists a bottle whose journey ended on an earlier visit.
+pub fn Ocean.recall(edit self, sender: People, fate: Fate) {
+  require fate is not :afloat
+  claim @ledger.entries == old @ledger.entries + [Entry { from: sender, fate }]
+
+  number = @ledger.launch(sender)
+  @ledger.record(number, fate)
 }
 
 pub fn Ocean.advance(edit self, seconds: F64) -> List<Ending> {

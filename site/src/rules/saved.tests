@@ -1,0 +1,29 @@
+import ./helpers { at }
+
+test "a saved game comes back with the same chart and ledger, and its bottles where they were" {
+  var game = Game(Level.all[each(0..Level.all.size)])
+  for _ in 0..23 { _ = game.ocean.advance(1.0) }
+  back = json.decode<SavedGame>(json.encode(SavedGame(game))).restored(game.level)
+  expect back.ocean.waters == game.ocean.waters and back.next_people == game.next_people
+  expect back.ocean.ledger == game.ocean.ledger
+  for number, bottle in game.ocean.bottles {
+    expect back.ocean.bottles.get(number)?.point_at(0.0) == bottle.point_at(23.0)
+    expect back.ocean.bottles.get(number)?.track.fate == bottle.track.fate
+  }
+}
+
+test "what couldn't have been built is left out of a save" {
+  saved = json.decode<SavedGame>(`
+    {"land": [[0, 0], [4, 4], [8, 8]],
+    "villages": [
+      {"people": 0, "x": 4, "y": 4, "facing": "east"},
+      {"people": 0, "x": 8, "y": 8, "facing": "east"},
+      {"people": 1, "x": 4, "y": 4, "facing": "east"},
+      {"people": 2, "x": 6, "y": 6, "facing": "east"}
+    ],
+    "bottles": [{"afloat": [0, 1e300, -5]}],
+    "next_people": 3}
+    `)
+  expect saved.chart().land.tiles() == [at(4, 4), at(8, 8)] and saved.chart().villages.size == 1
+  expect saved.restored(:open_sea).ocean.ledger.tally.afloat == 1
+}

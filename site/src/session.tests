@@ -1,0 +1,75 @@
+import test_tabs { css, open_blank_tab, wait }
+import ./helpers { drag, is_water, open_sea, tally }
+
+with test_tabs
+
+test "a reload keeps the land, the ledger and the pen pals" {
+  set_time_limit(2m)
+  tab = open_sea()
+  wait(15s)
+  expect tally(tab) == ["11", "5", "3", "3"]
+  tab.reload()
+  expect tally(tab) == ["11", "5", "3", "3"] and tab.count(css(".pen-pal")) == 2
+  drag(tab, [(8, 2)])
+  drag(tab, [(10, 2)])
+  tab.click("Undo")
+  tab.reload()
+  wait(500ms)
+  expect not is_water(tab, 8, 2) and is_water(tab, 10, 2)
+}
+
+test "each level waits as it was left, and the last one is opened again" {
+  tab = open_sea()
+  drag(tab, [(8, 2)])
+  wait(1s)
+  tab.click("No Reply")
+  tab.reload()
+  wait(500ms)
+  expect tab.texts(css(".brief h2")) == ["No Reply"] and is_water(tab, 8, 2)
+  tab.click("The Open Sea")
+  expect not is_water(tab, 8, 2) and tally(tab) == ["4", "4", "0", "0"]
+}
+
+test "two tabs that run at once keep each other's land" {
+  set_time_limit(2m)
+  (first, second) = (open_sea(), open_sea())
+  drag(first, [(8, 2)])
+  wait(4s)
+  drag(second, [(10, 2)])
+  wait(4s)
+  for tab in [first, second] { expect not is_water(tab, 8, 2) and not is_water(tab, 10, 2) }
+  expect first.is_disabled("Undo") and second.is_enabled("Undo")
+}
+
+test "a hidden tab catches up with the letters of one that's running" {
+  set_time_limit(2m)
+  hidden = open_sea()
+  hidden.hide()
+  running = open_sea()
+  wait(15s)
+  running.close()
+  hidden.show()
+  expect hidden.count(css(".pen-pal")) == 2
+}
+
+test "a save that can't be read gives a new sea" {
+  tab = open_blank_tab()
+  tab.store(:local, "post-by-ocean-current", `{"games": 7}`)
+  tab.visit("/")
+  expect tab.count(css(".island")) == 4
+}
+
+test "with no room to save, the page says so, and a stamp is still earned just once" {
+  set_time_limit(2m)
+  tab = open_sea()
+  tab.set_storage_full(true)
+  tab.click("No Reply")
+  tab.click("Fast forward")
+  drag(tab, [(5, 9)])
+  wait(14s)
+  expect tab.is_visible("This browser isn't saving your seas.")
+  expect tab.is_visible("No Reply, stamp earned") and tab.count(css(".toast")) == 0
+  tab.click("Next sea")
+  tab.click("No Reply, stamp earned")
+  expect not is_water(tab, 5, 9)
+}
