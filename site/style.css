@@ -43,8 +43,23 @@ body {
 }
 
 .masthead h1 { margin: 0; font-size: 1.9rem; font-style: italic; line-height: 1.1 }
-.masthead p { margin: 0 }
+.masthead hgroup p { margin: 0 }
+.masthead .help { margin-inline-end: auto }
+
+h2 { font-family: var(--font-heading) }
+
+/* News appears between the title and the stamps, where it covers nothing. */
+.toasts { --toasts-inset: 1rem 0 auto 0; margin-inline: auto }
+.toast { background: var(--paper); font: italic bold 1rem var(--font-heading) }
 
 @media (width < 60rem) {
   .page { grid-template-columns: minmax(0, 1fr); padding-inline: 0.6rem }
+  .toasts { --toasts-inset: auto 0 1rem 0 }
+}
+
+@media (width < 40rem) {
+  .masthead { column-gap: 0 }
+  .masthead h1 { font-size: 1.15rem }
+  .masthead hgroup p { display: none }
+  .masthead .help { margin: 0; padding-inline: 0.2rem }
 }

@@ -3,6 +3,7 @@ import widgets/dialog
 import widgets/shortcuts
 import widgets/toasts
 import widgets/tooltips
+import ./help { Help }
 import ./levels_view { Briefing, Stamps }
 import ./post_office { PostOffice }
 import ./sea_view { Sea }
@@ -20,6 +21,7 @@ view Page() {
         <h1>"Post by Ocean Current"</h1>
         <p>"The islanders have no boats, but they love to write."</p>
       </hgroup>
+      <Help/>
       <Stamps/>
     </header>
     <main>

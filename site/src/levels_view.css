@@ -1,8 +1,18 @@
-.stamps { display: flex; gap: clamp(0.15rem, 1vw, 0.45rem); filter: drop-shadow(0 1px 1px rgb(34 56 74 / 0.4)) }
+.stamps { display: flex; gap: clamp(0.15rem, 1vw, 0.45rem); max-width: 100% }
+
+.caption {
+  align-self: center;
+  width: 6rem;
+  margin-inline-end: 0.4rem;
+  font: italic 0.9rem/1.15 var(--font-heading);
+  text-align: end;
+}
 
 /* A row of holes along each edge makes the perforations. */
 .stamp {
+  flex: 0 1 auto;
   width: 42px;
+  min-width: 0;
   height: 54px;
   padding: 5px;
   border: 0;
@@ -10,6 +20,7 @@
   background:
     linear-gradient(white, white) center / calc(100% - 6px) calc(100% - 6px) no-repeat,
     radial-gradient(circle, transparent 1.6px, white 2.1px) -3px -3px / 6px 6px;
+  filter: drop-shadow(0 1px 1px rgb(34 56 74 / 0.4));
   transition: scale 0.15s, rotate 0.15s;
 }
 

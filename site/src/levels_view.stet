@@ -24,6 +24,7 @@ action start_over() {
 
 pub view Stamps() {
   <nav class="stamps" aria-label="Seas">
+    <span class="caption wide-only">"Pick a sea, and earn its stamp"</span>
     for choice in Level.all {
       is_earned = album.stamps.has(choice)
       label = if is_earned { "{choice.title}, stamp earned" } else { "{choice.title}" }

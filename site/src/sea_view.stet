@@ -7,6 +7,7 @@ import ./paint/ripples { Ripples }
 import ./paint/scene
 import ./play
 import ./rules/grid { Point }
+import ./words
 
 // A hidden tab gets no frames, so a long gap counts as a short one.
 const longest_frame_seconds = 0.25
@@ -95,5 +96,11 @@ pub view Sea() {
     <canvas id="scenery" aria-hidden="true" on.mount={@scenery = element}></canvas>
     <canvas id="traffic" aria-hidden="true" on.mount={await animate(element)}></canvas>
   </div>
-  <p class="remark" class.refused={editing.was_refused} role="status">{editing.remark}</p>
+  <p class="remark" class.refused={editing.was_refused} role="status">
+    if editing.remark.is_empty() {
+      <span class="muted">{words.hint(editing.tool)}</span>
+    } else {
+      {editing.remark}
+    }
+  </p>
 }

@@ -1,6 +1,7 @@
 // The sentences that tell the player what's happening.
 import ./rules/ledger { Fate }
 import ./rules/level { Level }
+import ./rules/tools { Tool }
 import ./rules/town { Contact }
 import ./rules/waters { Forecast }
 
@@ -56,4 +57,10 @@ pub table brief(level: Level) -> Str {
   :threes_company    => "Make all three pen pals with each other. A letter that has arrived still counts when you move your rocks."
   :two_eyes          => "This sea turns round two eyes. Land that you add to an island reaches out into other currents."
   :grand_tour        => "Four islands, two eyes and three tiles. Send one chain of letters all the way round."
+}
+
+pub table hint(tool: Tool) -> Str {
+  :raise      => "A lone rock steers the current. Four tiles together draw settlers."
+  :dig        => "Click or drag over land to give it back to the sea."
+  :turn_beach => "Click an island to move its beach to the next side."
 }

@@ -12,7 +12,7 @@ pub fn track(pen: Pen, forecast: Forecast, seconds: F64) {
   trace_track(pen, forecast)
   pen.set_line_dash([0.001, 0.36])
   pen.line_dash_offset = -seconds * 0.5
-  stroke(pen, "rgb(255 250 240 / 0.75)", 0.17)
+  stroke(pen, "rgb(255 250 240 / 0.85)", 0.185)
   stroke(pen, color, 0.125)
   pen.set_line_dash(List<F64>())
   track_end(pen, forecast)
