@@ -47,6 +47,7 @@ body {
 .masthead .help { margin-inline-end: auto }
 
 h2 { font-family: var(--font-heading) }
+dialog { background: var(--paper); color: var(--ink) }
 
 /* News appears between the title and the stamps, where it covers nothing. */
 .toasts { --toasts-inset: 1rem 0 auto 0; margin-inline: auto }

@@ -13,6 +13,7 @@ pub view Help() {
   if @is_open {
     <dialog.Dialog aria-labelledby="help-title" on.close={@is_open = false}>
       <h2 id="help-title">"How the post works"</h2>
+      <p>"The sea goes round and round, and the islanders trust it with their letters."</p>
       <p>
         <b>"Land bends the current. "</b>
         "Point at the sea, and thin lines show how the tracks would move. Pale water is fast."

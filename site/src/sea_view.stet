@@ -76,6 +76,7 @@ pub view Sea() {
 
     brush = pen.fresh(@scenery else return, @pixels) else return
     scene.scenery(brush, play.waters, play.towns)
+    scene.pegs(brush, play.limits.spent_tiles(play.chart))
   }
 
   <div
@@ -98,7 +99,7 @@ pub view Sea() {
   </div>
   <p class="remark" class.refused={editing.was_refused} role="status">
     if editing.remark.is_empty() {
-      <span class="muted">{words.hint(editing.tool)}</span>
+      <span class="muted">{words.hint(editing.tool, play.limits.allows_settlers())}</span>
     } else {
       {editing.remark}
     }

@@ -59,8 +59,10 @@ pub table brief(level: Level) -> Str {
   :grand_tour        => "Four islands, two eyes and three tiles. Send one chain of letters all the way round."
 }
 
-pub table hint(tool: Tool) -> Str {
-  :raise      => "A lone rock steers the current. Four tiles together draw settlers."
-  :dig        => "Click or drag over land to give it back to the sea."
-  :turn_beach => "Click an island to move its beach to the next side."
+pub table hint(tool: Tool, allows_settlers: Bool) -> Str {
+  :raise      | true  => "A lone rock steers the current. Four tiles together draw settlers."
+  :raise      | false => "A rock beside a track pushes it away. A tile on a coast reaches out to catch it."
+  :dig        | _     => "Click or drag over land to give it back to the sea."
+  :turn_beach | true  => "Click an island to move its beach to the next side."
+  :turn_beach | false => "These villages like their beaches where they are. Move the current instead."
 }

@@ -15,6 +15,18 @@ pub fn scenery(pen: Pen, waters: Waters, settled: [Town]) {
   for town in settled { towns.buildings(pen, waters.chart, town) }
 }
 
+// Land that's added to an island looks like the rest of it, so a puzzle pegs out the player's
+// tiles.
+pub fn pegs(pen: Pen, tiles: [Tile]) {
+  pen.set_line_dash([0.1, 0.12])
+  for tile in tiles {
+    slab(pen, "transparent", F64(tile.x), F64(tile.y), 1.0, 1.0, radius: 0.25)
+    stroke(pen, paper, 0.04)
+  }
+
+  pen.set_line_dash(List<F64>())
+}
+
 pub fn traffic(pen: Pen, ocean: Ocean, forecasts: [Forecast], settled: [Town], text_height: F64) {
   for forecast in forecasts { post.track(pen, forecast, ocean.seconds) }
   for town in settled { towns.flags(pen, town, ocean.seconds) }

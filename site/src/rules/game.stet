@@ -1,5 +1,5 @@
 // One level being played: its ocean, and what the player is allowed to do to it.
-import ./chart { Chart, Refusal }
+import ./chart { Chart, Refusal, tiles_to_settle }
 import ./grid { Tile }
 import ./level { Level }
 import ./ocean { Ocean }
@@ -17,6 +17,14 @@ pub fn limits_of(level: Level) -> Limits {
 pub fn Limits.land_left(self, chart: Chart) -> Int? {
   (try @allowance) + @given.land.tiles().size - chart.land.tiles().size
 }
+
+// The tiles that the player has spent in a puzzle, and can dig up to use again.
+pub fn Limits.spent_tiles(self, chart: Chart) -> List<Tile> {
+  if @allowance is none { return [] }
+  chart.land.tiles().filter(tile => not @given.land.has(tile))
+}
+
+pub fn Limits.allows_settlers(self) -> Bool { (@allowance else return true) >= tiles_to_settle }
 
 // The chart as it would be after the tool was used. It fails with a Refusal.
 pub fn Limits.edited(self, chart: Chart, tool: Tool, tile: Tile) -> Chart {

@@ -54,6 +54,7 @@ test "a puzzle keeps what it began with, and gives back land that's dug up" {
   expect game.use(:raise, [at(14, 3)]) fails Refusal.out_of_land
   game.use(:dig, [at(10, 3)])
   expect game.use(:raise, [at(14, 3)]) succeeds
+  expect limits_of(:no_reply).spent_tiles(game.ocean.waters.chart) == [at(12, 3), at(14, 3)]
 }
 
 // These are in and around Limone and Iris Cay, where edits are likeliest to collide.
