@@ -51,6 +51,20 @@ test "pointing says what a click would do, and the click does it" {
   expect has_dots(tab, :amber, 4.5, 9.5) and not has_dots(tab, :amber, 10.9, 3.3)
 }
 
+test "pointing draws where a track would go, until the pointer leaves" {
+  tab = open_sea()
+  tab.click("Move beach")
+
+  // Iris Cay's next beach launches from here.
+  (x, y) = (13.5, 10.5)
+  helpers.point_at(tab, 11, 10)
+  wait(300ms)
+  expect helpers.color_at(tab, "#traffic", x, y).a > 150
+  tab.hover("Dig")
+  wait(300ms)
+  expect helpers.color_at(tab, "#traffic", x, y).a < 100
+}
+
 test "Undo in the middle of a stroke ends it, and takes it back" {
   tab = open_sea()
   helpers.point_at(tab, 8, 2)

@@ -1,5 +1,6 @@
-import test_tabs { wait }
+import test_tabs { BrowserTab, TestColor, wait }
 import ./helpers { color_at, culture_of, has_dots, open_sea, is_water, roof_at }
+import ./rules/people { Culture }
 
 with test_tabs
 
@@ -35,4 +36,48 @@ test "roofs are borrowed once a letter has arrived each way, and not before" {
   wait(1s)
   expect roof_at(tab, 16, 4) == :amber and roof_at(tab, 4, 5) == :coral
   expect roof_at(tab, 17, 4) == :coral and roof_at(tab, 10, 9) == :violet
+}
+
+test "trees are borrowed after two letters, and a flag after three" {
+  set_time_limit(2m)
+  tab = open_sea()
+  lemon_leaves = TestColor { r: 0x35, g: 0x80, b: 0x3f, a: 255 }
+  expect not tree_colors(tab, 16, 4).has(lemon_leaves) and lowest_flag(tab, 16, 5) == :coral
+
+  // Coralie reads Limone's second letter at 12.2 seconds and its third at 17.2.
+  wait(16s)
+  expect tree_colors(tab, 16, 4).has(lemon_leaves) and lowest_flag(tab, 16, 5) == :coral
+  expect tree_colors(tab, 4, 5).has(lemon_leaves)
+  wait(2s)
+  expect lowest_flag(tab, 16, 5) == :amber and lowest_flag(tab, 4, 6) == :amber
+  expect not tree_colors(tab, 4, 5).has(lemon_leaves)
+}
+
+// A tree stands on one side of its tile or the other, and has fruit among its leaves.
+fn tree_colors(tab: BrowserTab, x: Int, y: Int) -> List<TestColor> {
+  [0.3, 0.7].flat_map(across => {
+    [0.14, 0.18, 0.22].map(down => color_at(tab, "#scenery", F64(x) + across, F64(y) + down))
+  })
+}
+
+fn lowest_flag(tab: BrowserTab, x: Int, y: Int) -> Culture? {
+  culture_of(color_at(tab, "#traffic", F64(x) + 0.23, F64(y) - 0.075))
+}
+
+test "a bottle is painted where it has got to" {
+  tab = open_sea()
+
+  // Three seconds out, Limone's first bottle is at (10.94, 3.31), heading east.
+  wait(2s)
+  expect not shows_glass(tab, 10.94, 3.31)
+  wait(1500ms)
+  expect shows_glass(tab, 10.94, 3.31)
+}
+
+// This looks a frame's travel either way.
+fn shows_glass(tab: BrowserTab, x: F64, y: F64) -> Bool {
+  glass = TestColor { r: 0xbd, g: 0xf2, b: 0xe0, a: 255 }
+  List.filled_by(25, i => x - 0.72 + 0.06 * F64(i)).any(across => {
+    [-0.05, 0.05].any(down => color_at(tab, "#traffic", across, y + down) == glass)
+  })
 }
