@@ -64,7 +64,8 @@ fn lowest_flag(tab: BrowserTab, x: Int, y: Int) -> Culture? {
   culture_of(color_at(tab, "#traffic", F64(x) + 0.23, F64(y) - 0.075))
 }
 
-test "a bottle is painted where it has got to" {
+test "a bottle is painted where it has got to, in its sender's color" {
+  set_time_limit(2m)
   tab = open_sea()
 
   // Three seconds out, Limone's first bottle is at (10.94, 3.31), heading east.
@@ -72,12 +73,16 @@ test "a bottle is painted where it has got to" {
   expect not shows_glass(tab, 10.94, 3.31)
   wait(1500ms)
   expect shows_glass(tab, 10.94, 3.31)
+  expect colors_near(tab, 10.94, 3.31).filter_map(culture_of).all(culture => culture is :amber)
+}
+
+fn shows_glass(tab: BrowserTab, x: F64, y: F64) -> Bool {
+  colors_near(tab, x, y).has(TestColor { r: 0xbd, g: 0xf2, b: 0xe0, a: 255 })
 }
 
 // This looks a frame's travel either way.
-fn shows_glass(tab: BrowserTab, x: F64, y: F64) -> Bool {
-  glass = TestColor { r: 0xbd, g: 0xf2, b: 0xe0, a: 255 }
-  List.filled_by(25, i => x - 0.72 + 0.06 * F64(i)).any(across => {
-    [-0.05, 0.05].any(down => color_at(tab, "#traffic", across, y + down) == glass)
+fn colors_near(tab: BrowserTab, x: F64, y: F64) -> List<TestColor> {
+  [-0.05, 0.05].flat_map(down => {
+    List.filled_by(25, i => color_at(tab, "#traffic", x - 0.72 + 0.06 * F64(i), y + down))
   })
 }

@@ -57,6 +57,16 @@ test "a puzzle keeps what it began with, and gives back land that's dug up" {
   expect limits_of(:no_reply).spent_tiles(game.ocean.waters.chart) == [at(12, 3), at(14, 3)]
 }
 
+test "settlers who come after an Undo are new people" {
+  var game = Game(:anybody_there)
+  game.use(:raise, block(18, 7, 2, 2))
+  game.wait_for_post()
+  expect game.is_won()
+  game.reshape(game.level.first_chart())
+  game.use(:raise, block(18, 7, 2, 2))
+  expect not game.is_won()
+}
+
 // These are in and around Limone and Iris Cay, where edits are likeliest to collide.
 type NearColumn = Int where 3 <= it <= 12
 type NearRow = Int where 5 <= it <= 10

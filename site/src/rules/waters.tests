@@ -9,6 +9,18 @@ test "islands on one current reach each other, unless a beach faces away from it
   expect fates(neighbors(:east, :south)) == [:afloat, :delivered(coralie)]
 }
 
+test "a bottle washes up as soon as it's within 0.3 of a tile of another village's coast" {
+  waypoints = Waters(:single, neighbors(:north, :south)).forecasts()[0].track.waypoints
+
+  // Limone's island is a square of two tiles, whose middle is at (18, 8).
+  gaps = waypoints.map(waypoint => {
+    (x, y) = ((waypoint.point.x - 18.0).abs(), (waypoint.point.y - 8.0).abs())
+    max(x - 1.0, 0.0).hypot(max(y - 1.0, 0.0))
+  })
+
+  expect gaps.find_where(gap => gap < 0.3) == gaps.size - 1
+}
+
 test "a bare island catches nothing" {
   var chart = neighbors(:north, :south)
   chart.villages.truncate(1)
