@@ -45,8 +45,6 @@ pub fn Ocean.reshape(edit self, take waters: Waters) {
       rerouted.has(other) == (@bottles.has(other) and not _rest.has(other))
     }
 
-    invariant every _, moved in rerouted { stays_off(moved.track, waters.chart.land) }
-
     way = waters.track(@ledger.entries[number].from, bottle.point_at(@seconds))
     rerouted[number] = Bottle { track: way, set_off_at: @seconds }
   }

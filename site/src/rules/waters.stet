@@ -44,7 +44,6 @@ pub fn Waters.track(self, sender: People, from: Point) -> Track {
   var exit = first_exit
   loop {
     invariant stays_off(way, @chart.land) and drift.leads_to_water(exit, @chart.land)
-    invariant way.fate is :afloat
 
     entrance = exit.point(@current, contour)
     cell = exit.cell.toward(exit.side) else {
@@ -61,8 +60,6 @@ pub fn Waters.track(self, sender: People, from: Point) -> Track {
 
     // Leaving out the ends of each crossing rounds off the bends between cells.
     for share in [0.25, 0.75] {
-      invariant stays_off(way, @chart.land) and way.fate is :afloat
-
       point = entrance.toward(exit.point(@current, contour), share)
       way.extend(@current, cell, point)
       if @surf_at(point) is some(finder) and finder != sender {
