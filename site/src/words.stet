@@ -52,7 +52,7 @@ pub table brief(level: Level) -> Str {
   :open_sea          => "Click or drag to raise land, and bend the dotted tracks until every island has a pen pal."
   :anybody_there     => "Coralie has nobody to write to. Raise an island of four tiles on its track, and settlers will come."
   :no_reply          => "Damson gets every letter, but its answers drift right past Saffron. One rock could change that."
-  :edge_of_the_world => "Everything that Emberly writes goes over the edge. Turn the current before they give up."
+  :edge_of_the_world => "Everything that Emberly writes goes over the edge. Bend the current inward, so that it reaches Verdita."
   :chain_letter      => "Make one loop of tracks, so that letters go from each island to the next and back to the first."
   :threes_company    => "Make all three pen pals with each other. A letter that has arrived still counts when you move your rocks."
   :two_eyes          => "This sea turns round two eyes. Land that you add to an island reaches out into other currents."

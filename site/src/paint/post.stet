@@ -15,7 +15,6 @@ pub fn track(pen: Pen, forecast: Forecast, seconds: F64) {
   stroke(pen, "rgb(255 250 240 / 0.85)", 0.185)
   stroke(pen, color, 0.125)
   pen.set_line_dash(List<F64>())
-  track_end(pen, forecast)
 }
 
 // A thin line shows where a track would move to.
@@ -34,7 +33,7 @@ fn trace_track(pen: Pen, forecast: Forecast) {
 }
 
 // An envelope marks where a letter would wash up, and a cross where it would be lost.
-fn track_end(pen: Pen, forecast: Forecast) {
+pub fn track_end(pen: Pen, forecast: Forecast) {
   if forecast.track.fate is :afloat { return }
   color = forecast.village.people.culture().color
   placed(pen, forecast.track.end().point.kept_inside(0.3, 0.3), 1.0, () => {

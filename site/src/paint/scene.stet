@@ -31,6 +31,7 @@ pub fn traffic(pen: Pen, ocean: Ocean, forecasts: [Forecast], settled: [Town], t
   for forecast in forecasts { post.track(pen, forecast, ocean.seconds) }
   for town in settled { towns.flags(pen, town, ocean.seconds) }
   for town in settled { towns.name(pen, ocean.waters.chart, town, text_height) }
+  for forecast in forecasts { post.track_end(pen, forecast) }
   for number, bottle in ocean.bottles {
     post.bottle(pen, bottle, ocean.ledger.entries[number].from.culture(), ocean.seconds)
   }

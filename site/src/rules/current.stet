@@ -38,6 +38,7 @@ pub fn Current.new(gyre: Gyre, take land: Land) -> Current {
       mesh.corner_is_on_island(land, cell, cell.northwest())
       mesh.corner_is_on_island(land, cell, cell.northeast())
       mesh.corner_is_on_island(land, cell, cell.southwest())
+
       // With this fourth corner, the whole cell has one anchor and so one height.
       mesh.corner_is_on_island(land, cell, cell.southeast())
     }
