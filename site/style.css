@@ -49,13 +49,10 @@ body {
 h2 { font-family: var(--font-heading) }
 dialog { background: var(--paper); color: var(--ink) }
 
-/* News appears between the title and the stamps, where it covers nothing. */
-.toasts { --toasts-inset: 1rem 0 auto 0; margin-inline: auto }
 .toast { background: var(--paper); font: italic bold 1rem var(--font-heading) }
 
 @media (width < 60rem) {
   .page { grid-template-columns: minmax(0, 1fr); padding-inline: 0.6rem }
-  .toasts { --toasts-inset: auto 0 1rem 0 }
 }
 
 @media (width < 40rem) {

@@ -13,7 +13,9 @@ test "a puzzle's stamp is earned when the letters arrive, and leads on to the ne
   drag(tab, [(5, 9)])
   expect tab.texts(css(".forecast")) == ["Letters wash up on Damson", "Letters wash up on Saffron"]
   expect progress(tab) == "0 of 2 islands with a pen pal" and not tab.is_visible("Next sea")
-  wait(8s)
+  expect test_tabs.becomes_true(8s, () => tab.is_visible("Next sea"))
+  button = tab.bounding_box("Next sea")
+  expect not tab.bounding_boxes(css(".toast")).any(toast => toast.overlaps(button))
   expect progress(tab) == "2 of 2 islands with a pen pal"
     and tab.is_visible("No Reply, stamp earned")
   tab.click("Next sea")

@@ -63,14 +63,14 @@ pub fn flags(pen: Pen, town: Town, seconds: F64) {
 // `text_height` is in tiles. The font is set large and scaled down, since tiny fonts are rounded.
 pub fn name(pen: Pen, chart: Chart, town: Town, text_height: F64) {
   village = town.village
-  side = if village.facing is :south { 1.45 } else { 0.95 }
   south_end = chart.beach(Village { ..village, facing: :south })
   pen.font = "italic bold 20px Georgia, serif"
   pen.text_align = :center
   pen.text_baseline = :middle
   (scale, width) = (text_height / 20.0, pen.measure_text(village.people.name()).width + 20.0)
 
-  at = spot(south_end, 0.0, side).kept_inside(width * scale / 2.0, text_height)
+  // It's far enough out to clear a jetty, or the envelope at the end of a track.
+  at = spot(south_end, 0.0, 1.3).kept_inside(width * scale / 2.0, text_height)
   placed(pen, at, scale, () => {
     slab(pen, "rgb(16 48 72 / 0.6)", -width / 2.0, -14.0, width, 27.0, radius: 13.0)
     pen.fill_style = paper
