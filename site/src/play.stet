@@ -32,7 +32,7 @@ pub fn toggle_pace(chosen: Pace) {
   @pace = if @pace == chosen { :normal } else { chosen }
 }
 
-pub fn advance(seconds: F64) -> List<Ending> { @game.ocean.advance(seconds) }
+pub fn advance(seconds: F64) -> List<Ending> { @game.advance(seconds) }
 
 pub fn reshape(edited: Chart) { @game.reshape(edited) }
 

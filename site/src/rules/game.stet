@@ -1,8 +1,9 @@
 // One level being played: its ocean, and what the player is allowed to do to it.
 import ./chart { Chart, Refusal, tiles_to_settle }
 import ./grid { Tile }
+import ./ledger { carries_on }
 import ./level { Level }
-import ./ocean { Ocean }
+import ./ocean { Ending, Ocean, has_drifted }
 import ./tools { Tool }
 import ./waters { Waters }
 
@@ -46,7 +47,15 @@ pub fn Limits.edited(self, chart: Chart, tool: Tool, tile: Tile) -> Chart {
 
 // Undo doesn't turn `next_people` back, so new settlers never inherit the letters of those who've
 // gone.
-pub data Game { level: Level, ocean: Ocean, next_people: Size }
+pub type Game {
+  pub readonly level: Level,
+  pub readonly ocean: Ocean,
+  pub readonly next_people: Size,
+}
+  // The page can change a game only through its methods, so this covers all that it does to one.
+  claim every method {
+    carries_on((old self).ocean.ledger.entries, @ocean.ledger.entries)
+  }
 
 pub fn Game.new(level: Level) -> Game {
   chart = level.first_chart()
@@ -54,9 +63,25 @@ pub fn Game.new(level: Level) -> Game {
   Game { level, ocean: Ocean(Waters(level.gyre, chart)), next_people }
 }
 
-pub fn Game.reshape(edit self, chart: Chart) { @ocean.reshape(Waters(@level.gyre, chart)) }
+pub fn Game.resumed(level: Level, take ocean: Ocean, next_people: Size) -> Game {
+  Game { level, ocean, next_people }
+}
+
+pub fn Game.advance(edit self, seconds: F64) -> List<Ending> {
+  claim has_drifted(old @ocean, @ocean, seconds)
+
+  @ocean.advance(seconds)
+}
+
+pub fn Game.reshape(edit self, chart: Chart) {
+  claim identical(@ocean.ledger, old @ocean.ledger) and @ocean.waters.chart == chart
+
+  @ocean.reshape(Waters(@level.gyre, chart))
+}
 
 pub fn Game.settle(edit self) {
+  claim identical(@ocean.ledger, old @ocean.ledger)
+
   var chart = copy @ocean.waters.chart
   chart.settle(edit @next_people)
   if chart != @ocean.waters.chart { @reshape(chart) }

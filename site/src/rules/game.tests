@@ -10,7 +10,7 @@ fn Game.use(edit self, tool: Tool, tiles: [Tile]) {
 }
 
 fn Game.wait_for_post(edit self) {
-  for _ in 0..8 { _ = @ocean.advance(5.0) }
+  for _ in 0..8 { _ = @advance(5.0) }
 }
 
 fn Game.is_won(self) -> Bool {
@@ -78,7 +78,7 @@ test "however the land is edited, villages keep to their own islands and bottles
   var game = Game(:open_sea)
   for stroke in strokes {
     game.use(stroke.0, block(stroke.1, stroke.2, 2, 2)) catch Refusal(_) { continue }
-    _ = game.ocean.advance(1.3)
+    _ = game.advance(1.3)
     chart = game.ocean.waters.chart
     for village in chart.villages {
       expect chart.villages.count(other => chart.land.joins(village.home, other.home)) == 1

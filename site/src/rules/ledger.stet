@@ -20,6 +20,14 @@ pub type Ledger {
   claim every route: (People, People) {
     (@arrivals.get(route) else 0) == count_arrivals(@entries, route.0, route.1)
   }
+  claim every method { carries_on((old self).entries, @entries) }
+
+// No bottle has dropped out, moved or changed its sender, and none has met a second fate.
+pub spec fn carries_on(before: [Entry], after: [Entry]) -> Bool {
+  before.size <= after.size and every i, was in before {
+    after[i].from == was.from and (was.fate is :afloat or after[i].fate == was.fate)
+  }
+}
 
 spec fn count_arrivals(entries: [Entry], from: People, to: People) -> Int {
   entries.count(entry => entry == Entry { from, fate: :delivered(to) })

@@ -1,6 +1,6 @@
 // The post in motion: villages launch bottles, which drift until they wash up or go over the edge.
 import ./grid { Point }
-import ./ledger { Entry, Fate, Ledger }
+import ./ledger { Entry, Fate, Ledger, carries_on }
 import ./people { People }
 import ./track { Track, stays_off }
 import ./waters { Forecast, Waters }
@@ -27,6 +27,7 @@ pub type Ocean {
   claim every number: Int { @bottles.has(number) == @ledger.is_afloat(number) }
   // However the land has changed since a bottle set off, its way lies through water.
   claim every _, bottle in @bottles { stays_off(bottle.track, @waters.chart.land) }
+  claim every method { carries_on((old self).ledger.entries, @ledger.entries) }
 
 pub fn Ocean.new(take waters: Waters) -> Ocean { Ocean { waters } }
 
@@ -73,11 +74,56 @@ pub fn Ocean.recall(edit self, sender: People, fate: Fate) {
 }
 
 pub fn Ocean.advance(edit self, seconds: F64) -> List<Ending> {
+  claim has_drifted(old self, self, seconds)
+
   @seconds += seconds
-  endings = @bottles.keys().filter_map(number => @end_if_due(number))
+  endings = @end_journeys()
   if @seconds >= @next_post {
     @next_post += seconds_between_posts
     @post_letters()
+  }
+
+  endings
+}
+
+// Each bottle that has gone the whole way has met its track's fate, and no other entry has changed.
+// New entries are afloat, so no letter arrives without making the journey.
+pub spec fn has_drifted(before: Ocean, after: Ocean, seconds: F64) -> Bool {
+  (listed, entries) = (before.ledger.entries, after.ledger.entries)
+  identical(after.seconds, before.seconds + seconds)
+    and identical(after.waters, before.waters)
+    and (every i, was in listed {
+      entries.get(i) == entry_by(after.seconds, was, before.bottles.get(i))
+    })
+    and (every i in listed.size..entries.size { entries[i].fate is :afloat })
+}
+
+// What an entry should say by a certain time, given its bottle if that's in the water.
+spec fn entry_by(seconds: F64, was: Entry, floating: Bottle?) -> Entry {
+  bottle = floating else return was
+  is_due = seconds - bottle.set_off_at >= bottle.track.end().seconds
+  if is_due { Entry { ..was, fate: bottle.track.fate } } else { was }
+}
+
+fn Ocean.end_journeys(edit self) -> List<Ending> {
+  claim identical(@seconds, old @seconds) and identical(@waters, old @waters)
+  claim @ledger.entries.size == (old @ledger.entries).size
+  claim every i, was in old @ledger.entries {
+    @ledger.entries[i] == entry_by(@seconds, was, (old @bottles).get(i))
+  }
+
+  numbers = @bottles.keys()
+  var endings = List<Ending>()
+  for done, number in numbers {
+    invariant identical(@seconds, old @seconds) and identical(@waters, old @waters)
+    invariant @ledger.entries.size == (old @ledger.entries).size
+    invariant every i, bottle in @bottles { identical((old @bottles).get(i), some(bottle)) }
+    invariant every i, was in old @ledger.entries {
+      @ledger.entries[i]
+        == if numbers[..done].has(i) { entry_by(@seconds, was, (old @bottles).get(i)) } else { was }
+    }
+
+    if @end_if_due(number) is some(ending) { endings.push(ending) }
   }
 
   endings
@@ -104,6 +150,10 @@ fn Bottle.has_ended(self, seconds: F64) -> Bool {
 }
 
 fn Ocean.post_letters(edit self) {
+  claim identical(@seconds, old @seconds) and identical(@waters, old @waters)
+  claim every i, was in old @ledger.entries { @ledger.entries.get(i) == was }
+  claim every i in (old @ledger.entries).size..@ledger.entries.size { @ledger.is_afloat(i) }
+
   for forecast in @waters.forecasts() {
     if not @is_worth_writing(forecast) { continue }
     _ = @launch(forecast.village.people, @waters.chart.launch_point(forecast.village))

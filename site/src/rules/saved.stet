@@ -85,5 +85,5 @@ pub fn SavedGame.restored(self, level: Level) -> Game {
     }
   }
 
-  Game { level, ocean, next_people: @next_people }
+  Game.resumed(level, ocean, @next_people)
 }

@@ -2,7 +2,7 @@ import ./helpers { at }
 
 test "a saved game comes back with the same chart and ledger, and its bottles where they were" {
   var game = Game(Level.all[each(0..Level.all.size)])
-  for _ in 0..23 { _ = game.ocean.advance(1.0) }
+  for _ in 0..23 { _ = game.advance(1.0) }
   back = json.decode<SavedGame>(json.encode(SavedGame(game))).restored(game.level)
   expect back.ocean.waters == game.ocean.waters and back.next_people == game.next_people
   expect back.ocean.ledger == game.ocean.ledger
