@@ -22,7 +22,7 @@ pub live waters = @game.ocean.waters
 pub live chart = @waters.chart
 pub live ledger = @game.ocean.ledger
 pub live towns = town.towns(@chart.villages, @ledger)
-pub live friendships = town.friendships(@towns)
+pub live friendships = town.friendships(@chart.villages, @ledger)
 pub live forecasts = @waters.forecasts()
 pub live progress = @level.goal.progress(goal.routes_of(@forecasts), @ledger)
 

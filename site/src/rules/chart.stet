@@ -8,6 +8,10 @@ pub const tiles_to_settle = 4
 
 pub data Village { people: People, home: Tile, facing: Direction }
 
+pub spec fn lives_in(villages: [Village], people: People) -> Bool {
+  any village in villages { village.people == people }
+}
+
 pub table Refusal | reason: Str {
   on_rim          | "That's too near the edge of the world to build on."
   bridge          | "That would join two villages, and then who would write?"

@@ -21,6 +21,13 @@ pub data Progress { done: Int, needed: Int }
 pub fn Progress.is_complete(self) -> Bool { @done >= @needed }
 
 pub fn Goal.progress(self, routes: [Route], ledger: Ledger) -> Progress {
+  // No stamp for pen pals is earned while a village has none.
+  claim if self is :a_pal_each and result.is_complete() {
+    routes.size >= 2 and every us in routes {
+      any them in routes { ledger.are_pen_pals(us.from, them.from) }
+    }
+  }
+
   everyone = routes.map(route => route.from)
   pal_counts = everyone.map(us => Int(everyone.count(them => ledger.are_pen_pals(us, them))))
 

@@ -95,5 +95,15 @@ pub fn Ledger.has_borrowed(self, borrower: People, lender: People, custom: Custo
   // However many letters come one way, nobody copies a stranger.
   claim if result { @are_pen_pals(lender, borrower) }
 
+  // It's the letters that the borrower has received that count, and not those that it has sent.
+  spec received = count_arrivals(@entries, lender, borrower)
+  claim if @are_pen_pals(lender, borrower) {
+    result == match custom {
+      :roofs => true
+      :trees => received >= 2
+      :flag => received >= 3
+    }
+  }
+
   @are_pen_pals(borrower, lender) and @letters(lender, borrower) >= custom.letters_needed
 }
