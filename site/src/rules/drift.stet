@@ -20,7 +20,7 @@ pub fn contour_at(current: Current, point: Point) -> Int {
 // This is none in still water. In a cell where two currents meet, each takes the first way out
 // that's clockwise from its way in, so they never cross or merge.
 pub fn way_out(current: Current, contour: Int, cell: Cell, way_in: Direction) -> Exit? {
-  claim if result is some(exit) { leads_to_water(exit, current.land) }
+  claim if result is some(exit) { exit.cell == cell and leads_to_water(exit, current.land) }
 
   var side = way_in
   for _ in Direction.all {

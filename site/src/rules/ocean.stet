@@ -3,7 +3,7 @@ import ./grid { Point }
 import ./ledger { Entry, Fate, Ledger, carries_on }
 import ./people { People }
 import ./track { Track, stays_off }
-import ./waters { Forecast, Waters }
+import ./waters { Forecast, Waters, ends_at_its_fate }
 
 const first_post = 1.0
 const seconds_between_posts = 5.0
@@ -27,6 +27,7 @@ pub type Ocean {
   claim every number: Int { @bottles.has(number) == @ledger.is_afloat(number) }
   // However the land has changed since a bottle set off, its way lies through water.
   claim every _, bottle in @bottles { stays_off(bottle.track, @waters.chart.land) }
+  claim every _, bottle in @bottles { ends_at_its_fate(bottle.track, @waters.chart) }
   claim every method { carries_on((old self).ledger.entries, @ledger.entries) }
 
 pub fn Ocean.new(take waters: Waters) -> Ocean { Ocean { waters } }

@@ -5,7 +5,6 @@ import ./drift
 import ./grid { Point, Tile }
 import ./gyre { Gyre }
 import ./land { Land }
-import ./ledger { Fate }
 import ./mesh
 import ./people { People }
 import ./track { Track, Waypoint, stays_off }
@@ -19,19 +18,46 @@ pub type Waters { pub readonly chart: Chart, pub readonly current: Current }
   claim @current.land == @chart.land
 
 pub fn Waters.new(gyre: Gyre, take chart: Chart) -> Waters {
+  claim result.chart == chart
+
   Waters { current: Current(gyre, chart.land), chart }
 }
 
 // The track of the next letter from each beach.
 pub fn Waters.forecasts(self) -> List<Forecast> {
+  claim result.size == @chart.villages.size
+  claim every i, forecast in result {
+    forecast.village == @chart.villages[i]
+      and stays_off(forecast.track, @chart.land)
+      and ends_at_its_fate(forecast.track, @chart)
+  }
+
   @chart.villages.map(village => Forecast {
     village,
     track: @track(village.people, @chart.launch_point(village)),
   })
 }
 
+// A letter is delivered only in its finder's surf, and lost only at the edge of the sea.
+pub spec fn ends_at_its_fate(way: Track, chart: Chart) -> Bool {
+  match way.fate {
+    :afloat => identical(way.end().point, way.waypoints[0].point)
+    :delivered(finder) => is_in_surf(chart, finder, way.end().point)
+    :lost => way.end().cell.tile().is_on_rim()
+  }
+}
+
+spec fn is_in_surf(chart: Chart, finder: People, point: Point) -> Bool {
+  any village in chart.villages {
+    village.people == finder and any tile: Tile {
+      chart.land.joins(tile, village.home) and distance_from(tile, point) < 0.3
+    }
+  }
+}
+
 pub fn Waters.track(self, sender: People, from: Point) -> Track {
   claim stays_off(result, @chart.land)
+  claim ends_at_its_fate(result, @chart)
   claim result.fate != :delivered(sender)
 
   start = drift.nearest_water(@chart.land, from)
@@ -44,6 +70,8 @@ pub fn Waters.track(self, sender: People, from: Point) -> Track {
   var exit = first_exit
   loop {
     invariant stays_off(way, @chart.land) and drift.leads_to_water(exit, @chart.land)
+    invariant way.fate is :afloat and identical(way.waypoints[0].point, start)
+    invariant way.end().cell == exit.cell
 
     entrance = exit.point(@current, contour)
     cell = exit.cell.toward(exit.side) else {
@@ -71,6 +99,8 @@ pub fn Waters.track(self, sender: People, from: Point) -> Track {
 
 // Whose surf a point is in. Islands are at least a tile apart, so it's never in two.
 fn Waters.surf_at(self, point: Point) -> People? {
+  claim if result is some(finder) { is_in_surf(@chart, finder, point) }
+
   for x in [-surf_width, surf_width] {
     for y in [-surf_width, surf_width] {
       tile = (point + Point { x, y }).tile() else continue
@@ -84,6 +114,19 @@ fn Waters.surf_at(self, point: Point) -> People? {
 }
 
 fn distance_from(tile: Tile, point: Point) -> F64 {
+  // `is_in_surf` relies on this function, so it mustn't call a tile near that's far away.
+  claim if result < 0.3 and point.x.abs() <= 100.0 and point.y.abs() <= 100.0 {
+    -0.301 < point.x - F64(tile.x) < 1.301 and -0.301 < point.y - F64(tile.y) < 1.301
+  }
+
   offset = point - tile.center()
-  Point { x: max(offset.x.abs() - 0.5, 0.0), y: max(offset.y.abs() - 0.5, 0.0) }.length()
+  gap = Point { x: max(offset.x.abs() - 0.5, 0.0), y: max(offset.y.abs() - 0.5, 0.0) }
+  proof short_gap_has_short_sides(gap)
+  gap.length()
+}
+
+proof fn short_gap_has_short_sides(gap: Point) {
+  claim if 0.0 <= gap.x <= 200.0 and 0.0 <= gap.y <= 200.0 and gap.length() < 0.3 {
+    gap.x < 0.3005 and gap.y < 0.3005
+  }
 }

@@ -1,4 +1,6 @@
 import ./helpers { at, block, coralie, limone, neighbors }
+import ./ledger { Fate }
+import ./level { Level }
 
 fn fates(chart: Chart) -> List<Fate> {
   Waters(:single, chart).forecasts().map(forecast => forecast.track.fate)
@@ -19,6 +21,33 @@ test "a bottle washes up as soon as it's within 0.3 of a tile of another village
   })
 
   expect gaps.find_where(gap => gap < 0.3) == gaps.size - 1
+}
+
+test "on every sea, a bottle goes to the first other village whose shore it nears" (start: Tile) {
+  set_time_limit(2m)
+  for waters in first_waters {
+    sender = waters.chart.villages[0].people
+    shores = waters.chart.villages[1..].flat_map(village => {
+      waters.chart.land.tiles_joined_to(village.home).map(tile => (village.people, tile))
+    })
+
+    way = waters.track(sender, start.center())
+    for i, point in points_of(way) {
+      finder = shores.first_where(shore => gap_between(shore.1, point) < 0.3).map(shore => shore.0)
+      if i == way.waypoints.size - 1 and way.fate is :delivered(to) {
+        expect finder == to
+      } else {
+        expect finder is none
+      }
+    }
+  }
+}
+
+const first_waters = Level.all.map(level => Waters(level.gyre, level.first_chart()))
+
+fn gap_between(tile: Tile, point: Point) -> F64 {
+  (west, north) = (F64(tile.x), F64(tile.y))
+  (point.x - point.x.clamp(west, west + 1.0)).hypot(point.y - point.y.clamp(north, north + 1.0))
 }
 
 test "a bare island catches nothing" {
