@@ -43,6 +43,8 @@ pub fn Point.kept_inside(self, across: F64, down: F64) -> Point {
   Point { x: max(across, min(@x, F64(columns) - across)), y: max(down, min(@y, F64(rows) - down)) }
 }
 
+pub fn Point.is_in_sea(self) -> Bool { 0.0 <= @x <= F64(columns) and 0.0 <= @y <= F64(rows) }
+
 pub fn Point.toward(self, other: Point, share: F64) -> Point { self + (other - self) * share }
 
 // This is none over the edge of the sea.
@@ -69,4 +71,48 @@ pub fn Tile.toward(self, direction: Direction) -> Tile? {
 
 pub fn nearest_to(point: Point, tiles: [Tile]) -> Tile? {
   tiles.min_by(tile => tile.center().distance_to(point))
+}
+
+// Whether a point is on a tile, or at most `slack` beyond its edges, to allow for rounding.
+pub spec fn Tile.holds(self, point: Point, slack: F64) -> Bool {
+  spans(@x, point.x, slack) and spans(@y, point.y, slack)
+}
+
+pub spec fn spans(from: Column, at: F64, slack: F64) -> Bool {
+  opaque
+
+  -slack <= at - F64(from) <= 1.0 + slack
+}
+
+// Whether they're the same tile or share a side. A straight line can't leave two such tiles.
+pub spec fn Tile.is_beside(self, other: Tile) -> Bool {
+  (@x == other.x and -1 <= @y - other.y <= 1) or (@y == other.y and -1 <= @x - other.x <= 1)
+}
+
+pub proof fn line_stays_on_tiles(a: Tile, b: Tile, from: Point, to: Point, share: F64, slack: F64) {
+  require a.is_beside(b) and a.holds(from, slack) and b.holds(to, slack)
+  require 0.0 <= share <= 1.0 + 1e-12 and 1e-9 <= slack <= 1e-3
+  claim a.holds(from.toward(to, share), slack * 2.0) or b.holds(from.toward(to, share), slack * 2.0)
+
+  blend_stays_between(a.x, b.x, from.x, to.x, share, slack)
+  blend_stays_between(a.y, b.y, from.y, to.y, share, slack)
+}
+
+proof fn blend_stays_between(a: Column, b: Column, from: F64, to: F64, share: F64, slack: F64) {
+  require -1 <= a - b <= 1 and spans(a, from, slack) and spans(b, to, slack)
+  require 0.0 <= share <= 1.0 + 1e-12 and 1e-9 <= slack <= 1e-3
+
+  spec at = from + (to - from) * share
+  claim spans(a, at, slack * 2.0) or spans(b, at, slack * 2.0)
+
+  prove -1.0 <= from <= 25.0 and -1.0 <= to <= 25.0
+  blend_is_between(from, to, share)
+}
+
+proof fn blend_is_between(from: F64, to: F64, share: F64) {
+  require -1.0 <= from <= 25.0 and -1.0 <= to <= 25.0 and 0.0 <= share <= 1.0 + 1e-12
+
+  spec at = from + (to - from) * share
+  claim if from <= to { from - 1e-10 <= at <= to + 1e-10 }
+  claim if to <= from { to - 1e-10 <= at <= from + 1e-10 }
 }

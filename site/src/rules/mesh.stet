@@ -40,6 +40,8 @@ pub fn Cell.toward(self, side: Direction) -> Cell? {
 
 // The cell that's nearest to a point, and how far across and down it the point is, from 0 to 1.
 pub fn locate(point: Point) -> (Cell, Point) {
+  claim if point.is_in_sea() { result.0.tile().holds(point, 1e-9) }
+
   scaled = point * F64(cells_per_tile)
   cell = Cell {
     x: scaled.x.floor().to_int_clamped(0, columns - 1),
@@ -75,4 +77,9 @@ pub proof fn corner_is_on_island(land: Land, cell: Cell, corner: Int) {
   touching_land_is_one_island(land, cell.tile(), west, north)
   touching_land_is_one_island(land, cell.tile(), east, north)
   touching_land_is_one_island(land, cell.tile(), west, south)
+}
+
+pub proof fn corner_is_on_tile(cell: Cell, corner: Int) {
+  require [cell.northwest(), cell.northeast(), cell.southwest(), cell.southeast()].has(corner)
+  claim cell.tile().holds(position(corner), 1e-9)
 }

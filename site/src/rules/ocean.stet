@@ -1,5 +1,5 @@
 // The post in motion: villages launch bottles, which drift until they wash up or go over the edge.
-import ./grid { Point }
+import ./grid { Point, Tile }
 import ./ledger { Entry, Fate, Ledger, carries_on }
 import ./people { People }
 import ./track { Track, stays_off }
@@ -33,8 +33,19 @@ pub type Ocean {
 pub fn Ocean.new(take waters: Waters) -> Ocean { Ocean { waters } }
 
 pub fn Bottle.point_at(self, seconds: F64) -> Point {
+  claim any waypoint in @track.waypoints { waypoint.cell.tile().holds(result, 1e-6) }
+
   (age, whole) = (seconds - @set_off_at, @track.end().seconds)
   @track.point_at(if @track.fate is :afloat and whole > 0.0 { age.floor_mod(whole) } else { age })
+}
+
+// At any moment, a bottle is drawn on a tile of water, to within a millionth of a tile.
+pub proof fn bottles_are_drawn_on_water(ocean: Ocean, number: Int, seconds: F64) {
+  claim if ocean.bottles.get(number) is some(bottle) {
+    any tile: Tile {
+      not ocean.waters.chart.land.has(tile) and tile.holds(bottle.point_at(seconds), 1e-6)
+    }
+  }
 }
 
 // Each bottle goes on from where it is, by the new current.

@@ -2,12 +2,12 @@
 import ./chart { Chart, Village }
 import ./current { Current }
 import ./drift
-import ./grid { Point, Tile }
+import ./grid { Point, Tile, line_stays_on_tiles }
 import ./gyre { Gyre }
 import ./land { Land }
 import ./mesh
 import ./people { People }
-import ./track { Track, Waypoint, stays_off }
+import ./track { Track, stays_off }
 
 // A bottle washes up when it comes this near to an island that has a village.
 pub const surf_width = 0.3
@@ -63,7 +63,7 @@ pub fn Waters.track(self, sender: People, from: Point) -> Track {
   start = drift.nearest_water(@chart.land, from)
   (first_cell, _) = mesh.locate(start)
   contour = drift.contour_at(@current, start)
-  var way = Track { waypoints: [Waypoint { cell: first_cell, point: start }] }
+  var way = Track(first_cell, start)
   first_exit = drift.way_out(@current, contour, first_cell, :north) else return way
 
   // Contours never merge, so this one either leaves the sea or comes back to where it began.
@@ -71,12 +71,13 @@ pub fn Waters.track(self, sender: People, from: Point) -> Track {
   loop {
     invariant stays_off(way, @chart.land) and drift.leads_to_water(exit, @chart.land)
     invariant way.fate is :afloat and identical(way.waypoints[0].point, start)
-    invariant way.end().cell == exit.cell
+    invariant way.end().cell == exit.cell and drift.is_on_contour(exit, @current, contour)
 
     entrance = exit.point(@current, contour)
     cell = exit.cell.toward(exit.side) else {
       way.extend(@current, way.end().cell, entrance)
-      return Track { ..way, fate: :lost }
+      way.fate = :lost
+      return way
     }
 
     exit = drift.way_out(@current, contour, cell, exit.side.opposite())
@@ -87,11 +88,14 @@ pub fn Waters.track(self, sender: People, from: Point) -> Track {
     }
 
     // Leaving out the ends of each crossing rounds off the bends between cells.
+    far_side = exit.point(@current, contour)
     for share in [0.25, 0.75] {
-      point = entrance.toward(exit.point(@current, contour), share)
+      point = entrance.toward(far_side, share)
+      proof line_stays_on_tiles(cell.tile(), cell.tile(), entrance, far_side, share, 2e-9)
       way.extend(@current, cell, point)
       if @surf_at(point) is some(finder) and finder != sender {
-        return Track { ..way, fate: :delivered(finder) }
+        way.fate = :delivered(finder)
+        return way
       }
     }
   }
