@@ -73,16 +73,31 @@ pub fn Chart.turn_beach(edit self, tile: Tile) {
 
 // Founds a village on each empty island that's large enough, until every culture has one. The
 // newcomers are numbered from `next_number` on.
-pub fn Chart.settle(edit self, edit next_number: Size) {
+pub fn Chart.settle(edit self, edit next_number: Int) {
+  claim next_number >= old next_number and @land == old @land
+  claim every village in @villages {
+    (old @villages).has(village) or old next_number <= village.people.number < next_number
+  }
+
   for tile in @land.tiles() {
     if @villages.size >= Culture.all.size or @village_at(tile) is not none { continue }
     island = @land.tiles_joined_to(tile)
     if island.size < tiles_to_settle { continue }
 
-    while @has_culture(People { number: next_number }.culture()) { next_number += 1 }
-    @villages.push(found_village(People { number: next_number }, island))
-    next_number += 1
+    settlers = @first_newcomers(next_number) else return
+    @villages.push(found_village(settlers, island))
+    next_number = Int(settlers.number) + 1
   }
+}
+
+// This is none if the numbers have run out, which takes a save that was edited by hand.
+fn Chart.first_newcomers(self, from: Int) -> People? {
+  for skipped in 0..Culture.all.size {
+    people = People { number: try Size.of(from + skipped) }
+    if not @has_culture(people.culture()) { return people }
+  }
+
+  none
 }
 
 fn Chart.has_culture(self, culture: Culture) -> Bool {

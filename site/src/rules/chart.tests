@@ -1,7 +1,7 @@
 import ./helpers { at, block, coralie, iris, limone }
 
 fn settled(tiles: [Tile]) -> Chart {
-  var chart = Chart { land: Land.from_tiles(tiles) }, next_number: Size = 0
+  var chart = Chart { land: Land.from_tiles(tiles) }, next_number = 0
   chart.settle(edit next_number)
   chart
 }
@@ -19,7 +19,7 @@ test "there's one village at most for each culture" {
 
   for tile in block(7, 1, 2, 2) { chart.dig(tile) }
   expect not chart.villages.any(village => village.people == iris)
-  var next_number: Size = 8
+  var next_number = 8
   chart.settle(edit next_number)
   expect chart.villages.size == 8 and chart.villages[7].people.name() == "Damson"
 }

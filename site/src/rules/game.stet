@@ -50,21 +50,30 @@ pub fn Limits.edited(self, chart: Chart, tool: Tool, tile: Tile) -> Chart {
 pub type Game {
   pub readonly level: Level,
   pub readonly ocean: Ocean,
-  pub readonly next_people: Size,
+  pub readonly next_people: Int,
 }
+  claim every village in @ocean.waters.chart.villages { village.people.number < @next_people }
+  claim every entry in @ocean.ledger.entries { entry.highest_number() < @next_people }
   // The page can change a game only through its methods, so this covers all that it does to one.
   claim every method {
     carries_on((old self).ocean.ledger.entries, @ocean.ledger.entries)
   }
 
 pub fn Game.new(level: Level) -> Game {
-  chart = level.first_chart()
-  next_people = chart.villages.map(village => village.people.number + 1).max() else 0
-  Game { level, ocean: Ocean(Waters(level.gyre, chart)), next_people }
+  Game.resumed(level, Ocean(Waters(level.gyre, level.first_chart())), 0)
 }
 
-pub fn Game.resumed(level: Level, take ocean: Ocean, next_people: Size) -> Game {
-  Game { level, ocean, next_people }
+// A saved count may be too low, so it's raised past everyone who's in the sea or its ledger.
+pub fn Game.resumed(level: Level, take ocean: Ocean, next_people: Int) -> Game {
+  after_letters = (ocean.ledger.entries.map(entry => entry.highest_number()).max() else -1) + 1
+  after_everyone = max(after_letters, number_after(ocean.waters.chart))
+  Game { level, ocean, next_people: max(next_people, after_everyone) }
+}
+
+fn number_after(chart: Chart) -> Int {
+  claim every village in chart.villages { village.people.number < result }
+
+  chart.villages.map(village => Int(village.people.number) + 1).max() else 0
 }
 
 pub fn Game.advance(edit self, seconds: F64) -> List<Ending> {
@@ -76,11 +85,19 @@ pub fn Game.advance(edit self, seconds: F64) -> List<Ending> {
 pub fn Game.reshape(edit self, chart: Chart) {
   claim identical(@ocean.ledger, old @ocean.ledger) and @ocean.waters.chart == chart
 
+  @next_people = max(@next_people, number_after(chart))
   @ocean.reshape(Waters(@level.gyre, chart))
 }
 
 pub fn Game.settle(edit self) {
   claim identical(@ocean.ledger, old @ocean.ledger)
+
+  // Settlers are strangers to everyone: no letter in the ledger is from them or to them.
+  claim every village in @ocean.waters.chart.villages {
+    (old @ocean.waters.chart.villages).has(village) or every entry in @ocean.ledger.entries {
+      entry.from != village.people and entry.fate != :delivered(village.people)
+    }
+  }
 
   var chart = copy @ocean.waters.chart
   chart.settle(edit @next_people)

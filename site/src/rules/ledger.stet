@@ -5,6 +5,10 @@ pub type Fate = afloat | delivered(to: People) | lost
 
 pub data Entry { from: People, fate: Fate }
 
+pub fn Entry.highest_number(self) -> Int {
+  if @fate is :delivered(to) { max(@from.number, to.number) } else { @from.number }
+}
+
 pub data Tally { afloat: Int = 0, delivered: Int = 0, lost: Int = 0 }
 
 // A bottle is known by its position among the entries, so it can't be listed twice.

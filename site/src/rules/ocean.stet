@@ -1,4 +1,5 @@
 // The post in motion: villages launch bottles, which drift until they wash up or go over the edge.
+import ./chart { lives_in }
 import ./grid { Point, Tile }
 import ./ledger { Entry, Fate, Ledger, carries_on }
 import ./people { People }
@@ -107,7 +108,11 @@ pub spec fn has_drifted(before: Ocean, after: Ocean, seconds: F64) -> Bool {
     and (every i, was in listed {
       entries.get(i) == entry_by(after.seconds, was, before.bottles.get(i))
     })
-    and (every i in listed.size..entries.size { entries[i].fate is :afloat })
+    and (every i in listed.size..entries.size { is_just_posted(entries[i], before.waters) })
+}
+
+spec fn is_just_posted(entry: Entry, waters: Waters) -> Bool {
+  entry.fate is :afloat and lives_in(waters.chart.villages, entry.from)
 }
 
 // What an entry should say by a certain time, given its bottle if that's in the water.
@@ -164,7 +169,9 @@ fn Bottle.has_ended(self, seconds: F64) -> Bool {
 fn Ocean.post_letters(edit self) {
   claim identical(@seconds, old @seconds) and identical(@waters, old @waters)
   claim every i, was in old @ledger.entries { @ledger.entries.get(i) == was }
-  claim every i in (old @ledger.entries).size..@ledger.entries.size { @ledger.is_afloat(i) }
+  claim every i in (old @ledger.entries).size..@ledger.entries.size {
+    is_just_posted(@ledger.entries[i], @waters)
+  }
 
   for forecast in @waters.forecasts() {
     if not @is_worth_writing(forecast) { continue }

@@ -23,7 +23,7 @@ pub data SavedGame is Json {
   land: List<(Column, Row)>,
   villages: List<SavedVillage>,
   bottles: List<SavedBottle>,
-  next_people: Size,
+  next_people: Int,
 }
 
 pub fn SavedGame.new(game: Game) -> SavedGame {

@@ -1,4 +1,4 @@
-import ./helpers { at }
+import ./helpers { at, block, coralie }
 
 test "a saved game comes back with the same chart and ledger, and its bottles where they were" {
   var game = Game(Level.all[each(0..Level.all.size)])
@@ -26,4 +26,31 @@ test "what couldn't have been built is left out of a save" {
     `)
   expect saved.chart().land.tiles() == [at(4, 4), at(8, 8)] and saved.chart().villages.size == 1
   expect saved.restored(:open_sea).ocean.ledger.tally.afloat == 1
+}
+
+fn with_new_island(saved: SavedGame) -> Game {
+  var game = saved.restored(:open_sea), chart = saved.chart()
+  for tile in block(8, 2, 4, 1) { chart.raise(tile) }
+  game.reshape(chart)
+  game.settle()
+  game
+}
+
+test "settlers have no letters, even if the save's count of peoples is too low" {
+  bottles: List<SavedBottle> = match each(0..4) {
+    0 => [:delivered(0, 4), :delivered(4, 0)]
+    1 => [:delivered(0, 4)]
+    2 => [:lost(4)]
+    else => [:afloat(4, 12.0, 4.0)]
+  }
+
+  game = with_new_island(SavedGame { ..SavedGame(Game(:open_sea)), bottles, next_people: 0 })
+  settlers = game.ocean.waters.chart.villages[4].people
+  expect settlers.number == 5 and not game.ocean.ledger.are_pen_pals(coralie, settlers)
+}
+
+test "a save that has used the last number still opens, and nobody else settles" {
+  bottles: List<SavedBottle> = [:lost(1 << 56)]
+  game = with_new_island(SavedGame { ..SavedGame(Game(:open_sea)), bottles })
+  expect SavedGame(game).villages.size == 4
 }
