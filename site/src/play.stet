@@ -32,7 +32,13 @@ pub fn toggle_pace(chosen: Pace) {
   @pace = if @pace == chosen { :normal } else { chosen }
 }
 
-pub fn advance(seconds: F64) -> List<Ending> { @game.advance(seconds) }
+// Each launch and each fate is saved before it's shown, so that a reload can't take it back.
+pub fn advance(seconds: F64) -> List<Ending> {
+  before = @game.ocean.ledger.tally
+  endings = @game.advance(seconds)
+  if @game.ocean.ledger.tally != before { album.keep(@game) }
+  endings
+}
 
 pub fn reshape(edited: Chart) { @game.reshape(edited) }
 

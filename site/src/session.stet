@@ -6,8 +6,6 @@ import ./play
 import ./rules/game { Game }
 import ./rules/level { Level }
 
-const time_between_saves = 3s
-
 pub fn visit(chosen: Level) {
   if chosen == play.level { return }
   editing.reset()
@@ -26,16 +24,6 @@ fn take_up(game: Game) {
   editing.reset()
   news.clear()
   play.begin(game)
-}
-
-// Edits are saved as they're made. The ledger changes too often for that.
-task save_the_post {
-  var saved = play.ledger.tally
-  loop {
-    await sleep(time_between_saves)
-    if play.ledger.tally != saved { album.keep(play.game) }
-    saved = play.ledger.tally
-  }
 }
 
 // If another tab has taken this level further, follow it, or this tab's next save would undo that.

@@ -18,6 +18,16 @@ test "a reload keeps the land, the ledger and the pen pals" {
   expect not is_water(tab, 8, 2) and is_water(tab, 10, 2)
 }
 
+test "a reload just after a launch, a loss or a delivery keeps it" {
+  set_time_limit(2m)
+  (time, listed) = each((2s, "4 4 0 0"), (4s, "4 3 0 1"), (7500ms, "8 6 1 1"))
+  tab = open_sea()
+  wait(time)
+  expect tally(tab).join(" ") == listed
+  tab.reload()
+  expect tally(tab).join(" ") == listed
+}
+
 test "each level waits as it was left, and the last one is opened again" {
   tab = open_sea()
   drag(tab, [(8, 2)])

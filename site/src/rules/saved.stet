@@ -5,6 +5,7 @@ import ./chart { Chart, Village }
 import ./game { Game }
 import ./grid { Column, Direction, Point, Row, Tile }
 import ./land { Land }
+import ./ledger { Entry }
 import ./level { Level }
 import ./ocean { Ocean }
 import ./people { People }
@@ -19,6 +20,17 @@ pub type SavedBottle =
 
 pub SavedBottle is Json
 
+pub fn SavedBottle.entry(self) -> Entry {
+  match self {
+    :afloat(from, _, _) => Entry { from: People { number: from }, fate: :afloat }
+    :delivered(from, to) => Entry {
+      from: People { number: from },
+      fate: :delivered(People { number: to }),
+    }
+    :lost(from) => Entry { from: People { number: from }, fate: :lost }
+  }
+}
+
 pub data SavedGame is Json {
   land: List<(Column, Row)>,
   villages: List<SavedVillage>,
@@ -26,7 +38,21 @@ pub data SavedGame is Json {
   next_people: Int,
 }
 
+pub spec fn SavedGame.lists(self, entries: [Entry]) -> Bool {
+  @bottles.size == entries.size and every i, bottle in @bottles { bottle.entry() == entries[i] }
+}
+
+pub proof fn ledger_comes_back(game: Game) {
+  claim if SavedGame(game) returns saved {
+    if saved.restored(game.level) returns back {
+      back.ocean.ledger.entries == game.ocean.ledger.entries
+    }
+  }
+}
+
 pub fn SavedGame.new(game: Game) -> SavedGame {
+  claim result.lists(game.ocean.ledger.entries)
+
   chart = game.ocean.waters.chart
   SavedGame {
     land: chart.land.tiles().map(tile => (tile.x, tile.y)),
@@ -45,6 +71,8 @@ pub fn SavedGame.new(game: Game) -> SavedGame {
 }
 
 fn save_bottle(ocean: Ocean, number: Int) -> SavedBottle {
+  claim result.entry() == ocean.ledger.entries.get(number)
+
   entry = ocean.ledger.entries[number]
   match entry.fate {
     :delivered(to) => :delivered(entry.from.number, to.number)
@@ -74,8 +102,13 @@ pub fn SavedGame.chart(self) -> Chart {
 }
 
 pub fn SavedGame.restored(self, level: Level) -> Game {
+  claim @lists(result.ocean.ledger.entries)
+
   var ocean = Ocean(Waters(level.gyre, @chart()))
-  for bottle in @bottles {
+  for done, bottle in @bottles {
+    invariant ocean.ledger.entries.size == done
+    invariant every i in 0..done { @bottles[i].entry() == ocean.ledger.entries[i] }
+
     match bottle {
       :afloat(from, x, y) =>
         _ = ocean.launch(People { number: from }, Point { x, y }.kept_inside(0.0, 0.0))
