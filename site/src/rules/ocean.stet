@@ -1,7 +1,7 @@
 // The post in motion: villages launch bottles, which drift until they wash up or go over the edge.
 import ./chart { lives_in }
 import ./grid { Point, Tile }
-import ./ledger { Entry, Fate, Ledger, carries_on }
+import ./ledger { Entry, Fate, Ledger, carries_on, is_merged }
 import ./people { People }
 import ./track { Track, stays_off }
 import ./waters { Forecast, Waters, ends_at_its_fate }
@@ -16,6 +16,9 @@ pub data Bottle { track: Track, set_off_at: F64 }
 
 // A bottle whose journey has just ended, and where.
 pub data Ending { bottle: Int, point: Point }
+
+// What a save says of a bottle. The point matters only if it's afloat.
+pub data Sighting { entry: Entry, point: Point }
 
 pub type Ocean {
   pub readonly waters: Waters,
@@ -77,13 +80,40 @@ pub fn Ocean.launch(edit self, sender: People, point: Point) -> Int {
   number
 }
 
-// Lists a bottle whose journey ended on an earlier visit.
-pub fn Ocean.recall(edit self, sender: People, fate: Fate) {
-  require fate is not :afloat
-  claim @ledger.entries == old @ledger.entries + [Entry { from: sender, fate }]
+// Takes in what an earlier visit, or another tab, had seen of each bottle by the time `seconds`.
+// Bottles that are already here keep their tracks, unless the current has changed meanwhile.
+pub fn Ocean.catch_up(edit self, sightings: [Sighting], seconds: F64, has_changed: Bool) {
+  claim is_merged(old @ledger.entries, sightings.map(seen => seen.entry), @ledger.entries)
+  claim identical(@waters, old @waters)
 
-  number = @ledger.launch(sender)
-  @ledger.record(number, fate)
+  // Tabs that share a clock post each round of letters once between them.
+  if seconds > @seconds {
+    @seconds = seconds
+    rounds = ((seconds - first_post) / seconds_between_posts).floor() + 1.0
+    @next_post = first_post + rounds * seconds_between_posts
+  }
+
+  for number, seen in sightings {
+    invariant identical(@waters, old @waters)
+    invariant is_merged(
+      old @ledger.entries,
+      sightings.map(each => each.entry)[..number],
+      @ledger.entries,
+    )
+
+    is_new = number == @ledger.entries.size
+    if is_new { _ = @ledger.launch(seen.entry.from) }
+    if not @ledger.is_afloat(number) or @ledger.entries[number].from != seen.entry.from { continue }
+    if seen.entry.fate is not :afloat {
+      _ = @bottles.swap_remove(number)
+      @ledger.record(number, seen.entry.fate)
+    } else if is_new or has_changed {
+      @bottles[number] = Bottle {
+        track: @waters.track(seen.entry.from, seen.point),
+        set_off_at: seconds,
+      }
+    }
+  }
 }
 
 pub fn Ocean.advance(edit self, seconds: F64) -> List<Ending> {

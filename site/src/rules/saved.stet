@@ -7,9 +7,11 @@ import ./grid { Column, Direction, Point, Row, Tile }
 import ./land { Land }
 import ./ledger { Entry }
 import ./level { Level }
-import ./ocean { Ocean }
+import ./ocean { Ocean, Sighting }
 import ./people { People }
-import ./waters { Waters }
+
+// About thirty years. Much later than this, a frame would be too short to move the clock.
+const latest_time = 1e9
 
 pub data SavedVillage is Json { people: Size, x: Column, y: Row, facing: Direction }
 
@@ -31,11 +33,19 @@ pub fn SavedBottle.entry(self) -> Entry {
   }
 }
 
+pub fn SavedBottle.sighting(self) -> Sighting {
+  point = if self is :afloat(_, x, y) { Point { x, y }.kept_inside(0.0, 0.0) } else { Point {} }
+  Sighting { entry: @entry(), point }
+}
+
 pub data SavedGame is Json {
   land: List<(Column, Row)>,
   villages: List<SavedVillage>,
   bottles: List<SavedBottle>,
   next_people: Int,
+  seconds: F64 = 0.0,
+  edits: Size = 0,
+  restarts: Size = 0,
 }
 
 pub spec fn SavedGame.lists(self, entries: [Entry]) -> Bool {
@@ -67,6 +77,9 @@ pub fn SavedGame.new(game: Game) -> SavedGame {
       number => save_bottle(game.ocean, number),
     ),
     next_people: game.next_people,
+    seconds: game.ocean.seconds,
+    edits: game.edits,
+    restarts: game.restarts,
   }
 }
 
@@ -104,19 +117,20 @@ pub fn SavedGame.chart(self) -> Chart {
 pub fn SavedGame.restored(self, level: Level) -> Game {
   claim @lists(result.ocean.ledger.entries)
 
-  var ocean = Ocean(Waters(level.gyre, @chart()))
-  for done, bottle in @bottles {
-    invariant ocean.ledger.entries.size == done
-    invariant every i in 0..done { @bottles[i].entry() == ocean.ledger.entries[i] }
+  var game = Game(level, restarts: @restarts)
+  game.catch_up(self)
+  game
+}
 
-    match bottle {
-      :afloat(from, x, y) =>
-        _ = ocean.launch(People { number: from }, Point { x, y }.kept_inside(0.0, 0.0))
-      :delivered(from, to) =>
-        ocean.recall(People { number: from }, :delivered(People { number: to }))
-      :lost(from) => ocean.recall(People { number: from }, :lost)
-    }
+pub fn SavedGame.time(self) -> F64 { @seconds.clamp(0.0, latest_time) }
+
+// Whether a tab that had only this save would learn something from the game's.
+pub fn SavedGame.is_behind(self, game: Game) -> Bool {
+  if @restarts != game.restarts { return @restarts < game.restarts }
+  for number, entry in game.ocean.ledger.entries {
+    listed = (@bottles.get(number) else return true).entry()
+    if listed.from == entry.from and listed.fate is :afloat and listed != entry { return true }
   }
 
-  Game.resumed(level, ocean, @next_people)
+  @edits < game.edits
 }

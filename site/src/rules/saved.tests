@@ -5,9 +5,9 @@ test "a saved game comes back with the same chart and ledger, and its bottles wh
   for _ in 0..23 { _ = game.advance(1.0) }
   back = json.decode<SavedGame>(json.encode(SavedGame(game))).restored(game.level)
   expect back.ocean.waters == game.ocean.waters and back.next_people == game.next_people
-  expect back.ocean.ledger == game.ocean.ledger
+  expect back.ocean.ledger == game.ocean.ledger and back.ocean.seconds == 23.0
   for number, bottle in game.ocean.bottles {
-    expect back.ocean.bottles.get(number)?.point_at(0.0) == bottle.point_at(23.0)
+    expect back.ocean.bottles.get(number)?.point_at(back.ocean.seconds) == bottle.point_at(23.0)
     expect back.ocean.bottles.get(number)?.track.fate == bottle.track.fate
   }
 }
@@ -29,10 +29,8 @@ test "what couldn't have been built is left out of a save" {
 }
 
 fn with_new_island(saved: SavedGame) -> Game {
-  var game = saved.restored(:open_sea), chart = saved.chart()
-  for tile in block(8, 2, 4, 1) { chart.raise(tile) }
-  game.reshape(chart)
-  game.settle()
+  var game = saved.restored(:open_sea)
+  game.raise(block(8, 2, 4, 1))
   game
 }
 
@@ -53,4 +51,84 @@ test "a save that has used the last number still opens, and nobody else settles"
   bottles: List<SavedBottle> = [:lost(1 << 56)]
   game = with_new_island(SavedGame { ..SavedGame(Game(:open_sea)), bottles })
   expect SavedGame(game).villages.size == 4
+}
+
+fn Game.run(edit self, seconds: Int) {
+  for _ in 0..seconds { _ = @advance(1.0) }
+}
+
+fn Game.raise(edit self, tiles: [Tile]) {
+  var chart = copy @ocean.waters.chart
+  for tile in tiles { chart.raise(tile) }
+  @reshape(chart)
+  @settle()
+}
+
+test "a game that catches up goes on just as the one that it caught up with" {
+  var ahead = Game(:open_sea), behind = Game(:open_sea)
+  ahead.run(each(15, 16, 17))
+  behind.run(7)
+  expect SavedGame(behind).is_behind(ahead) and not SavedGame(ahead).is_behind(behind)
+  behind.catch_up(SavedGame(ahead))
+  for _ in 0..12 {
+    expect behind.ocean.ledger == ahead.ocean.ledger
+    ahead.run(1)
+    behind.run(1)
+  }
+}
+
+test "after another tab's edits, bottles are where it had them" {
+  var editor = Game(:open_sea)
+  editor.run(2)
+  var follower = copy editor
+  editor.raise([at(9, 3)])
+  editor.run(3)
+  if each(false, true) { editor.reshape(follower.ocean.waters.chart) }
+  follower.catch_up(SavedGame(editor))
+  expect SavedGame(follower) == SavedGame(editor)
+}
+
+test "the post goes on from a save whose time is absurd" {
+  var game =
+    SavedGame { ..SavedGame(Game(:open_sea)), seconds: each(-1e300, 1e300) }.restored(:open_sea)
+  game.run(5)
+  expect game.ocean.ledger.entries.size == 4
+}
+
+type Tab = Int where 0 <= it < 2
+type Deed = wait | raise | settle | save | hear
+
+test "two tabs that miss each other's saves lose nothing, and soon agree" (
+  deeds: [(Tab, Deed); 10],
+) {
+  set_time_limit(5m)
+  var tabs = [Game(:open_sea), Game(:open_sea)], saved = SavedGame(tabs[0])
+  for i, deed in deeds {
+    edit game = tabs[deed.0]
+    before = copy game.ocean.ledger
+    match deed.1 {
+      :wait => game.run(4)
+      :raise => game.raise([at(1 + i * 2, 1)])
+      :settle => game.raise(block(3 + deed.0 * 5, 13, 2, 2))
+      :save => saved = SavedGame(game)
+      :hear => game.catch_up(saved)
+    }
+
+    for number, was in before.entries {
+      now = game.ocean.ledger.entries[number]
+      expect now == was or was == Entry { from: now.from, fate: :afloat }
+    }
+  }
+
+  // Each tab answers a save that's behind it, as the page does.
+  launched = max(tabs[0].ocean.ledger.entries.size, tabs[1].ocean.ledger.entries.size)
+  for tab in [0, 1, 0, 1] {
+    tabs[tab].catch_up(saved)
+    if saved.is_behind(tabs[tab]) { saved = SavedGame(tabs[tab]) }
+  }
+
+  for game in tabs {
+    expect not saved.is_behind(game) and game.ocean.waters.chart == saved.chart()
+    expect game.ocean.ledger.entries.size == launched and saved.bottles.size == launched
+  }
 }
