@@ -26,9 +26,11 @@ pub live has_failed = @slot.has_failed
 
 pub fn last_game() -> Game { game_for(@slot.value.last_played) }
 
-pub fn game_for(level: Level) -> Game {
-  @slot.value.games.get(level)?.restored(level) else Game(level)
-}
+pub fn game_for(level: Level) -> Game { saved_game(level)?.restored(level) else Game(level) }
+
+pub fn saved_game(level: Level) -> SavedGame? { @slot.value.games.get(level) }
+
+pub fn read_again() { @slot.read_again() }
 
 pub fn keep(game: Game) {
   (level, saved) = (game.level, SavedGame(game))

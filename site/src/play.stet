@@ -4,6 +4,7 @@ import ./rules/chart { Chart }
 import ./rules/game { Game, limits_of }
 import ./rules/goal
 import ./rules/ocean { Ending }
+import ./rules/saved { SavedGame }
 import ./rules/town
 import ./rules/waters { Forecast, Waters }
 
@@ -39,6 +40,8 @@ pub fn advance(seconds: F64) -> List<Ending> {
   if @game.ocean.ledger.tally != before { album.keep(@game) }
   endings
 }
+
+pub fn catch_up(saved: SavedGame) { @game.catch_up(saved) }
 
 pub fn reshape(edited: Chart) { @game.reshape(edited) }
 

@@ -7,6 +7,7 @@ import ./paint/ripples { Ripples }
 import ./paint/scene
 import ./play
 import ./rules/grid { Point }
+import ./session
 import ./words
 
 // A hidden tab gets no frames, so a long gap counts as a short one.
@@ -32,7 +33,7 @@ fn animate(canvas: HTMLCanvasElement) {
     now = await Window.next_frame()
     seconds = min((now - last_frame) / 1000.0, longest_frame_seconds) * play.pace.speed
     last_frame = now
-    news.advance(seconds)
+    session.advance(seconds)
     foam.advance(play.waters.current, seconds)
 
     brush = pen.fresh(canvas, @pixels) else continue

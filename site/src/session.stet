@@ -6,6 +6,8 @@ import ./play
 import ./rules/game { Game }
 import ./rules/level { Level }
 
+var changes_seen = 0
+
 pub fn visit(chosen: Level) {
   if chosen == play.level { return }
   editing.reset()
@@ -13,28 +15,38 @@ pub fn visit(chosen: Level) {
   begin(album.game_for(chosen))
 }
 
-pub fn start_over() { begin(Game(play.level)) }
+pub fn start_over() { begin(Game(play.level, restarts: play.game.restarts + 1)) }
 
 fn begin(game: Game) {
-  take_up(game)
-  album.keep(game)
-}
-
-fn take_up(game: Game) {
   editing.reset()
   news.clear()
   play.begin(game)
+  album.keep(game)
 }
 
-// If another tab has taken this level further, follow it, or this tab's next save would undo that.
+// A tab that was frozen hears nothing, so it looks at the save before it adds to the ledger.
+pub fn advance(seconds: F64) {
+  album.read_again()
+  catch_up()
+  news.advance(seconds)
+}
+
 task follow_other_tabs {
   restart on album.outside_changes
 
-  if album.outside_changes == 0 or editing.is_drawing { return }
-  theirs = album.game_for(play.level)
-  if theirs.ocean.waters.chart != play.chart { return take_up(theirs) }
+  catch_up()
+}
 
-  // On the same chart, a tab that's running gets the same letters by itself.
-  is_idle = play.pace is :paused or not Window.is_visible()
-  if is_idle and theirs.ocean.ledger != play.ledger { play.begin(theirs) }
+fn catch_up() {
+  if @changes_seen == album.outside_changes { return }
+  @changes_seen = album.outside_changes
+  saved = album.saved_game(play.level) else return
+  if saved.restarts > play.game.restarts { return begin(saved.restored(play.level)) }
+
+  chart = copy play.chart
+  play.catch_up(saved)
+  if play.chart != chart { editing.reset() }
+
+  // Storage has no lock, so another tab may have saved over something that it hadn't heard of.
+  if saved.is_behind(play.game) { album.keep(play.game) }
 }

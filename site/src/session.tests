@@ -1,4 +1,4 @@
-import test_tabs { css, open_blank_tab, wait }
+import test_tabs { BrowserTab, css, open_blank_tab, wait }
 import ./helpers { drag, is_water, open_sea, tally }
 
 with test_tabs
@@ -60,6 +60,85 @@ test "a hidden tab catches up with the letters of one that's running" {
   running.close()
   hidden.show()
   expect hidden.count(css(".pen-pal")) == 2
+}
+
+test "an edit in a slow tab takes no letters from a fast one" {
+  set_time_limit(3m)
+  (fast, slow) = (open_sea(), open_sea())
+  fast.click("Fast forward")
+  wait(8s)
+  before = tally(fast)
+  expect before[0] == "17" and before[2] == "7"
+  drag(slow, [(21, 2)])
+  wait(100ms)
+  for tab in [fast, slow] {
+    expect tally(tab) == before and tab.count(css(".pen-pal")) == 2 and not is_water(tab, 21, 2)
+  }
+}
+
+fn saved_text(tab: BrowserTab) -> Text {
+  tab.stored(:local, "post-by-ocean-current") else panic("nothing was saved")
+}
+
+test "a tab puts back the land and letters that another has saved over" {
+  set_time_limit(2m)
+  tab = open_sea()
+  wait(1s)
+  stale = saved_text(tab)
+  drag(tab, [(21, 2)])
+  wait(5s)
+  tab.click("Pause")
+  tab.store(:local, "post-by-ocean-current", stale)
+  for _ in 0..2 {
+    wait(500ms)
+    expect tally(tab) == ["8", "7", "0", "1"] and not is_water(tab, 21, 2)
+    tab.reload()
+    tab.click("Pause")
+  }
+}
+
+test "a tab that was frozen reads the save before it launches anything" {
+  tab = open_sea()
+  wait(1s)
+  further = saved_text(tab).replace(`],"next_people"`, `,{"lost":3}],"next_people"`)
+  tab.store(:local, "post-by-ocean-current", further, is_heard: false)
+  wait(5s)
+  expect tally(tab) == ["9", "7", "0", "2"]
+}
+
+test "starting over empties the ledger in every tab, and an old save doesn't refill it" {
+  set_time_limit(2m)
+  (first, second) = (open_sea(), open_sea())
+  drag(first, [(21, 2)])
+  wait(1s)
+  stale = saved_text(first)
+  for tab in [first, second] { tab.click("Pause") }
+  second.click("Start over")
+  second.click("Wash it away")
+  wait(500ms)
+  second.store(:local, "post-by-ocean-current", stale)
+  wait(500ms)
+  second.reload()
+  for tab in [first, second] {
+    expect tally(tab) == ["0", "0", "0", "0"] and tab.is_disabled("Undo")
+  }
+}
+
+test "the page plays on from a save that has the largest number for a people" {
+  tab = open_blank_tab()
+  tab.store(
+    :local,
+    "post-by-ocean-current",
+    `
+      {"games": [["open_sea", {"land": [], "villages": [], "next_people": 0,
+      "bottles": [{"lost": 72057594037927936}]}]]}
+      `,
+  )
+  tab.visit("/")
+  drag(tab, [(8, 2), (11, 2)])
+  tab.reload()
+  wait(500ms)
+  expect tally(tab) == ["1", "0", "0", "1"] and not is_water(tab, 8, 2)
 }
 
 test "a save that can't be read gives a new sea" {
