@@ -68,6 +68,17 @@ pub fn Current.crossings(self, cell: Cell) -> Crossings {
   }
 }
 
+// What leaves one cell enters the next, so a coast is closed from the water's side too.
+pub proof fn neighbors_agree(current: Current, cell: Cell) {
+  claim if cell.toward(:east) is some(next) {
+    current.crossings(cell).east == current.crossings(next).west
+  }
+
+  claim if cell.toward(:south) is some(next) {
+    current.crossings(cell).south == current.crossings(next).north
+  }
+}
+
 // In tiles a second.
 pub fn Current.velocity_at(self, point: Point) -> Point {
   (cell, within) = mesh.locate(point)
@@ -92,6 +103,16 @@ pub fn Current.height_at(self, point: Point) -> Int {
 pub fn Current.heights_along(self, cell: Cell, side: Direction) -> (Int, Int) {
   // So it never leaves toward land.
   claim if cell.toward(side) is some(next) and @land.has(next.tile()) { result.0 == result.1 }
+
+  // Bottles go by these heights, so they go with the water and not against it.
+  claim if @crossings(cell) returns sides {
+    result.0 - result.1 == match side {
+      :north => -sides.north
+      :east => sides.east
+      :south => sides.south
+      :west => -sides.west
+    }
+  }
 
   prove if cell.toward(side) is some(next) and @land.has(next.tile()) { is_level(@heights, next) }
   (left, right) = cell.corners_along(side)

@@ -111,3 +111,22 @@ test "among any rocks a bottle keeps to its current, cuts no corner and never st
     expect mesh.locate(waypoint.point).0 == waypoint.cell
   }
 }
+
+// A save can put a bottle anywhere, such as on a corner, a coast or the very edge of the sea.
+type QuarterAcross = Int where 0 <= it <= 96
+type QuarterDown = Int where 0 <= it <= 64
+
+test "a track ends, and its times run forward, wherever it starts" (
+  tiles: List<Tile>,
+  starts: List<(QuarterAcross, QuarterDown)>,
+  gyre: Gyre,
+) {
+  set_time_limit(2m)
+  waters = among(tiles.filter(tile => not tile.is_on_rim()), gyre: gyre)
+  for start in starts {
+    way = waters.track(coralie, Point { x: F64(start.0), y: F64(start.1) } / 4.0)
+    times = way.waypoints.map(waypoint => waypoint.seconds)
+    expect times[0] == 0.0 and way.end().seconds < 1000.0
+    for i in 1..times.size { expect times[i - 1] <= times[i] }
+  }
+}
