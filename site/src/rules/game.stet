@@ -92,8 +92,7 @@ pub fn Game.catch_up(edit self, saved: SavedGame) {
   chart = saved.chart()
   is_other_chart = saved.edits >= @edits and chart != @ocean.waters.chart
   if is_other_chart { @ocean.reshape(Waters(@level.gyre, chart)) }
-  sightings = saved.bottles.map(bottle => bottle.sighting())
-  @ocean.catch_up(sightings, saved.time(), is_other_chart or saved.edits > @edits)
+  @ocean.catch_up(saved.sightings(), saved.time(), is_other_chart or saved.edits > @edits)
   @edits = max(@edits, saved.edits)
 
   // A saved count may be too low, so it's raised past everyone who's in the sea or its ledger.

@@ -17,8 +17,8 @@ pub data Bottle { track: Track, set_off_at: F64 }
 // A bottle whose journey has just ended, and where.
 pub data Ending { bottle: Int, point: Point }
 
-// What a save says of a bottle. The point matters only if it's afloat.
-pub data Sighting { entry: Entry, point: Point }
+// What a save says of a bottle, and if it's afloat, where and when its track began.
+pub data Sighting { entry: Entry, start: Point = Point {}, set_off_at: F64 = 0.0 }
 
 pub type Ocean {
   pub readonly waters: Waters,
@@ -109,8 +109,8 @@ pub fn Ocean.catch_up(edit self, sightings: [Sighting], seconds: F64, has_change
       @ledger.record(number, seen.entry.fate)
     } else if is_new or has_changed {
       @bottles[number] = Bottle {
-        track: @waters.track(seen.entry.from, seen.point),
-        set_off_at: seconds,
+        track: @waters.track(seen.entry.from, seen.start),
+        set_off_at: seen.set_off_at,
       }
     }
   }

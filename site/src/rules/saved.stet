@@ -33,17 +33,14 @@ pub fn SavedBottle.entry(self) -> Entry {
   }
 }
 
-pub fn SavedBottle.sighting(self) -> Sighting {
-  point = if self is :afloat(_, x, y) { Point { x, y }.kept_inside(0.0, 0.0) } else { Point {} }
-  Sighting { entry: @entry(), point }
-}
-
 pub data SavedGame is Json {
   land: List<(Column, Row)>,
   villages: List<SavedVillage>,
   bottles: List<SavedBottle>,
   next_people: Int,
   seconds: F64 = 0.0,
+  // When each bottle that's afloat was at its saved point. In older saves, they're there now.
+  set_off_at: Map<Int, F64> = Map(),
   edits: Size = 0,
   restarts: Size = 0,
 }
@@ -78,6 +75,10 @@ pub fn SavedGame.new(game: Game) -> SavedGame {
     ),
     next_people: game.next_people,
     seconds: game.ocean.seconds,
+    set_off_at: Map.of(
+      game.ocean.bottles.map((number, bottle) => (number, bottle.set_off_at)),
+      pair => pair,
+    ),
     edits: game.edits,
     restarts: game.restarts,
   }
@@ -92,7 +93,9 @@ fn save_bottle(ocean: Ocean, number: Int) -> SavedBottle {
     :lost => :lost(entry.from.number)
     :afloat => {
       bottle = ocean.bottles.get(number) else panic("a bottle that's afloat is in the water")
-      point = bottle.point_at(ocean.seconds)
+
+      // A track only nearly follows its contour, so one begun from halfway could end elsewhere.
+      point = bottle.track.waypoints[0].point
       :afloat(entry.from.number, point.x, point.y)
     }
   }
@@ -120,6 +123,17 @@ pub fn SavedGame.restored(self, level: Level) -> Game {
   var game = Game(level, restarts: @restarts)
   game.catch_up(self)
   game
+}
+
+pub fn SavedGame.sightings(self) -> List<Sighting> {
+  claim result.map(seen => seen.entry) == @bottles.map(bottle => bottle.entry())
+
+  List.filled_by(@bottles.size, number => {
+    entry = @bottles[number].entry()
+    :afloat(_, x, y) = @bottles[number] else return Sighting { entry }
+    set_off_at = (@set_off_at.get(number) else @time()).clamp(0.0, @time())
+    Sighting { entry, start: Point { x, y }.kept_inside(0.0, 0.0), set_off_at }
+  })
 }
 
 pub fn SavedGame.time(self) -> F64 { @seconds.clamp(0.0, latest_time) }

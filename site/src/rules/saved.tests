@@ -1,4 +1,4 @@
-import ./helpers { at, block, coralie }
+import ./helpers { at, block, coralie, limone }
 
 test "a saved game comes back with the same chart and ledger, and its bottles where they were" {
   var game = Game(Level.all[each(0..Level.all.size)])
@@ -26,6 +26,16 @@ test "what couldn't have been built is left out of a save" {
     `)
   expect saved.chart().land.tiles() == [at(4, 4), at(8, 8)] and saved.chart().villages.size == 1
   expect saved.restored(:open_sea).ocean.ledger.tally.afloat == 1
+}
+
+test "a save from before there was a clock has its bottles where it left them" {
+  saved = json.decode<SavedGame>(`
+    {"land": [], "villages": [], "next_people": 2,
+    "bottles": [{"delivered": [0, 1]}, {"afloat": [1, 12, 3]}, {"lost": 0}]}
+    `)
+  ocean = saved.restored(:open_sea).ocean
+  expect ocean.ledger.entries.map(entry => entry.fate) == [:delivered(limone), :afloat, :lost]
+  expect ocean.bottles.get(1)?.point_at(ocean.seconds) == Point { x: 12.0, y: 3.0 }
 }
 
 fn with_new_island(saved: SavedGame) -> Game {
@@ -62,6 +72,27 @@ fn Game.raise(edit self, tiles: [Tile]) {
   for tile in tiles { chart.raise(tile) }
   @reshape(chart)
   @settle()
+}
+
+test "a bottle comes back from a save on the very track that it was on" (
+  rocks: List<Tile>,
+  level: Level,
+) {
+  set_time_limit(3m)
+  var game = Game(level), chart = level.first_chart()
+  game.run(3)
+  for rock in rocks {
+    chart.raise(rock) catch _ { continue }
+  }
+
+  game.reshape(chart)
+  game.run(4)
+  back = json.decode<SavedGame>(json.encode(SavedGame(game))).restored(level)
+  for number, bottle in game.ocean.bottles {
+    expect back.ocean.bottles.get(number)?.track.fate == bottle.track.fate
+  }
+
+  expect back == game
 }
 
 test "a game that catches up goes on just as the one that it caught up with" {
