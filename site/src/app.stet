@@ -5,9 +5,15 @@ import widgets/toasts
 import widgets/tooltips
 import ./help { Help }
 import ./levels_view { Briefing, Stamps }
+import ./play
 import ./post_office { PostOffice }
 import ./sea_view { Sea }
+import ./session
 import ./toolbar { Toolbar }
+
+// A game's own methods keep its ledger, so these say when the page may swap it for another game.
+claim before session.start_over() { dialog.confirm returned true }
+claim never uses play.begin except [session.visit, session.start_over, session.follow_restart]
 
 view Page() {
   var listener = shortcuts.Listener()

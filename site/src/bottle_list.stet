@@ -9,6 +9,9 @@ data Row { number: Int, sender: Text, fate: Text }
 pub Row is fields.Fields
 
 fn newest_first(entries: [Entry]) -> List<Row> {
+  claim result.size == entries.size
+  claim every i, row in result { row.number == entries.size - i }
+
   var rows = List<Row>()
   for i, entry in reverse entries {
     rows.push(Row { number: i + 1, sender: entry.from.name(), fate: words.status(entry.fate) })

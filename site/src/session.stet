@@ -5,6 +5,7 @@ import ./news
 import ./play
 import ./rules/game { Game }
 import ./rules/level { Level }
+import ./rules/saved { SavedGame }
 
 var changes_seen = 0
 
@@ -16,6 +17,12 @@ pub fn visit(chosen: Level) {
 }
 
 pub fn start_over() { begin(Game(play.level, restarts: play.game.restarts + 1)) }
+
+// The player has started over in another tab.
+pub fn follow_restart(saved: SavedGame) {
+  if saved.restarts <= play.game.restarts { panic("nobody has started this sea over") }
+  begin(saved.restored(play.level))
+}
 
 fn begin(game: Game) {
   editing.reset()
@@ -41,7 +48,7 @@ fn catch_up() {
   if @changes_seen == album.outside_changes { return }
   @changes_seen = album.outside_changes
   saved = album.saved_game(play.level) else return
-  if saved.restarts > play.game.restarts { return begin(saved.restored(play.level)) }
+  if saved.restarts > play.game.restarts { return follow_restart(saved) }
 
   chart = copy play.chart
   play.catch_up(saved)

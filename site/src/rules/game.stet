@@ -31,6 +31,9 @@ pub fn Limits.allows_settlers(self) -> Bool { (@allowance else return true) >= t
 // The chart as it would be after the tool was used. It fails with a Refusal.
 pub fn Limits.edited(self, chart: Chart, tool: Tool, tile: Tile) -> Chart {
   claim if succeeds and @land_left(result) is some(left) { left >= 0 }
+  claim if succeeds and @allowance is some(allowed) {
+    result.land.tiles().size <= @given.land.tiles().size + allowed
+  }
 
   if @allowance is not none {
     if tool is :dig and @given.land.has(tile) { fail Refusal.bedrock }
