@@ -21,7 +21,6 @@ var history = undo.History<Chart>.new(max_steps: 200)
 
 pub live can_undo = @history.can_undo()
 pub live can_redo = @history.can_redo()
-pub live is_drawing = @stroke is not none
 pub live was_refused = @refusal is not none
 
 // The tracks as they'd be if the tool were used at the cursor.

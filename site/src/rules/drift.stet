@@ -74,6 +74,8 @@ proof fn side_is_on_both_tiles(cell: Cell, side: Direction, share: F64) {
   line_stays_on_tiles(cell.tile(), cell.tile(), from, to, share, 1e-9)
   if cell.toward(side) is some(next) {
     mesh.corner_is_on_tile(next, ends.0)
+
+    // The two cells share both ends of the side.
     mesh.corner_is_on_tile(next, ends.1)
     line_stays_on_tiles(next.tile(), next.tile(), from, to, share, 1e-9)
   }

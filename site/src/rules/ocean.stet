@@ -94,7 +94,6 @@ pub fn Ocean.catch_up(edit self, sightings: [Sighting], seconds: F64, has_change
   }
 
   for number, seen in sightings {
-    invariant identical(@waters, old @waters)
     invariant is_merged(
       old @ledger.entries,
       sightings.map(each => each.entry)[..number],

@@ -37,6 +37,7 @@ pub fn Track.end(self) -> Waypoint { @waypoints[@waypoints.size - 1] }
 
 pub fn Track.extend(edit self, current: Current, cell: Cell, point: Point) {
   proved require cell.tile().holds(point, slack) and @end().cell.tile().is_beside(cell.tile())
+  claim @end().cell == cell and identical(@end().point, point)
 
   end = @end()
   speed = max(current.velocity_at(end.point.toward(point, 0.5)).length(), slowest_drift)
