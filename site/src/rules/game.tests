@@ -1,5 +1,5 @@
 import ./goal
-import ./helpers { at, block }
+import ./helpers { at, block, limone }
 
 fn Game.use(edit self, tool: Tool, tiles: [Tile]) {
   limits = limits_of(@level)
@@ -65,6 +65,18 @@ test "settlers who come after an Undo are new people" {
   game.reshape(game.level.first_chart())
   game.use(:raise, block(18, 7, 2, 2))
   expect not game.is_won()
+}
+
+test "moving one village's beach doesn't send another's letter astray" {
+  var game = Game(:open_sea)
+  game.use(:raise, [at(2, 7)])
+  expect game.ocean.waters.forecasts()[0].track.fate == :delivered(limone)
+  for _ in 0..13 { _ = game.advance(1.0) }
+
+  // Coralie's first letter is well on its way when Iris Cay's beach moves.
+  game.use(:turn_beach, [at(11, 10)])
+  game.wait_for_post()
+  expect game.ocean.ledger.entries[0].fate == :delivered(limone)
 }
 
 // These are in and around Limone and Iris Cay, where edits are likeliest to collide.
