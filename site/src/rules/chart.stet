@@ -28,6 +28,15 @@ pub fn Chart.village_at(self, tile: Tile) -> Village? {
   @villages.first_where(village => @land.joins(tile, village.home))
 }
 
+// Whether the two charts differ in nothing but their beaches.
+pub fn Chart.has_shores_of(self, other: Chart) -> Bool {
+  @land == other.land and @homes() == other.homes()
+}
+
+fn Chart.homes(self) -> List<(People, Tile)> {
+  @villages.map(village => (village.people, village.home))
+}
+
 // A beach is the island's last tile in the direction that its village faces.
 pub fn Chart.beach(self, village: Village) -> Tile {
   var beach = village.home, tile = village.home
@@ -66,6 +75,8 @@ pub fn Chart.dig(edit self, tile: Tile) {
 }
 
 pub fn Chart.turn_beach(edit self, tile: Tile) {
+  claim @has_shores_of(old self)
+
   index =
     @villages.find_where(village => @land.joins(tile, village.home)) else fail Refusal.no_village
   @villages[index].facing = @villages[index].facing.turned()

@@ -33,6 +33,17 @@ pub type Ocean {
   claim every _, bottle in @bottles { stays_off(bottle.track, @waters.chart.land) }
   claim every _, bottle in @bottles { ends_at_its_fate(bottle.track, @waters.chart) }
   claim every method { carries_on((old self).ledger.entries, @ledger.entries) }
+  // Another tab may have changed the land and changed it back.
+  claim every method except [catch_up] { keeps_to_tracks(old self, self) }
+
+// Until the land or its villages change, each bottle stays on the track that it set off on.
+spec fn keeps_to_tracks(before: Ocean, after: Ocean) -> Bool {
+  if after.waters.chart.has_shores_of(before.waters.chart) {
+    every number, bottle in after.bottles {
+      if before.bottles.get(number) is some(was) { identical(bottle, was) }
+    }
+  }
+}
 
 pub fn Ocean.new(take waters: Waters) -> Ocean { Ocean { waters } }
 
