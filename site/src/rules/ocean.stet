@@ -67,6 +67,12 @@ pub proof fn bottles_are_drawn_on_water(ocean: Ocean, number: Int, seconds: F64)
 pub fn Ocean.reshape(edit self, take waters: Waters) {
   claim identical(@ledger, old @ledger)
 
+  // A track that's begun again from halfway could end elsewhere, so a new beach mustn't cause that.
+  if waters.chart.has_shores_of(@waters.chart) {
+    @waters = waters
+    return
+  }
+
   var rerouted = Map<Int, Bottle>()
   for number, bottle in @bottles {
     invariant every other: Int {
