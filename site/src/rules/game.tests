@@ -79,6 +79,17 @@ test "moving one village's beach doesn't send another's letter astray" {
   expect game.ocean.ledger.entries[0].fate == :delivered(limone)
 }
 
+test "a coast that's built out to a passing bottle catches it" {
+  var game = Game(:threes_company)
+  for _ in 0..46 { _ = game.advance(0.25) }
+
+  // This tile joins Heather, and is a ninth of a tile from Madder's first bottle.
+  game.use(:raise, [at(18, 12)])
+  game.wait_for_post()
+  heather = game.ocean.waters.chart.villages[2].people
+  expect game.ocean.ledger.entries[0].fate == :delivered(heather)
+}
+
 // These are in and around Limone and Iris Cay, where edits are likeliest to collide.
 type NearColumn = Int where 3 <= it <= 12
 type NearRow = Int where 5 <= it <= 10
