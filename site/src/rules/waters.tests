@@ -23,21 +23,32 @@ test "a bottle washes up as soon as it's within 0.3 of a tile of another village
   expect gaps.find_where(gap => gap < 0.3) == gaps.size - 1
 }
 
-test "on every sea, a bottle goes to the first other village whose shore it nears" (start: Tile) {
+type Tenths = Int where 0 <= it < 10
+
+// A letter sets off from the middle of a tile, but an edit can find it anywhere.
+test "on every sea, a bottle goes to the first other village whose shore it nears" (
+  places: [(Tile, Tenths, Tenths); 4],
+) {
   set_time_limit(2m)
+  starts = [places[0].0.center()] + places.map(((tile, across, down)) => {
+    Point { x: F64(tile.x * 10 + across) + 0.5, y: F64(tile.y * 10 + down) + 0.5 } / 10.0
+  })
+
   for waters in first_waters {
     sender = waters.chart.villages[0].people
     shores = waters.chart.villages[1..].flat_map(village => {
       waters.chart.land.tiles_joined_to(village.home).map(tile => (village.people, tile))
     })
 
-    way = waters.track(sender, start.center())
-    for i, point in points_of(way) {
-      finder = shores.first_where(shore => gap_between(shore.1, point) < 0.3).map(shore => shore.0)
-      if i == way.waypoints.size - 1 and way.fate is :delivered(to) {
-        expect finder == to
-      } else {
-        expect finder is none
+    for way in starts.map(start => waters.track(sender, start)) {
+      for i, point in points_of(way) {
+        finder =
+          shores.first_where(shore => gap_between(shore.1, point) < 0.3).map(shore => shore.0)
+        if i == way.waypoints.size - 1 and way.fate is :delivered(to) {
+          expect finder == to
+        } else {
+          expect finder is none
+        }
       }
     }
   }
