@@ -35,6 +35,7 @@ pub fn toggle_pace(chosen: Pace) {
 
 // Each launch and each fate is saved before it's shown, so that a reload can't take it back.
 pub fn advance(seconds: F64) -> List<Ending> {
+  if @pace is :paused { return [] }
   before = @game.ocean.ledger.tally
   endings = @game.advance(seconds)
   if @game.ocean.ledger.tally != before { album.keep(@game) }

@@ -56,3 +56,18 @@ test "Pause stops the post, and Fast forward runs it three times as fast" {
   wait(2500ms)
   expect tally(tab) == ["8", "6", "1", "1"]
 }
+
+test "a bottle that's caught during a pause washes up when the pause ends" {
+  set_time_limit(2m)
+  tab = open_sea()
+  tab.click("Three's Company")
+  wait(11500ms)
+  tab.click("Pause")
+  tab.click("Bottles")
+  drag(tab, [(18, 12)])
+  wait(1s)
+  expect tab.texts(css("tbody tr")).has("1 Madder Afloat")
+  tab.click("Pause")
+  wait(250ms)
+  expect tab.texts(css("tbody tr")).has("1 Madder Delivered to Heather")
+}

@@ -64,6 +64,11 @@ pub fn Waters.track(self, sender: People, from: Point) -> Track {
   (first_cell, _) = mesh.locate(start)
   contour = drift.contour_at(@current, start)
   var way = Track(first_cell, start)
+  if @surf_at(start) is some(finder) and finder != sender {
+    way.fate = :delivered(finder)
+    return way
+  }
+
   first_exit = drift.way_out(@current, contour, first_cell, :north) else return way
 
   // Contours never merge, so this one either leaves the sea or comes back to where it began.
