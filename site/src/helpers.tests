@@ -53,12 +53,15 @@ pub fn pixels(tab: BrowserTab, tiles: Int) -> F64 {
 }
 
 pub fn drag(tab: BrowserTab, path: [(Int, Int)]) {
+  begin_drag(tab, path)
+  tab.pointer_up()
+}
+
+pub fn begin_drag(tab: BrowserTab, path: [(Int, Int)]) {
   for i, tile in path {
     point_at(tab, tile.0, tile.1)
     if i == 0 { tab.pointer_down() }
   }
-
-  tab.pointer_up()
 }
 
 pub fn remark(tab: BrowserTab) -> Text { tab.texts(css(".remark")).join("") }

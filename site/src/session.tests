@@ -1,5 +1,5 @@
 import test_tabs { BrowserTab, css, open_blank_tab, wait }
-import ./helpers { drag, is_water, open_sea, tally }
+import ./helpers { begin_drag, drag, is_water, open_sea, tally }
 
 with test_tabs
 
@@ -26,6 +26,29 @@ test "a reload just after a launch, a loss or a delivery keeps it" {
   expect tally(tab).join(" ") == listed
   tab.reload()
   expect tally(tab).join(" ") == listed
+}
+
+test "a reload in the middle of a drag keeps what it has drawn" {
+  tab = open_sea()
+  tab.click("Pause")
+  begin_drag(tab, [(8, 2), (11, 2)])
+  tab.reload()
+  wait(500ms)
+  expect not is_water(tab, 8, 2) and not is_water(tab, 11, 2)
+}
+
+test "another tab delivers nothing to an island that a drag has just dug up" {
+  set_time_limit(2m)
+  (digger, other) = (open_sea(), open_sea())
+
+  // Limone's first letter would reach Coralie after 7.2 seconds.
+  wait(5500ms)
+  digger.click("Dig")
+  begin_drag(digger, [(16, 4), (17, 4), (17, 6), (16, 6), (15, 5), (18, 5)])
+  wait(1500ms)
+  for tab in [digger, other] {
+    expect tab.count(css(".island")) == 3 and tally(tab)[2] == "0"
+  }
 }
 
 test "each level waits as it was left, and the last one is opened again" {
