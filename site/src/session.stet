@@ -9,6 +9,9 @@ import ./rules/saved { SavedGame }
 
 var changes_seen = 0
 
+// Whatever has just happened, a reload or another tab would find the chart that's on the screen.
+tested claim play.chart == (album.saved_game(play.level)?.chart() else play.limits.given)
+
 pub fn visit(chosen: Level) {
   if chosen == play.level { return }
   editing.reset()
