@@ -1,6 +1,5 @@
 // The player's hand: the tool that it holds, where it points, and the stroke that it's making.
 import extra/undo
-import ./album
 import ./play
 import ./rules/chart { Chart, Refusal }
 import ./rules/grid { Direction, Point, Tile }
@@ -77,7 +76,6 @@ fn finish_stroke() {
   if held.before == play.chart { return }
   play.settle()
   @history.record(held.before)
-  album.keep(play.game)
 }
 
 fn apply(used: Tool, tiles: [Tile]) {
@@ -110,7 +108,5 @@ fn travel(step: fn(edit Chart) -> Bool) {
   finish_stroke()
   @refusal = none
   var chart = copy play.chart
-  if not step(edit chart) { return }
-  play.reshape(chart)
-  album.keep(play.game)
+  if step(edit chart) { play.reshape(chart) }
 }

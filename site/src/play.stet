@@ -44,9 +44,15 @@ pub fn advance(seconds: F64) -> List<Ending> {
 
 pub fn catch_up(saved: SavedGame) { @game.catch_up(saved) }
 
-pub fn reshape(edited: Chart) { @game.reshape(edited) }
+pub fn reshape(edited: Chart) {
+  @game.reshape(edited)
+  album.keep(@game)
+}
 
-pub fn settle() { @game.settle() }
+pub fn settle() {
+  @game.settle()
+  album.keep(@game)
+}
 
 // Where the letters would go on another chart, once any settlers had come.
 pub fn forecasts_for(take edited: Chart) -> List<Forecast> {
