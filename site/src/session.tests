@@ -37,6 +37,14 @@ test "a reload in the middle of a drag keeps what it has drawn" {
   expect not is_water(tab, 8, 2) and not is_water(tab, 11, 2)
 }
 
+test "settlers come to an island whose drag was cut short by a reload" {
+  tab = open_sea()
+  begin_drag(tab, [(8, 2), (11, 2)])
+  expect tab.count(css(".island")) == 4
+  tab.reload()
+  expect tab.count(css(".island")) == 5
+}
+
 test "another tab delivers nothing to an island that a drag has just dug up" {
   set_time_limit(2m)
   (digger, other) = (open_sea(), open_sea())
