@@ -63,6 +63,24 @@ test "a save that has used the last number still opens, and nobody else settles"
   expect SavedGame(game).villages.size == 4
 }
 
+test "whenever a game was saved, it opens with a village on each island of four tiles" (
+  strokes: [Tile; 6],
+  level: Level,
+) {
+  set_time_limit(2m)
+  var game = Game(level), chart = level.first_chart()
+  for tile in strokes.flat_map(corner => block(corner.x, corner.y, 2, 2)) {
+    chart.raise(tile) catch _ { continue }
+  }
+
+  game.reshape(chart)
+  back = SavedGame(game).restored(level).ocean.waters.chart
+  expect back.land == chart.land and back.villages[..chart.villages.size] == chart.villages
+  for tile in back.land.tiles().filter(tile => back.village_at(tile) is none) {
+    expect back.land.tiles_joined_to(tile).size < 4 or back.villages.size == 8
+  }
+}
+
 fn Game.run(edit self, seconds: Int) {
   for _ in 0..seconds { _ = @advance(1.0) }
 }
