@@ -7,7 +7,8 @@ import ./rules/game { Game }
 import ./rules/level { Level }
 import ./rules/saved { SavedGame }
 
-var changes_seen = 0
+// The first look is as the page opens, and saves any settlers who have just come.
+var changes_seen: Int? = none
 
 // Whatever has just happened, a reload or another tab would find the chart that's on the screen.
 tested claim play.chart == (album.saved_game(play.level)?.chart() else play.limits.given)

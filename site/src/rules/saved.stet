@@ -122,6 +122,9 @@ pub fn SavedGame.restored(self, level: Level) -> Game {
 
   var game = Game(level, restarts: @restarts)
   game.catch_up(self)
+
+  // It may have been saved in the middle of a stroke, before any settlers had come.
+  game.settle()
   game
 }
 

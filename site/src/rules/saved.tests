@@ -104,6 +104,7 @@ test "a bottle comes back from a save on the very track that it was on" (
   }
 
   game.reshape(chart)
+  game.settle()
   game.run(4)
   back = json.decode<SavedGame>(json.encode(SavedGame(game))).restored(level)
   for number, bottle in game.ocean.bottles {
