@@ -107,6 +107,21 @@ test "an edit in a slow tab takes no letters from a fast one" {
   }
 }
 
+test "on a sea that has long been quiet, a second tab's letters still make their journey" {
+  set_time_limit(3m)
+  first = open_sea()
+  first.click("Anybody There?")
+
+  // Coralie's two bottles circle, so nothing is launched or delivered after the sixth second.
+  first.click("Fast forward")
+  wait(14s)
+  first.click("Fast forward")
+  second = open_sea()
+  drag(second, [(18, 7), (19, 7), (19, 8), (18, 8)])
+  wait(500ms)
+  for tab in [first, second] { expect tally(tab) == ["2", "2", "0", "0"] }
+}
+
 fn saved_text(tab: BrowserTab) -> Text {
   tab.stored(:local, "post-by-ocean-current") else panic("nothing was saved")
 }
