@@ -33,12 +33,13 @@ pub fn toggle_pace(chosen: Pace) {
   @pace = if @pace == chosen { :normal } else { chosen }
 }
 
-// Each launch and each fate is saved before it's shown, so that a reload can't take it back.
+// Each launch and each fate is saved before it's shown, so that a reload can't take it back. So is
+// each round of the post, even if nobody writes, so that other tabs keep up with the clock.
 pub fn advance(seconds: F64) -> List<Ending> {
   if @pace is :paused { return [] }
-  before = @game.ocean.ledger.tally
+  (tally, next_post) = (@game.ocean.ledger.tally, @game.ocean.next_post)
   endings = @game.advance(seconds)
-  if @game.ocean.ledger.tally != before { album.keep(@game) }
+  if @game.ocean.ledger.tally != tally or @game.ocean.next_post != next_post { album.keep(@game) }
   endings
 }
 

@@ -25,7 +25,7 @@ pub type Ocean {
   pub readonly ledger: Ledger = Ledger(),
   pub readonly bottles: Map<Int, Bottle> = Map(),
   pub readonly seconds: F64 = 0.0,
-  next_post: F64 = first_post,
+  pub readonly next_post: F64 = first_post,
 }
   // The bottles in the water are exactly those that the ledger lists as afloat.
   claim every number: Int { @bottles.has(number) == @ledger.is_afloat(number) }
