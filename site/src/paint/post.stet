@@ -51,9 +51,8 @@ pub fn track_end(pen: Pen, forecast: Forecast) {
 
 pub fn bottle(pen: Pen, floating: Bottle, sender: Culture, seconds: F64) {
   here = floating.point_at(seconds)
-  heading = floating.point_at(seconds + 0.2) - floating.point_at(seconds - 0.2)
   placed(pen, here, 1.15, () => {
-    pen.rotate(heading.angle() + 0.3 * ((here.x + here.y) * 1.7).sin())
+    pen.rotate(heading(floating, seconds) + 0.3 * ((here.x + here.y) * 1.7).sin())
     pen.begin_path()
     pen.ellipse(0.02, 0, 0.42, 0.23, 0, 0, tau)
     stroke(pen, "rgb(255 255 255 / 0.35)", 0.04)
@@ -64,4 +63,8 @@ pub fn bottle(pen: Pen, floating: Bottle, sender: Culture, seconds: F64) {
     slab(pen, paper, -0.22, -0.065, 0.3, 0.13, radius: 0.03)
     slab(pen, sender.color, -0.15, -0.125, 0.16, 0.25)
   })
+}
+
+fn heading(floating: Bottle, seconds: F64) -> F64 {
+  (floating.point_at(seconds + 0.2) - floating.point_at(seconds - 0.2)).angle()
 }
