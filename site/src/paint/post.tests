@@ -19,3 +19,11 @@ test "a bottle turns with its track, and lies still in the eye of an eddy" {
   lagoon = block(4, 4, 3, 3).filter(tile => tile != at(5, 5))
   expect turns(lagoon, at(5, 5).center()) < 0.01
 }
+
+// In fiftieths of a tile.
+type Nudge = Int where -20 <= it <= 20
+
+test "no bottle spins, wherever it is in however small a lagoon" (pool: Tile, x: Nudge, y: Nudge) {
+  rocks = block(pool.x - 1, pool.y - 1, 3, 3).filter(tile => tile != pool and not tile.is_on_rim())
+  expect turns(rocks, pool.center() + Point { x: F64(x), y: F64(y) } / 50.0) < 1.5
+}
