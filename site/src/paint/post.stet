@@ -66,5 +66,7 @@ pub fn bottle(pen: Pen, floating: Bottle, sender: Culture, seconds: F64) {
 }
 
 fn heading(floating: Bottle, seconds: F64) -> F64 {
+  // In the eye of an eddy, a lap is so short that a bottle would spin if it turned with it.
+  if floating.track.fate is :afloat and floating.track.end().seconds < 1.0 { return 0.0 }
   (floating.point_at(seconds + 0.2) - floating.point_at(seconds - 0.2)).angle()
 }
