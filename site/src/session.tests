@@ -187,6 +187,24 @@ test "the page plays on from a save that has the largest number for a people" {
   expect tally(tab) == ["1", "0", "0", "1"] and not is_water(tab, 8, 2)
 }
 
+test "a sea can be edited and started over, though its save has the largest counts of both" {
+  tab = open_blank_tab()
+  tab.store(
+    :local,
+    "post-by-ocean-current",
+    `
+      {"games": [["open_sea", {"land": [], "villages": [], "next_people": 0, "bottles": [],
+      "edits": 72057594037927936, "restarts": 72057594037927936}]]}
+      `,
+  )
+  tab.visit("/")
+  drag(tab, [(8, 2)])
+  expect not is_water(tab, 8, 2)
+  tab.click("Start over")
+  tab.click("Wash it away")
+  expect is_water(tab, 8, 2) and tab.count(css(".island")) == 4
+}
+
 test "a save that can't be read gives a new sea" {
   tab = open_blank_tab()
   tab.store(:local, "post-by-ocean-current", `{"games": 7}`)
