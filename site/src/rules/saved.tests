@@ -145,6 +145,18 @@ test "the post goes on from a save whose time is absurd" {
   expect game.ocean.ledger.entries.size == 4
 }
 
+test "any save that can be read can be edited, played and saved again" (
+  saved: SavedGame,
+  level: Level,
+) {
+  set_time_limit(3m)
+  var game = (json.try_decode<SavedGame>(json.encode(saved)) else return).restored(level)
+  game.reshape(level.first_chart())
+  game.run(5)
+  back = json.decode<SavedGame>(json.encode(SavedGame(game))).restored(level)
+  expect back.ocean.waters.chart == level.first_chart() and back.ocean.ledger == game.ocean.ledger
+}
+
 type Tab = Int where 0 <= it < 2
 type Deed = wait | raise | settle | save | hear
 
