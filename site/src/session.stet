@@ -23,7 +23,7 @@ pub fn visit(chosen: Level) {
   begin(album.game_for(chosen))
 }
 
-pub fn start_over() { begin(Game(play.level, restarts: play.game.restarts + 1)) }
+pub fn start_over() { begin(play.game.started_over()) }
 
 // The player has started over in another tab.
 pub fn follow_restart(saved: SavedGame) {

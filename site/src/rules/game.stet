@@ -79,6 +79,11 @@ pub fn Game.new(level: Level, restarts: Size = 0) -> Game {
   }
 }
 
+pub fn Game.started_over(self) -> Game { Game(@level, restarts: one_more(@restarts)) }
+
+// Only a save that was edited by hand can have the largest count, and then it stays there.
+fn one_more(count: Size) -> Size { Size.of(Int(count) + 1) else count }
+
 // Adds whatever a save has that this game lacks. A save that's behind takes nothing away.
 pub fn Game.catch_up(edit self, saved: SavedGame) {
   claim if saved.restarts == old @restarts {
@@ -119,7 +124,7 @@ pub fn Game.advance(edit self, seconds: F64) -> List<Ending> {
 pub fn Game.reshape(edit self, chart: Chart) {
   claim identical(@ocean.ledger, old @ocean.ledger) and @ocean.waters.chart == chart
 
-  @edits += 1
+  @edits = one_more(@edits)
   @next_people = max(@next_people, number_after(chart))
   @ocean.reshape(Waters(@level.gyre, chart))
 }
