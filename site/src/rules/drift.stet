@@ -84,12 +84,13 @@ proof fn side_is_on_both_tiles(cell: Cell, side: Direction, share: F64) {
 // Land can rise under a bottle, which then rolls off into the nearest water.
 pub fn nearest_water(land: Land, point: Point) -> Point {
   claim is_water(land, result)
+  claim if is_water(land, point) { identical(result, point) }
 
   if is_water(land, point) { return point }
   water = grid.all_tiles.map(tile => tile.center()).filter(center => is_water(land, center))
   water.min_by(center => center.distance_to(point)) else panic("the rim is always water")
 }
 
-fn is_water(land: Land, point: Point) -> Bool {
+pub fn is_water(land: Land, point: Point) -> Bool {
   point.is_in_sea() and not land.has(mesh.locate(point).0.tile())
 }

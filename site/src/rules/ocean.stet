@@ -1,10 +1,9 @@
 // The post in motion: villages launch bottles, which drift until they wash up or go over the edge.
-import ./chart { lives_in }
 import ./grid { Point, Tile }
 import ./ledger { Entry, Fate, Ledger, carries_on, is_merged }
 import ./people { People }
 import ./track { Track, stays_off }
-import ./waters { Forecast, Waters, ends_at_its_fate }
+import ./waters { Forecast, Waters, begins_at, ends_at_its_fate }
 
 const first_post = 1.0
 const seconds_between_posts = 5.0
@@ -63,9 +62,19 @@ pub proof fn bottles_are_drawn_on_water(ocean: Ocean, number: Int, seconds: F64)
   }
 }
 
+// Whether a bottle's track begins at this very moment, and at this point unless it's on land.
+spec fn sets_off(ocean: Ocean, number: Int, point: Point) -> Bool {
+  ocean.bottles.get(number) is some(bottle)
+    and identical(bottle.set_off_at, ocean.seconds)
+    and begins_at(bottle.track, point, ocean.waters.chart.land)
+}
+
 // Each bottle goes on from where it is, by the new current.
 pub fn Ocean.reshape(edit self, take waters: Waters) {
-  claim identical(@ledger, old @ledger)
+  claim identical(@ledger, old @ledger) and identical(@seconds, old @seconds)
+  claim if not @waters.chart.has_shores_of(old @waters.chart) {
+    every number, was in old @bottles { sets_off(self, number, was.point_at(@seconds)) }
+  }
 
   // A track that's begun again from halfway could end elsewhere, so a new beach mustn't cause that.
   if waters.chart.has_shores_of(@waters.chart) {
@@ -90,6 +99,7 @@ pub fn Ocean.reshape(edit self, take waters: Waters) {
 // Returns the new bottle's place in the ledger.
 pub fn Ocean.launch(edit self, sender: People, point: Point) -> Int {
   claim @ledger.entries == old @ledger.entries + [Entry { from: sender, fate: :afloat }]
+  claim sets_off(self, result, point)
 
   way = @waters.track(sender, point)
   number = @ledger.launch(sender)
@@ -146,7 +156,7 @@ pub fn Ocean.advance(edit self, seconds: F64) -> List<Ending> {
 }
 
 // Each bottle that has gone the whole way has met its track's fate, and no other entry has changed.
-// New entries are afloat, so no letter arrives without making the journey.
+// New entries are just leaving their beaches, so no letter arrives without making the journey.
 pub spec fn has_drifted(before: Ocean, after: Ocean, seconds: F64) -> Bool {
   (listed, entries) = (before.ledger.entries, after.ledger.entries)
   identical(after.seconds, before.seconds + seconds)
@@ -154,11 +164,14 @@ pub spec fn has_drifted(before: Ocean, after: Ocean, seconds: F64) -> Bool {
     and (every i, was in listed {
       entries.get(i) == entry_by(after.seconds, was, before.bottles.get(i))
     })
-    and (every i in listed.size..entries.size { is_just_posted(entries[i], before.waters) })
+    and (every i in listed.size..entries.size { is_just_posted(after, i) })
 }
 
-spec fn is_just_posted(entry: Entry, waters: Waters) -> Bool {
-  entry.fate is :afloat and lives_in(waters.chart.villages, entry.from)
+spec fn is_just_posted(ocean: Ocean, number: Int) -> Bool {
+  any village in ocean.waters.chart.villages {
+    ocean.ledger.entries.get(number) == Entry { from: village.people, fate: :afloat }
+      and sets_off(ocean, number, ocean.waters.chart.launch_point(village))
+  }
 }
 
 // What an entry should say by a certain time, given its bottle if that's in the water.
@@ -215,9 +228,7 @@ fn Bottle.has_ended(self, seconds: F64) -> Bool {
 fn Ocean.post_letters(edit self) {
   claim identical(@seconds, old @seconds) and identical(@waters, old @waters)
   claim every i, was in old @ledger.entries { @ledger.entries.get(i) == was }
-  claim every i in (old @ledger.entries).size..@ledger.entries.size {
-    is_just_posted(@ledger.entries[i], @waters)
-  }
+  claim every i in (old @ledger.entries).size..@ledger.entries.size { is_just_posted(self, i) }
 
   for forecast in @waters.forecasts() {
     if not @is_worth_writing(forecast) { continue }

@@ -55,7 +55,12 @@ spec fn is_in_surf(chart: Chart, finder: People, point: Point) -> Bool {
   }
 }
 
+pub spec fn begins_at(way: Track, point: Point, land: Land) -> Bool {
+  if drift.is_water(land, point) { identical(way.waypoints[0].point, point) }
+}
+
 pub fn Waters.track(self, sender: People, from: Point) -> Track {
+  claim begins_at(result, from, @chart.land)
   claim stays_off(result, @chart.land)
   claim ends_at_its_fate(result, @chart)
   claim result.fate != :delivered(sender)
