@@ -96,6 +96,12 @@ pub fn Game.catch_up(edit self, saved: SavedGame) {
     identical(self, old self)
   }
 
+  claim if saved.restarts == old @restarts and saved.edits >= old @edits {
+    saved.gives(@ocean.waters.chart.land)
+  } else {
+    @ocean.waters.chart == old @ocean.waters.chart
+  }
+
   if saved.restarts != @restarts { return }
   chart = saved.chart()
   is_other_chart = saved.edits >= @edits and chart != @ocean.waters.chart

@@ -28,6 +28,13 @@ pub fn Goal.progress(self, routes: [Route], ledger: Ledger) -> Progress {
     }
   }
 
+  // Nor is Three's Company won while any two of its villages are strangers.
+  claim if self is :all_pals and routes.size == 3 and result.is_complete() {
+    every i in 0..3 {
+      every j in 0..i { ledger.are_pen_pals(routes[i].from, routes[j].from) }
+    }
+  }
+
   everyone = routes.map(route => route.from)
   pal_counts = everyone.map(us => Int(everyone.count(them => ledger.are_pen_pals(us, them))))
 

@@ -18,6 +18,12 @@ pub const middle = Point { x: F64(columns) / 2.0, y: F64(rows) / 2.0 }
 pub const all_tiles: List<Tile> =
   List.filled_by(tile_count, i => Tile { x: i % columns, y: i / columns })
 
+pub proof fn no_tile_is_missing() {
+  claim every tile: Tile { all_tiles.has(tile) }
+
+  prove every tile: Tile { all_tiles.has(tile) } by { prove all_tiles[tile.index()] == tile }
+}
+
 // This is none over the edge of the sea.
 pub fn tile_at(x: Int, y: Int) -> Tile? { Tile { x: try Column.of(x), y: try Row.of(y) } }
 

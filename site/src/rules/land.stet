@@ -31,12 +31,20 @@ pub fn Land.has(self, tile: Tile) -> Bool { @island_at(tile) is not none }
 
 pub fn Land.covers(self, point: Point) -> Bool { point.tile() is some(tile) and @has(tile) }
 
-pub fn Land.tiles(self) -> List<Tile> { all_tiles.filter(tile => @has(tile)) }
+pub fn Land.tiles(self) -> List<Tile> {
+  claim every tile: Tile { result.has(tile) == @has(tile) }
+
+  proof grid.no_tile_is_missing()
+  all_tiles.filter(tile => @has(tile))
+}
 
 pub fn Land.joins(self, a: Tile, b: Tile) -> Bool { @has(a) and @island_at(a) == @island_at(b) }
 
 // All the tiles of the island that `tile` is part of, or none of them if it's water.
 pub fn Land.tiles_joined_to(self, tile: Tile) -> List<Tile> {
+  claim every other: Tile { result.has(other) == @joins(tile, other) }
+
+  proof grid.no_tile_is_missing()
   all_tiles.filter(other => @joins(tile, other))
 }
 
@@ -53,6 +61,8 @@ pub fn Land.raise(edit self, tile: Tile) {
 
 // Digging can cut an island in two, so the islands are found afresh.
 pub fn Land.without(self, tile: Tile) -> Land {
+  claim every other: Tile { result.has(other) == (other != tile and @has(other)) }
+
   Land.from_tiles(@tiles().filter(other => other != tile))
 }
 

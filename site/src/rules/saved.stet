@@ -49,6 +49,12 @@ pub spec fn SavedGame.lists(self, entries: [Entry]) -> Bool {
   @bottles.size == entries.size and every i, bottle in @bottles { bottle.entry() == entries[i] }
 }
 
+pub spec fn SavedGame.gives(self, land: Land) -> Bool {
+  every tile: Tile {
+    land.has(tile) == (@land.has((tile.x, tile.y)) and not tile.is_on_rim())
+  }
+}
+
 pub proof fn ledger_comes_back(game: Game) {
   claim if SavedGame(game) returns saved {
     if saved.restored(game.level) returns back {
@@ -59,6 +65,9 @@ pub proof fn ledger_comes_back(game: Game) {
 
 pub fn SavedGame.new(game: Game) -> SavedGame {
   claim result.lists(game.ocean.ledger.entries)
+  claim every tile: Tile {
+    result.land.has((tile.x, tile.y)) == game.ocean.waters.chart.land.has(tile)
+  }
 
   chart = game.ocean.waters.chart
   SavedGame {
@@ -104,6 +113,8 @@ fn save_bottle(ocean: Ocean, number: Int) -> SavedBottle {
 // A save may have been edited by hand, so this leaves out land on the rim and villages in the
 // water.
 pub fn SavedGame.chart(self) -> Chart {
+  claim @gives(result.land)
+
   tiles = @land.map(((x, y)) => Tile { x, y }).filter(tile => not tile.is_on_rim())
   var restored = Chart { land: Land.from_tiles(tiles) }
   for village in @villages {
@@ -119,6 +130,7 @@ pub fn SavedGame.chart(self) -> Chart {
 
 pub fn SavedGame.restored(self, level: Level) -> Game {
   claim @lists(result.ocean.ledger.entries)
+  claim @gives(result.ocean.waters.chart.land)
 
   var game = Game(level, restarts: @restarts)
   game.catch_up(self)

@@ -1,10 +1,26 @@
 // What the player can do to a chart.
-import ./chart { Chart }
+import ./chart { Chart, lives_in }
 import ./grid { Point, Tile }
 
 pub type Tool = raise | dig | turn_beach
 
 pub fn Tool.used_on(self, take chart: Chart, tile: Tile) -> Chart {
+  claim if succeeds {
+    every other: Tile {
+      other == tile or result.land.has(other) == (old chart).land.has(other)
+    }
+  }
+
+  // A village lasts until its island's last tile is dug up.
+  claim if succeeds {
+    every village in (old chart).villages {
+      lives_in(result.villages, village.people)
+        or (self is :dig and every other: Tile {
+          other == tile or not (old chart).land.joins(village.home, other)
+        })
+    }
+  }
+
   match self {
     :raise => chart.raise(tile)
     :dig => chart.dig(tile)
