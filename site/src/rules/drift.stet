@@ -73,9 +73,10 @@ proof fn side_is_on_both_tiles(cell: Cell, side: Direction, share: F64) {
   mesh.corner_is_on_tile(cell, ends.1)
   line_stays_on_tiles(cell.tile(), cell.tile(), from, to, share, 1e-9)
   if cell.toward(side) is some(next) {
+    // The next cell shares the corner where the side begins,
     mesh.corner_is_on_tile(next, ends.0)
 
-    // The two cells share both ends of the side.
+    // and the one where it ends.
     mesh.corner_is_on_tile(next, ends.1)
     line_stays_on_tiles(next.tile(), next.tile(), from, to, share, 1e-9)
   }

@@ -80,8 +80,10 @@ pub fn Waters.track(self, sender: People, from: Point) -> Track {
   var exit = first_exit
   loop {
     invariant stays_off(way, @chart.land) and drift.leads_to_water(exit, @chart.land)
-    invariant way.fate is :afloat and identical(way.waypoints[0].point, start)
     invariant way.end().cell == exit.cell and drift.is_on_contour(exit, @current, contour)
+
+    // The track only grows at its end, so a lap can close on its first point.
+    invariant way.fate is :afloat and identical(way.waypoints[0].point, start)
 
     entrance = exit.point(@current, contour)
     cell = exit.cell.toward(exit.side) else {
