@@ -1,5 +1,5 @@
 import ./grid { Tile }
-import ./helpers { block }
+import ./helpers { at, block }
 
 fn velocity(tiles: [Tile], x: F64, y: F64, gyre: Gyre = :single) -> Point {
   Current(gyre, Land.from_tiles(tiles)).velocity_at(Point { x, y })
@@ -28,7 +28,14 @@ test "a strait quickens the water" {
 }
 
 test "the heights that are proposed have settled" (tiles: List<Tile>, gyre: Gyre) {
-  land = Land.from_tiles(tiles.filter(tile => not tile.is_on_rim()))
+  expect_settled(gyre, Land.from_tiles(tiles.filter(tile => not tile.is_on_rim())))
+}
+
+test "they've settled round two rocks near the rim, which is slow to happen" {
+  expect_settled(:twin, Land.from_tiles([at(21, 11), at(22, 12)]))
+}
+
+fn expect_settled(gyre: Gyre, land: Land) {
   (open, bent) = (gyre.heights_around(Land()), gyre.heights_around(land))
 
   // Land adds no swirl of its own, so the water swirls as it did in the open sea.
