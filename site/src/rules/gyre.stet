@@ -19,7 +19,7 @@ const eye_radius = 2.0
 
 // Overshooting each correction settles the sea in far fewer sweeps.
 const overshoot = 1.85
-const sweeps = 70
+const sweeps = 90
 
 // An island's corners, and each pair of a corner on its coast and one in the water beside it.
 data Outline { corners: List<Int> = [], shore: List<(Int, Int)> = [] }
