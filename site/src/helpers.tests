@@ -68,3 +68,18 @@ pub fn remark(tab: BrowserTab) -> Text { tab.texts(css(".remark")).join("") }
 
 // How many bottles are launched, afloat, delivered and lost.
 pub fn tally(tab: BrowserTab) -> List<Text> { tab.texts(css(".tally dd")) }
+
+pub const save_key = "post-by-ocean-current"
+pub const warning = "This browser isn't saving your seas."
+
+pub fn saved_text(tab: BrowserTab) -> Text {
+  tab.stored(:local, save_key) else panic("nothing was saved")
+}
+
+pub fn is_playing(tab: BrowserTab) -> Bool { tab.is_visible(css(".sea")) }
+
+pub fn is_waiting(tab: BrowserTab) -> Bool {
+  tab.is_visible("The post is running in another tab.")
+    and tab.is_visible("Play here")
+    and not is_playing(tab)
+}

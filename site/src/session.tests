@@ -1,5 +1,8 @@
 import test_tabs { BrowserTab, css, open_blank_tab, wait }
-import ./helpers { begin_drag, drag, is_water, open_sea, tally }
+import ./helpers {
+  begin_drag, drag, is_playing, is_waiting, is_water, open_sea, save_key, saved_text, tally,
+  warning,
+}
 
 with test_tabs
 
@@ -122,10 +125,6 @@ test "on a sea that has long been quiet, a second tab's letters still make their
   for tab in [first, second] { expect tally(tab) == ["2", "2", "0", "0"] }
 }
 
-fn saved_text(tab: BrowserTab) -> Text {
-  tab.stored(:local, "post-by-ocean-current") else panic("nothing was saved")
-}
-
 test "a tab puts back the land and letters that another has saved over" {
   set_time_limit(2m)
   tab = open_sea()
@@ -134,7 +133,7 @@ test "a tab puts back the land and letters that another has saved over" {
   drag(tab, [(21, 2)])
   wait(5s)
   tab.click("Pause")
-  tab.store(:local, "post-by-ocean-current", stale)
+  tab.store(:local, save_key, stale)
   for _ in 0..2 {
     wait(500ms)
     expect tally(tab) == ["8", "7", "0", "1"] and not is_water(tab, 21, 2)
@@ -147,7 +146,7 @@ test "a tab that was frozen reads the save before it launches anything" {
   tab = open_sea()
   wait(1s)
   further = saved_text(tab).replace(`],"next_people"`, `,{"lost":3}],"next_people"`)
-  tab.store(:local, "post-by-ocean-current", further, is_heard: false)
+  tab.store(:local, save_key, further, is_heard: false)
   wait(5s)
   expect tally(tab) == ["9", "7", "0", "2"]
 }
@@ -162,7 +161,7 @@ test "starting over empties the ledger in every tab, and an old save doesn't ref
   second.click("Start over")
   second.click("Wash it away")
   wait(500ms)
-  second.store(:local, "post-by-ocean-current", stale)
+  second.store(:local, save_key, stale)
   wait(500ms)
   second.reload()
   for tab in [first, second] {
@@ -172,14 +171,10 @@ test "starting over empties the ledger in every tab, and an old save doesn't ref
 
 test "the page plays on from a save that has the largest number for a people" {
   tab = open_blank_tab()
-  tab.store(
-    :local,
-    "post-by-ocean-current",
-    `
-      {"games": [["open_sea", {"land": [], "villages": [], "next_people": 0,
-      "bottles": [{"lost": 72057594037927936}]}]]}
-      `,
-  )
+  tab.store(:local, save_key, `
+    {"games": [["open_sea", {"land": [], "villages": [], "next_people": 0,
+    "bottles": [{"lost": 72057594037927936}]}]]}
+    `)
   tab.visit("/")
   drag(tab, [(8, 2), (11, 2)])
   tab.reload()
@@ -189,14 +184,10 @@ test "the page plays on from a save that has the largest number for a people" {
 
 test "a sea can be edited and started over, though its save has the largest counts of both" {
   tab = open_blank_tab()
-  tab.store(
-    :local,
-    "post-by-ocean-current",
-    `
-      {"games": [["open_sea", {"land": [], "villages": [], "next_people": 0, "bottles": [],
-      "edits": 72057594037927936, "restarts": 72057594037927936}]]}
-      `,
-  )
+  tab.store(:local, save_key, `
+    {"games": [["open_sea", {"land": [], "villages": [], "next_people": 0, "bottles": [],
+    "edits": 72057594037927936, "restarts": 72057594037927936}]]}
+    `)
   tab.visit("/")
   drag(tab, [(8, 2)])
   expect not is_water(tab, 8, 2)
@@ -207,7 +198,7 @@ test "a sea can be edited and started over, though its save has the largest coun
 
 test "a save that can't be read gives a new sea" {
   tab = open_blank_tab()
-  tab.store(:local, "post-by-ocean-current", `{"games": 7}`)
+  tab.store(:local, save_key, `{"games": 7}`)
   tab.visit("/")
   expect tab.count(css(".island")) == 4
 }
@@ -220,9 +211,76 @@ test "with no room to save, the page says so, and a stamp is still earned just o
   tab.click("Fast forward")
   drag(tab, [(5, 9)])
   wait(14s)
-  expect tab.is_visible("This browser isn't saving your seas.")
+  expect tab.is_visible(warning)
   expect tab.is_visible("No Reply, stamp earned") and tab.count(css(".toast")) == 0
   tab.click("Next sea")
   tab.click("No Reply, stamp earned")
   expect not is_water(tab, 5, 9)
+}
+
+// The totals, and then the rows of the table.
+fn ledger_shown(tab: BrowserTab) -> List<Text> {
+  tab.click("Bottles")
+  tally(tab) + tab.texts(css("tbody tr"))
+}
+
+test "the newest tab carries on, and the other waits until it's told to play" {
+  set_time_limit(3m)
+  first = open_sea()
+  wait(15s)
+  expect tally(first) == ["11", "5", "3", "3"]
+  second = open_sea()
+  expect tally(second) == ["11", "5", "3", "3"] and second.count(css(".pen-pal")) == 2
+  expect is_waiting(first)
+  wait(2s)
+  expect tally(second)[0] == "14"
+
+  second.click("Pause")
+  saved = saved_text(second)
+  for key in ["2", "f", "up", "enter", "ctrl+z"] { first.press(key) }
+  wait(20s)
+  expect saved_text(second) == saved
+
+  second.click("No Reply")
+  second.close()
+  wait(5s)
+  expect is_waiting(first)
+  first.click("Play here")
+  expect first.texts(css(".brief h2")) == ["No Reply"]
+  expect first.attribute("Raise land", "aria-pressed") == "true"
+}
+
+test "what a tab played while storage was full is saved later, and another carries on from it" {
+  set_time_limit(5m)
+  (first, second) = (open_sea(), open_sea())
+  second.set_storage_full(true)
+  drag(second, [(8, 2), (11, 2)])
+  wait(20s)
+  expect second.is_visible(warning)
+  second.set_storage_full(false)
+  wait(40s)
+  expect not second.is_visible(warning)
+
+  second.click("Pause")
+  listed = ledger_shown(second)
+  first.click("Play here")
+  expect first.count(css(".island")) == 5 and ledger_shown(first) == listed
+  expect is_waiting(second)
+}
+
+test "a tab that's opened while storage is full plays, and just one plays once there's room" {
+  set_time_limit(5m)
+  first = open_sea()
+  wait(2s)
+  first.set_storage_full(true)
+  second = open_sea()
+  wait(20s)
+  expect is_playing(second) and second.is_visible(warning)
+  first.set_storage_full(false)
+  wait(10s)
+  expect is_waiting(first) and is_playing(second) and not second.is_visible(warning)
+
+  listed = ledger_shown(second)
+  second.reload()
+  expect ledger_shown(second) == listed and listed[0] == "23"
 }
