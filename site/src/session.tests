@@ -1,8 +1,11 @@
+import json
 import test_tabs { BrowserTab, css, open_blank_tab, wait }
 import ./helpers {
   begin_drag, drag, is_playing, is_waiting, is_water, open_sea, save_key, saved_text, tally,
   warning,
 }
+import ./rules/ledger { Entry }
+import ./rules/saved { SavedGame }
 
 with test_tabs
 
@@ -283,4 +286,52 @@ test "a tab that's opened while storage is full plays, and just one plays once t
   listed = ledger_shown(second)
   second.reload()
   expect ledger_shown(second) == listed and listed[0] == "23"
+}
+
+fn saved_sea(tab: BrowserTab) -> SavedGame {
+  json.parse(saved_text(tab)).at("games").item(0).item(1).decode<SavedGame>()
+}
+
+type TabNumber = Int where 0 <= it < 3
+type Deed = reload | play_here | raise | wait | fill_storage | make_room
+
+test "whatever three tabs do, one plays once there's room, and nothing that was saved is lost" (
+  deeds: [(TabNumber, Deed); 8],
+) {
+  set_time_limit(10m)
+  tabs = [open_sea(), open_sea(), open_sea()]
+  var is_full = false, saved = saved_sea(tabs[0])
+
+  // These were last told to play. There's more than one only if storage couldn't record the order.
+  var newest: List<Int> = [2]
+  for i, (number, deed) in deeds.map(each => each) + [(0, Deed.make_room)] {
+    tab = tabs[number]
+    if deed is :reload or (deed is :play_here and is_waiting(tab)) {
+      if deed is :reload { tab.reload() } else { tab.click("Play here") }
+      if not is_full { newest.clear() }
+      newest.push(number)
+    }
+
+    if deed is :raise and is_playing(tab) { drag(tab, [(2 + i * 2, 1)]) }
+    if deed is :wait { wait(2s) }
+    if deed is :fill_storage | :make_room {
+      is_full = deed is :fill_storage
+      tab.set_storage_full(is_full)
+    }
+
+    wait(1s)
+    before = replace(edit saved, saved_sea(tab))
+    expect before.land.all(tile => saved.land.has(tile))
+    for place, bottle in before.bottles {
+      (was, now) = (bottle.entry(), saved.bottles[place].entry())
+      expect now == was or was == Entry { from: now.from, fate: :afloat }
+    }
+
+    playing = [0, 1, 2].filter(each => not is_waiting(tabs[each]))
+    expect not playing.is_empty() and playing.all(each => newest.has(each))
+    if is_full { continue }
+    expect playing.size == 1 and not tabs[playing[0]].is_visible(warning)
+    expect tally(tabs[playing[0]])[0] == "{saved.bottles.size}"
+    newest = playing
+  }
 }
