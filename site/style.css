@@ -46,6 +46,9 @@ body {
 .masthead hgroup p { margin: 0 }
 .masthead .help { margin-inline-end: auto }
 
+.waiting { grid-column: 1 / -1; padding-block: 20dvh; text-align: center }
+.waiting p { margin: 0 0 1rem; font: italic 1.4rem var(--font-heading) }
+
 h2 { font-family: var(--font-heading) }
 dialog { background: var(--paper); color: var(--ink) }
 

@@ -4,42 +4,69 @@ import storage
 import ./rules/game { Game }
 import ./rules/level { Level }
 import ./rules/saved { SavedGame }
+import ./shelf { save_key }
 
-data Album is Json {
+data Album {
   last_played: Level = :open_sea,
   stamps: List<Level> = [],
   games: Map<Level, SavedGame> = Map(),
 }
 
-// How many times another tab has saved.
-pub var outside_changes = 0
+Album is Json { is_saved = true }
 
-live slot = storage.slot(
-  "post-by-ocean-current",
-  Album {},
-  shows_notice: false,
-  on.outside_change: @outside_changes += 1,
-)
+// Storage has no lock, so in a handover the tab that's stopping may save over the one that's begun.
+type Saving = done | refused | saved_over
 
-pub live stamps = @slot.value.stamps
-pub live has_failed = @slot.has_failed
+var album = Album {}
+var saving = Saving.done
 
-pub fn last_game() -> Game { game_for(@slot.value.last_played) }
+pub live stamps = @album.stamps
+pub live has_failed = @saving is :refused
+
+live other_tabs = storage.watch(save_key, on.outside_change: hear_other_tab())
+
+pub fn open() {
+  @album = Album {}
+  text = shelf.stored().save else return
+  @album = json.try_decode<Album>(text) else {
+    _ = shelf.write("{save_key}.unread", text)
+    return
+  }
+}
+
+pub fn last_game() -> Game { game_for(@album.last_played) }
 
 pub fn game_for(level: Level) -> Game { saved_game(level)?.restored(level) else Game(level) }
 
-pub fn saved_game(level: Level) -> SavedGame? { @slot.value.games.get(level) }
-
-pub fn read_again() { @slot.read_again() }
+pub fn saved_game(level: Level) -> SavedGame? { @album.games.get(level) }
 
 pub fn keep(game: Game) {
-  (level, saved) = (game.level, SavedGame(game))
-  @slot.change(album => {
-    album.last_played = level
-    album.games[level] = copy saved
-  })
+  @album.last_played = game.level
+  @album.games[game.level] = SavedGame(game)
+  save()
 }
 
 pub fn add_stamp(level: Level) {
-  @slot.change(album => if not album.stamps.has(level) { album.stamps.push(level) })
+  if not @album.stamps.has(level) { @album.stamps.push(level) }
+  save()
+}
+
+fn save() {
+  @saving = if shelf.write(save_key, json.encode(@album)) { :done } else { :refused }
+}
+
+fn hear_other_tab() {
+  if not shelf.check_turn() or @saving is not :done { return }
+  stored = json.try_decode<Album>(shelf.stored().save else return) else return
+  if stored != @album { @saving = :saved_over }
+}
+
+// A game that's paused or hidden has nothing new to save, so it can't wait for the next change.
+task save_again {
+  run while @saving is not :done and not shelf.is_waiting
+
+  loop {
+    await sleep(500ms)
+    save()
+  }
 }

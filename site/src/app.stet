@@ -9,33 +9,50 @@ import ./play
 import ./post_office { PostOffice }
 import ./sea_view { Sea }
 import ./session
+import ./shelf
 import ./toolbar { Toolbar }
 
 // A game's own methods keep its ledger, so these say when the page may swap it for another game.
 claim before session.start_over() { dialog.confirm returned true }
-claim never uses play.begin except [session.visit, session.start_over, session.follow_restart]
+claim never uses play.begin except [session.visit, session.start_over, session.play_here]
+
+// A tab that's waiting leaves storage alone, until it's told to play.
+claim never uses Storage.set except [shelf.take_turn, shelf.write]
+claim never uses shelf.take_turn except [session.play_here]
 
 view Page() {
   var listener = shortcuts.Listener()
 
   <div
     class="page light"
-    on.keydown={if @listener.press(event, toolbar.commands) is some(id) { toolbar.run(id) }}
+    on.keydown={
+      if shelf.is_waiting { return }
+      if @listener.press(event, toolbar.commands) is some(id) { toolbar.run(id) }
+    }
   >
     <header class="masthead">
       <hgroup>
         <h1>"Post by Ocean Current"</h1>
         <p>"The islanders have no boats, but they love to write."</p>
       </hgroup>
-      <Help/>
-      <Stamps/>
+      if not shelf.is_waiting {
+        <Help/>
+        <Stamps/>
+      }
     </header>
-    <main>
-      <Briefing/>
-      <Sea/>
-      <Toolbar/>
-    </main>
-    <PostOffice/>
+    if shelf.is_waiting {
+      <main class="waiting">
+        <p role="status">"The post is running in another tab."</p>
+        <button class="primary" on.click={session.play_here()}>"Play here"</button>
+      </main>
+    } else {
+      <main>
+        <Briefing/>
+        <Sea/>
+        <Toolbar/>
+      </main>
+      <PostOffice/>
+    }
     <dialog.ConfirmDialog/>
     <toasts.ToastList/>
     <tooltips.Tooltips/>

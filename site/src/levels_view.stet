@@ -6,6 +6,7 @@ import ./play
 import ./rules/level { Level }
 import ./rules/people { Culture }
 import ./session
+import ./shelf
 import ./words
 
 action start_over() {
@@ -20,6 +21,12 @@ action start_over() {
   ) {
     session.start_over()
   }
+}
+
+task withdraw_question {
+  run while shelf.is_waiting
+
+  start_over.stop()
 }
 
 pub view Stamps() {

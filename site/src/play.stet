@@ -4,7 +4,6 @@ import ./rules/chart { Chart }
 import ./rules/game { Game, limits_of }
 import ./rules/goal
 import ./rules/ocean { Ending }
-import ./rules/saved { SavedGame }
 import ./rules/town
 import ./rules/waters { Forecast, Waters }
 
@@ -14,7 +13,7 @@ pub table Pace | speed: F64 {
   fast         | 3.0
 }
 
-pub var game = album.last_game()
+pub var game = Game(:open_sea)
 pub var pace = Pace.normal
 
 pub live level = @game.level
@@ -29,12 +28,14 @@ pub live progress = @level.goal.progress(goal.routes_of(@forecasts), @ledger)
 
 pub fn begin(take chosen: Game) { @game = chosen }
 
+pub fn reset_pace() { @pace = :normal }
+
 pub fn toggle_pace(chosen: Pace) {
   @pace = if @pace == chosen { :normal } else { chosen }
 }
 
 // Each launch and each fate is saved before it's shown, so that a reload can't take it back. So is
-// each round of the post, even if nobody writes, so that other tabs keep up with the clock.
+// each round of the post, even if nobody writes, so that the saved clock keeps up.
 pub fn advance(seconds: F64) -> List<Ending> {
   if @pace is :paused { return [] }
   (tally, next_post) = (@game.ocean.ledger.tally, @game.ocean.next_post)
@@ -42,8 +43,6 @@ pub fn advance(seconds: F64) -> List<Ending> {
   if @game.ocean.ledger.tally != tally or @game.ocean.next_post != next_post { album.keep(@game) }
   endings
 }
-
-pub fn catch_up(saved: SavedGame) { @game.catch_up(saved) }
 
 pub fn reshape(edited: Chart) {
   @game.reshape(edited)

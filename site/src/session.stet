@@ -1,20 +1,19 @@
-// Moves between levels, and keeps the game and the album in step.
+// Moves between levels and tabs, and keeps the game and the album in step.
 import ./album
 import ./editing
 import ./news
 import ./play
 import ./rules/game { Game }
 import ./rules/level { Level }
-import ./rules/saved { SavedGame }
-
-// The first look is as the page opens, and saves any settlers who have just come.
-var changes_seen: Int? = none
+import ./shelf
 
 // Whatever has just happened, a reload or another tab would find the chart that's on the screen.
 tested claim play.chart == (album.saved_game(play.level)?.chart() else play.limits.given)
 
 // They'd also find a clock that's at most five seconds slow.
 tested claim play.game.ocean.seconds <= (album.saved_game(play.level)?.time() else 0.0) + 5.0
+
+task open_page { play_here() }
 
 pub fn visit(chosen: Level) {
   if chosen == play.level { return }
@@ -25,10 +24,15 @@ pub fn visit(chosen: Level) {
 
 pub fn start_over() { begin(play.game.started_over()) }
 
-// The player has started over in another tab.
-pub fn follow_restart(saved: SavedGame) {
-  if saved.restarts <= play.game.restarts { panic("nobody has started this sea over") }
-  begin(saved.restored(play.level))
+// Stops any other tab, and carries on from the save.
+pub fn play_here() {
+  // A stroke that the other tab cut short ends first, while the old game still can't be saved.
+  editing.reset()
+  editing.point_at(none)
+  shelf.take_turn()
+  album.open()
+  play.reset_pace()
+  begin(album.last_game())
 }
 
 fn begin(game: Game) {
@@ -38,29 +42,6 @@ fn begin(game: Game) {
   album.keep(game)
 }
 
-// A tab that was frozen hears nothing, so it looks at the save before it adds to the ledger.
 pub fn advance(seconds: F64) {
-  album.read_again()
-  catch_up()
-  news.advance(seconds)
-}
-
-task follow_other_tabs {
-  restart on album.outside_changes
-
-  catch_up()
-}
-
-fn catch_up() {
-  if @changes_seen == album.outside_changes { return }
-  @changes_seen = album.outside_changes
-  saved = album.saved_game(play.level) else return
-  if saved.restarts > play.game.restarts { return follow_restart(saved) }
-
-  chart = copy play.chart
-  play.catch_up(saved)
-  if play.chart != chart { editing.reset() }
-
-  // Storage has no lock, so another tab may have saved over something that it hadn't heard of.
-  if saved.is_behind(play.game) { album.keep(play.game) }
+  if shelf.check_turn() { news.advance(seconds) }
 }

@@ -1,4 +1,5 @@
 import json
+import random
 import test_tabs { BrowserTab, css, open_blank_tab, wait }
 import ./helpers {
   begin_drag, drag, is_playing, is_waiting, is_water, open_sea, save_key, saved_text, tally,
@@ -51,20 +52,6 @@ test "settlers come to an island whose drag was cut short by a reload" {
   expect tab.count(css(".island")) == 5
 }
 
-test "another tab delivers nothing to an island that a drag has just dug up" {
-  set_time_limit(2m)
-  (digger, other) = (open_sea(), open_sea())
-
-  // Limone's first letter would reach Coralie after 7.2 seconds.
-  wait(5500ms)
-  digger.click("Dig")
-  begin_drag(digger, [(16, 4), (17, 4), (17, 6), (16, 6), (15, 5), (18, 5)])
-  wait(1500ms)
-  for tab in [digger, other] {
-    expect tab.count(css(".island")) == 3 and tally(tab)[2] == "0"
-  }
-}
-
 test "each level waits as it was left, and the last one is opened again" {
   tab = open_sea()
   drag(tab, [(8, 2)])
@@ -75,42 +62,6 @@ test "each level waits as it was left, and the last one is opened again" {
   expect tab.texts(css(".brief h2")) == ["No Reply"] and is_water(tab, 8, 2)
   tab.click("The Open Sea")
   expect not is_water(tab, 8, 2) and tally(tab) == ["4", "4", "0", "0"]
-}
-
-test "two tabs that run at once keep each other's land" {
-  set_time_limit(2m)
-  (first, second) = (open_sea(), open_sea())
-  drag(first, [(8, 2)])
-  wait(4s)
-  drag(second, [(10, 2)])
-  wait(4s)
-  for tab in [first, second] { expect not is_water(tab, 8, 2) and not is_water(tab, 10, 2) }
-  expect first.is_disabled("Undo") and second.is_enabled("Undo")
-}
-
-test "a hidden tab catches up with the letters of one that's running" {
-  set_time_limit(2m)
-  hidden = open_sea()
-  hidden.hide()
-  running = open_sea()
-  wait(15s)
-  running.close()
-  hidden.show()
-  expect hidden.count(css(".pen-pal")) == 2
-}
-
-test "an edit in a slow tab takes no letters from a fast one" {
-  set_time_limit(3m)
-  (fast, slow) = (open_sea(), open_sea())
-  fast.click("Fast forward")
-  wait(8s)
-  before = tally(fast)
-  expect before[0] == "17" and before[2] == "7"
-  drag(slow, [(21, 2)])
-  wait(100ms)
-  for tab in [fast, slow] {
-    expect tally(tab) == before and tab.count(css(".pen-pal")) == 2 and not is_water(tab, 21, 2)
-  }
 }
 
 test "on a sea that has long been quiet, a second tab's letters still make their journey" {
@@ -125,7 +76,7 @@ test "on a sea that has long been quiet, a second tab's letters still make their
   second = open_sea()
   drag(second, [(18, 7), (19, 7), (19, 8), (18, 8)])
   wait(500ms)
-  for tab in [first, second] { expect tally(tab) == ["2", "2", "0", "0"] }
+  expect tally(second) == ["2", "2", "0", "0"]
 }
 
 test "a tab puts back the land and letters that another has saved over" {
@@ -145,31 +96,80 @@ test "a tab puts back the land and letters that another has saved over" {
   }
 }
 
-test "a tab that was frozen reads the save before it launches anything" {
+test "a tab that was frozen through a handover launches, edits and saves nothing" {
   tab = open_sea()
   wait(1s)
+
+  // On waking, it may hear from the player before its next frame.
+  deed = each("wait", "edit", "pick a sea")
+  if deed == "edit" { tab.press_in(css(".sea"), "up") }
+  if deed == "pick a sea" { tab.focus("No Reply") }
   further = saved_text(tab).replace(`],"next_people"`, `,{"lost":3}],"next_people"`)
+  tab.store(:local, "{save_key}.tab", "another tab", is_heard: false)
   tab.store(:local, save_key, further, is_heard: false)
-  wait(5s)
-  expect tally(tab) == ["9", "7", "0", "2"]
+  if deed == "wait" { wait(5s) } else { tab.press("enter") }
+  expect is_waiting(tab) and saved_text(tab) == further
+
+  tab.click("Play here")
+  expect tally(tab) == ["5", "4", "0", "1"] and is_water(tab, 12, 8)
+}
+
+test "a drag that a handover cuts short doesn't come back over the other tab's play" {
+  first = open_sea()
+  first.click("Fast forward")
+  begin_drag(first, [(8, 2), (11, 2)])
+  second = open_sea()
+  first.pointer_up()
+  drag(second, [(21, 2)])
+  first.click("Play here")
+  expect first.count(css(".island")) == 5 and not is_water(first, 21, 2)
+  expect first.is_disabled("Undo") and first.attribute("Fast forward", "aria-pressed") == "false"
+}
+
+test "a tab that begins to wait withdraws its question about starting over" {
+  first = open_sea()
+  first.click("Start over")
+  expect first.is_visible("Wash it away")
+  _ = open_sea()
+  expect is_waiting(first) and not first.is_visible("Wash it away")
+}
+
+test "a paused tab saves its play when room comes back" {
+  tab = open_sea()
+  tab.click("Pause")
+  tab.set_storage_full(true)
+  drag(tab, [(8, 2)])
+  expect tab.is_visible(warning)
+  tab.set_storage_full(false)
+  wait(1s)
+  expect not tab.is_visible(warning)
+  tab.reload()
+  expect not is_water(tab, 8, 2)
+}
+
+test "a tab plays on when storage is cleared" {
+  tab = open_sea()
+  for key in tab.stored_keys(:local) { tab.store(:local, key, none, is_heard: false) }
+  wait(1s)
+  expect is_playing(tab) and saved_sea(tab).bottles.size == 4
 }
 
 test "starting over empties the ledger in every tab, and an old save doesn't refill it" {
   set_time_limit(2m)
   (first, second) = (open_sea(), open_sea())
-  drag(first, [(21, 2)])
+  drag(second, [(21, 2)])
   wait(1s)
-  stale = saved_text(first)
-  for tab in [first, second] { tab.click("Pause") }
+  stale = saved_text(second)
+  second.click("Pause")
   second.click("Start over")
   second.click("Wash it away")
   wait(500ms)
   second.store(:local, save_key, stale)
   wait(500ms)
   second.reload()
-  for tab in [first, second] {
-    expect tally(tab) == ["0", "0", "0", "0"] and tab.is_disabled("Undo")
-  }
+  expect tally(second) == ["0", "0", "0", "0"] and second.is_disabled("Undo")
+  first.click("Play here")
+  expect tally(first) == ["0", "0", "0", "0"] and first.is_disabled("Undo")
 }
 
 test "the page plays on from a save that has the largest number for a people" {
@@ -292,19 +292,20 @@ fn saved_sea(tab: BrowserTab) -> SavedGame {
   json.parse(saved_text(tab)).at("games").item(0).item(1).decode<SavedGame>()
 }
 
-type TabNumber = Int where 0 <= it < 3
 type Deed = reload | play_here | raise | wait | fill_storage | make_room
 
-test "whatever three tabs do, one plays once there's room, and nothing that was saved is lost" (
-  deeds: [(TabNumber, Deed); 8],
-) {
-  set_time_limit(10m)
+// A run takes twenty seconds in Chromium, so this draws a few of them itself.
+test "whatever three tabs do, one plays once there's room, and nothing that was saved is lost" {
+  set_time_limit(5m)
+  var dice = random.new(each(0..6))
   tabs = [open_sea(), open_sea(), open_sea()]
   var is_full = false, saved = saved_sea(tabs[0])
 
   // These were last told to play. There's more than one only if storage couldn't record the order.
   var newest: List<Int> = [2]
-  for i, (number, deed) in deeds.map(each => each) + [(0, Deed.make_room)] {
+  for i in 0..=10 {
+    number = dice.below(3)
+    deed = if i == 10 { Deed.make_room } else { Deed.all[dice.below(Deed.all.size)] }
     tab = tabs[number]
     if deed is :reload or (deed is :play_here and is_waiting(tab)) {
       if deed is :reload { tab.reload() } else { tab.click("Play here") }
@@ -327,8 +328,8 @@ test "whatever three tabs do, one plays once there's room, and nothing that was 
       expect now == was or was == Entry { from: now.from, fate: :afloat }
     }
 
-    playing = [0, 1, 2].filter(each => not is_waiting(tabs[each]))
-    expect not playing.is_empty() and playing.all(each => newest.has(each))
+    playing = [0, 1, 2].filter(other => not is_waiting(tabs[other]))
+    expect not playing.is_empty() and playing.all(other => newest.has(other))
     if is_full { continue }
     expect playing.size == 1 and not tabs[playing[0]].is_visible(warning)
     expect tally(tabs[playing[0]])[0] == "{saved.bottles.size}"
