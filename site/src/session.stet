@@ -22,7 +22,7 @@ pub fn visit(chosen: Level) {
   begin(album.game_for(chosen))
 }
 
-pub fn start_over() { begin(play.game.started_over()) }
+pub fn start_over() { begin(Game(play.level)) }
 
 // Stops any other tab, and carries on from the save.
 pub fn play_here() {

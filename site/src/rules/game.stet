@@ -1,10 +1,9 @@
 // One level being played: its ocean, and what the player is allowed to do to it.
 import ./chart { Chart, Refusal, tiles_to_settle }
 import ./grid { Tile }
-import ./ledger { carries_on, is_merged }
+import ./ledger { carries_on }
 import ./level { Level }
 import ./ocean { Ending, Ocean, has_drifted }
-import ./saved { SavedGame }
 import ./tools { Tool }
 import ./waters { Waters }
 
@@ -55,10 +54,6 @@ pub type Game {
   pub readonly level: Level,
   pub readonly ocean: Ocean,
   pub readonly next_people: Int,
-  // These count the changes to the chart, and the times that the level was started over, so that a
-  // tab can tell whether a save is ahead of it or behind.
-  pub readonly edits: Size = 0,
-  pub readonly restarts: Size = 0,
 }
   claim every village in @ocean.waters.chart.villages { village.people.number < @next_people }
   claim every entry in @ocean.ledger.entries { entry.highest_number() < @next_people }
@@ -67,52 +62,20 @@ pub type Game {
     carries_on((old self).ocean.ledger.entries, @ocean.ledger.entries)
   }
 
-pub fn Game.new(level: Level, restarts: Size = 0) -> Game {
-  claim result.ocean.ledger.entries.is_empty() and result.restarts == restarts
+pub fn Game.new(level: Level) -> Game {
+  claim result.ocean.ledger.entries.is_empty()
 
   chart = level.first_chart()
-  Game {
-    level,
-    next_people: number_after(chart),
-    ocean: Ocean(Waters(level.gyre, chart)),
-    restarts,
-  }
+  Game { level, next_people: number_after(chart), ocean: Ocean(Waters(level.gyre, chart)) }
 }
 
-pub fn Game.started_over(self) -> Game { Game(@level, restarts: one_more(@restarts)) }
-
-// Only a save that was edited by hand can have the largest count, and then it stays there.
-fn one_more(count: Size) -> Size { Size.of(Int(count) + 1) else count }
-
-// Adds whatever a save has that this game lacks. A save that's behind takes nothing away.
-pub fn Game.catch_up(edit self, saved: SavedGame) {
-  claim if saved.restarts == old @restarts {
-    is_merged(
-      old @ocean.ledger.entries,
-      saved.bottles.map(bottle => bottle.entry()),
-      @ocean.ledger.entries,
-    )
-  } else {
-    identical(self, old self)
-  }
-
-  claim if saved.restarts == old @restarts and saved.edits >= old @edits {
-    saved.gives(@ocean.waters.chart.land)
-  } else {
-    @ocean.waters.chart == old @ocean.waters.chart
-  }
-
-  if saved.restarts != @restarts { return }
-  chart = saved.chart()
-  is_other_chart = saved.edits >= @edits and chart != @ocean.waters.chart
-  if is_other_chart { @ocean.reshape(Waters(@level.gyre, chart)) }
-  @ocean.catch_up(saved.sightings(), saved.time(), is_other_chart or saved.edits > @edits)
-  @edits = max(@edits, saved.edits)
+pub fn Game.resumed(level: Level, take ocean: Ocean, next_people: Int) -> Game {
+  claim identical(result.ocean, old ocean)
 
   // A saved count may be too low, so it's raised past everyone who's in the sea or its ledger.
-  after_letters = (@ocean.ledger.entries.map(entry => entry.highest_number()).max() else -1) + 1
-  after_everyone = max(after_letters, number_after(@ocean.waters.chart))
-  @next_people = max(max(@next_people, saved.next_people), after_everyone)
+  after_letters = (ocean.ledger.entries.map(entry => entry.highest_number()).max() else -1) + 1
+  after_everyone = max(after_letters, number_after(ocean.waters.chart))
+  Game { level, ocean, next_people: max(next_people, after_everyone) }
 }
 
 fn number_after(chart: Chart) -> Int {
@@ -130,7 +93,6 @@ pub fn Game.advance(edit self, seconds: F64) -> List<Ending> {
 pub fn Game.reshape(edit self, chart: Chart) {
   claim identical(@ocean.ledger, old @ocean.ledger) and @ocean.waters.chart == chart
 
-  @edits = one_more(@edits)
   @next_people = max(@next_people, number_after(chart))
   @ocean.reshape(Waters(@level.gyre, chart))
 }

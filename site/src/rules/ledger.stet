@@ -33,15 +33,6 @@ pub spec fn carries_on(before: [Entry], after: [Entry]) -> Bool {
   }
 }
 
-// Whether `after` is `ours` with all that `theirs` adds to it, and nothing else.
-pub spec fn is_merged(ours: [Entry], theirs: [Entry], after: [Entry]) -> Bool {
-  after.size == max(ours.size, theirs.size) and every i, entry in after {
-    is_news = i >= ours.size
-      or (i < theirs.size and ours[i] == Entry { from: theirs[i].from, fate: :afloat })
-    entry == if is_news { theirs[i] } else { ours[i] }
-  }
-}
-
 spec fn count_arrivals(entries: [Entry], from: People, to: People) -> Int {
   entries.count(entry => entry == Entry { from, fate: :delivered(to) })
 }

@@ -1,6 +1,6 @@
 // The post in motion: villages launch bottles, which drift until they wash up or go over the edge.
 import ./grid { Point, Tile }
-import ./ledger { Entry, Fate, Ledger, carries_on, is_merged }
+import ./ledger { Entry, Fate, Ledger, carries_on }
 import ./people { People }
 import ./track { Track, stays_off }
 import ./waters { Forecast, Waters, begins_at, ends_at_its_fate }
@@ -32,8 +32,7 @@ pub type Ocean {
   claim every _, bottle in @bottles { stays_off(bottle.track, @waters.chart.land) }
   claim every _, bottle in @bottles { ends_at_its_fate(bottle.track, @waters.chart) }
   claim every method { carries_on((old self).ledger.entries, @ledger.entries) }
-  // Another tab may have changed the land and changed it back.
-  claim every method except [catch_up] { keeps_to_tracks(old self, self) }
+  claim every method { keeps_to_tracks(old self, self) }
 
 // Until the land or its villages change, each bottle stays on the track that it set off on.
 spec fn keeps_to_tracks(before: Ocean, after: Ocean) -> Bool {
@@ -107,39 +106,24 @@ pub fn Ocean.launch(edit self, sender: People, point: Point) -> Int {
   number
 }
 
-// Takes in what an earlier visit, or another tab, had seen of each bottle by the time `seconds`.
-// Bottles that are already here keep their tracks, unless the current has changed meanwhile.
-pub fn Ocean.catch_up(edit self, sightings: [Sighting], seconds: F64, has_changed: Bool) {
-  claim is_merged(old @ledger.entries, sightings.map(seen => seen.entry), @ledger.entries)
-  claim identical(@waters, old @waters)
+// The ocean as a save had it at the time `seconds`.
+pub fn Ocean.restored(take waters: Waters, sightings: [Sighting], seconds: F64) -> Ocean {
+  claim result.ledger.entries == sightings.map(seen => seen.entry)
+  claim identical(result.waters, old waters)
 
-  // Tabs that share a clock post each round of letters once between them.
-  if seconds > @seconds {
-    @seconds = seconds
-    rounds = ((seconds - first_post) / seconds_between_posts).floor() + 1.0
-    @next_post = first_post + rounds * seconds_between_posts
-  }
-
-  for number, seen in sightings {
-    invariant is_merged(
-      old @ledger.entries,
-      sightings.map(each => each.entry)[..number],
-      @ledger.entries,
-    )
-
-    is_new = number == @ledger.entries.size
-    if is_new { _ = @ledger.launch(seen.entry.from) }
-    if not @ledger.is_afloat(number) or @ledger.entries[number].from != seen.entry.from { continue }
-    if seen.entry.fate is not :afloat {
-      _ = @bottles.swap_remove(number)
-      @ledger.record(number, seen.entry.fate)
-    } else if is_new or has_changed {
-      @bottles[number] = Bottle {
-        track: @waters.track(seen.entry.from, seen.start),
-        set_off_at: seen.set_off_at,
-      }
+  var ledger = Ledger(), bottles = Map<Int, Bottle>()
+  for seen in sightings {
+    number = ledger.launch(seen.entry.from)
+    ledger.record(number, seen.entry.fate)
+    if seen.entry.fate is :afloat {
+      way = waters.track(seen.entry.from, seen.start)
+      bottles[number] = Bottle { track: way, set_off_at: seen.set_off_at }
     }
   }
+
+  // The rounds up to that time have been posted, and are in the ledger.
+  rounds = ((seconds - first_post) / seconds_between_posts).floor() + 1.0
+  Ocean { waters, ledger, bottles, seconds, next_post: first_post + rounds * seconds_between_posts }
 }
 
 pub fn Ocean.advance(edit self, seconds: F64) -> List<Ending> {

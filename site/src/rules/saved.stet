@@ -9,6 +9,7 @@ import ./ledger { Entry }
 import ./level { Level }
 import ./ocean { Ocean, Sighting }
 import ./people { People }
+import ./waters { Waters }
 
 // About thirty years. Much later than this, a frame would be too short to move the clock.
 const latest_time = 1e9
@@ -33,7 +34,7 @@ pub fn SavedBottle.entry(self) -> Entry {
   }
 }
 
-pub data SavedGame is Json {
+pub data SavedGame {
   land: List<(Column, Row)>,
   villages: List<SavedVillage>,
   bottles: List<SavedBottle>,
@@ -41,9 +42,9 @@ pub data SavedGame is Json {
   seconds: F64 = 0.0,
   // When each bottle that's afloat was at its saved point. In older saves, they're there now.
   set_off_at: Map<Int, F64> = Map(),
-  edits: Size = 0,
-  restarts: Size = 0,
 }
+
+pub SavedGame is Json { removed = ["edits", "restarts"] }
 
 pub spec fn SavedGame.lists(self, entries: [Entry]) -> Bool {
   @bottles.size == entries.size and every i, bottle in @bottles { bottle.entry() == entries[i] }
@@ -88,8 +89,6 @@ pub fn SavedGame.new(game: Game) -> SavedGame {
       game.ocean.bottles.map((number, bottle) => (number, bottle.set_off_at)),
       pair => pair,
     ),
-    edits: game.edits,
-    restarts: game.restarts,
   }
 }
 
@@ -132,15 +131,15 @@ pub fn SavedGame.restored(self, level: Level) -> Game {
   claim @lists(result.ocean.ledger.entries)
   claim @gives(result.ocean.waters.chart.land)
 
-  var game = Game(level, restarts: @restarts)
-  game.catch_up(self)
+  ocean = Ocean.restored(Waters(level.gyre, @chart()), @sightings(), @time())
+  var game = Game.resumed(level, ocean, @next_people)
 
   // It may have been saved in the middle of a stroke, before any settlers had come.
   game.settle()
   game
 }
 
-pub fn SavedGame.sightings(self) -> List<Sighting> {
+fn SavedGame.sightings(self) -> List<Sighting> {
   claim result.map(seen => seen.entry) == @bottles.map(bottle => bottle.entry())
 
   List.filled_by(@bottles.size, number => {
@@ -152,14 +151,3 @@ pub fn SavedGame.sightings(self) -> List<Sighting> {
 }
 
 pub fn SavedGame.time(self) -> F64 { @seconds.clamp(0.0, latest_time) }
-
-// Whether a tab that had only this save would learn something from the game's.
-pub fn SavedGame.is_behind(self, game: Game) -> Bool {
-  if @restarts != game.restarts { return @restarts < game.restarts }
-  for number, entry in game.ocean.ledger.entries {
-    listed = (@bottles.get(number) else return true).entry()
-    if listed.from == entry.from and listed.fate is :afloat and listed != entry { return true }
-  }
-
-  @edits < game.edits
-}

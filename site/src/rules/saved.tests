@@ -114,28 +114,15 @@ test "a bottle comes back from a save on the very track that it was on" (
   expect back == game
 }
 
-test "a game that catches up goes on just as the one that it caught up with" {
-  var ahead = Game(:open_sea), behind = Game(:open_sea)
-  ahead.run(each(15, 16, 17))
-  behind.run(7)
-  expect SavedGame(behind).is_behind(ahead) and not SavedGame(ahead).is_behind(behind)
-  behind.catch_up(SavedGame(ahead))
+test "a restored game goes on just as the one that was saved" {
+  var game = Game(:open_sea)
+  game.run(each(0, 15, 16, 17))
+  var back = SavedGame(game).restored(:open_sea)
   for _ in 0..12 {
-    expect behind.ocean.ledger == ahead.ocean.ledger
-    ahead.run(1)
-    behind.run(1)
+    expect back.ocean.ledger == game.ocean.ledger
+    game.run(1)
+    back.run(1)
   }
-}
-
-test "after another tab's edits, bottles are where it had them" {
-  var editor = Game(:open_sea)
-  editor.run(2)
-  var follower = copy editor
-  editor.raise([at(9, 3)])
-  editor.run(3)
-  if each(false, true) { editor.reshape(follower.ocean.waters.chart) }
-  follower.catch_up(SavedGame(editor))
-  expect SavedGame(follower) == SavedGame(editor)
 }
 
 test "the post goes on from a save whose time is absurd" {
@@ -155,42 +142,4 @@ test "any save that can be read can be edited, played and saved again" (
   game.run(5)
   back = json.decode<SavedGame>(json.encode(SavedGame(game))).restored(level)
   expect back.ocean.waters.chart == level.first_chart() and back.ocean.ledger == game.ocean.ledger
-}
-
-type Tab = Int where 0 <= it < 2
-type Deed = wait | raise | settle | save | hear
-
-test "two tabs that miss each other's saves lose nothing, and soon agree" (
-  deeds: [(Tab, Deed); 10],
-) {
-  set_time_limit(5m)
-  var tabs = [Game(:open_sea), Game(:open_sea)], saved = SavedGame(tabs[0])
-  for i, deed in deeds {
-    edit game = tabs[deed.0]
-    before = copy game.ocean.ledger
-    match deed.1 {
-      :wait => game.run(4)
-      :raise => game.raise([at(1 + i * 2, 1)])
-      :settle => game.raise(block(3 + deed.0 * 5, 13, 2, 2))
-      :save => saved = SavedGame(game)
-      :hear => game.catch_up(saved)
-    }
-
-    for number, was in before.entries {
-      now = game.ocean.ledger.entries[number]
-      expect now == was or was == Entry { from: now.from, fate: :afloat }
-    }
-  }
-
-  // Each tab answers a save that's behind it, as the page does.
-  launched = max(tabs[0].ocean.ledger.entries.size, tabs[1].ocean.ledger.entries.size)
-  for tab in [0, 1, 0, 1] {
-    tabs[tab].catch_up(saved)
-    if saved.is_behind(tabs[tab]) { saved = SavedGame(tabs[tab]) }
-  }
-
-  for game in tabs {
-    expect not saved.is_behind(game) and game.ocean.waters.chart == saved.chart()
-    expect game.ocean.ledger.entries.size == launched and saved.bottles.size == launched
-  }
 }
