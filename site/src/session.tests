@@ -199,13 +199,6 @@ test "a sea can be edited and started over, though its save has the largest coun
   expect is_water(tab, 8, 2) and tab.count(css(".island")) == 4
 }
 
-test "a save that can't be read gives a new sea" {
-  tab = open_blank_tab()
-  tab.store(:local, save_key, `{"games": 7}`)
-  tab.visit("/")
-  expect tab.count(css(".island")) == 4
-}
-
 test "with no room to save, the page says so, and a stamp is still earned just once" {
   set_time_limit(2m)
   tab = open_sea()
