@@ -1,18 +1,11 @@
 // What the browser keeps between visits: the stamps that have been earned, and each level's game.
-import json { Json }
+import json
 import storage
 import ./rules/game { Game }
 import ./rules/level { Level }
+import ./rules/salvage { Album, Damage }
 import ./rules/saved { SavedGame }
 import ./shelf { save_key }
-
-data Album {
-  last_played: Level = :open_sea,
-  stamps: List<Level> = [],
-  games: Map<Level, SavedGame> = Map(),
-}
-
-Album is Json { is_saved = true }
 
 // Storage has no lock, so in a handover the tab that's stopping may save over the one that's begun.
 type Saving = done | refused | saved_over
@@ -25,13 +18,16 @@ pub live has_failed = @saving is :refused
 
 live other_tabs = storage.watch(save_key, on.outside_change: hear_other_tab())
 
-pub fn open() {
+// Reads the save, and says what couldn't be read.
+pub fn open() -> Damage? {
   @album = Album {}
-  text = shelf.stored().save else return
-  @album = json.try_decode<Album>(text) else {
-    _ = shelf.write("{save_key}.unread", text)
-    return
-  }
+  text = try shelf.stored().save
+  (found, damage) = salvage.read(text)
+  @album = found
+
+  // The next save writes over the damaged text, which someone may yet mend by hand.
+  if damage is not none { _ = shelf.write("{save_key}.unread", text) }
+  damage
 }
 
 pub fn last_game() -> Game { game_for(@album.last_played) }

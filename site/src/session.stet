@@ -30,7 +30,7 @@ pub fn play_here() {
   editing.reset()
   editing.point_at(none)
   shelf.take_turn()
-  album.open()
+  _ = album.open()
   play.reset_pace()
   begin(album.last_game())
 }
