@@ -53,6 +53,8 @@ fn save() {
 
 fn hear_other_tab() {
   if not shelf.check_turn() or @saving is not :done { return }
+
+  // Text that can't be read isn't a tab's save.
   stored = json.try_decode<Album>(shelf.stored().save else return) else return
   if stored != @album { @saving = :saved_over }
 }

@@ -43,6 +43,18 @@ test "a damaged sea starts afresh and is named, and the other seas and the stamp
   expect tally(tab) == ["0", "0", "0", "0"] and tab.count(css(".island")) == 4
 }
 
+test "the message names each damaged sea, and owns up to damage that has no name" {
+  (word, message) = each(
+    (
+      "land",
+      "The saves of “The Open Sea” and “No Reply” couldn't be read, so those seas start afresh.",
+    ),
+    ("open_sea", "Part of your save couldn't be read. The rest has been kept."),
+  )
+  tab = open_with(samples.earlier_save.replace(word, "oops"))
+  expect tab.is_visible(message) and tab.is_visible("No Reply, stamp earned")
+}
+
 test "a save that can't be read at all gives new seas, and says so" {
   tab = open_with(each("not a save", `{"games": 7}`))
   expect tab.count(css(".island")) == 4 and tally(tab) == ["0", "0", "0", "0"]

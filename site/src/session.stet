@@ -1,4 +1,5 @@
 // Moves between levels and tabs, and keeps the game and the album in step.
+import widgets/toasts
 import ./album
 import ./editing
 import ./news
@@ -6,6 +7,7 @@ import ./play
 import ./rules/game { Game }
 import ./rules/level { Level }
 import ./shelf
+import ./words
 
 // Whatever has just happened, a reload or another tab would find the chart that's on the screen.
 tested claim play.chart == (album.saved_game(play.level)?.chart() else play.limits.given)
@@ -30,7 +32,7 @@ pub fn play_here() {
   editing.reset()
   editing.point_at(none)
   shelf.take_turn()
-  _ = album.open()
+  if album.open() is some(damage) { toasts.show(words.damage(damage), kind: :warning, duration: 0s) }
   play.reset_pace()
   begin(album.last_game())
 }

@@ -1,6 +1,7 @@
 // The sentences that tell the player what's happening.
 import ./rules/ledger { Fate }
 import ./rules/level { Level }
+import ./rules/salvage { Damage }
 import ./rules/tools { Tool }
 import ./rules/town { Contact }
 import ./rules/waters { Forecast }
@@ -41,6 +42,21 @@ pub fn borrowings(contact: Contact) -> Text {
     :trees => "{culture.tree_name}"
     :flag => "the {culture.flag_name} flag"
   }))
+}
+
+pub fn damage(found: Damage) -> Text {
+  match found {
+    :seas(levels) => {
+      titles = listed(levels.map(level => "“{level.title}”"))
+      if levels.size == 1 {
+        "The save of {titles} couldn't be read, so that sea starts afresh."
+      } else {
+        "The saves of {titles} couldn't be read, so those seas start afresh."
+      }
+    }
+    :other => "Part of your save couldn't be read. The rest has been kept."
+    :everything => "Your save couldn't be read, so every sea starts afresh."
+  }
 }
 
 fn listed(items: [Text]) -> Text {
