@@ -71,3 +71,15 @@ test "a bottle that's caught during a pause washes up when the pause ends" {
   wait(250ms)
   expect tab.texts(css("tbody tr")).has("1 Madder Delivered to Heather")
 }
+
+test "letters that lie still by the beach aren't said to circle" {
+  tab = open_sea()
+  drag(tab, [(13, 6), (14, 6), (14, 7), (13, 7)])
+  tab.click("Move beach")
+  drag(tab, [(16, 5)])
+  expect helpers.remark(tab) == "Coralie's letters would lie still by the beach."
+  drag(tab, [(16, 5)])
+  forecasts = tab.texts(css(".forecast"))
+  expect forecasts[0] == "Letters lie still by the beach"
+  expect forecasts[2] == "Letters circle and reach nobody"
+}
