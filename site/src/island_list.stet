@@ -14,7 +14,7 @@ pub view IslandList() {
       <li class="island">
         <h2><Name people={town.village.people}/></h2>
         if play.forecasts.get(i) is some(forecast) {
-          <p class="forecast">"Letters {words.outcome(forecast.track.fate)}"</p>
+          <p class="forecast">"Letters {words.outcome(forecast.track)}"</p>
         }
         for contact in town.contacts key contact.people.number { <ContactLine contact={contact}/> }
       </li>

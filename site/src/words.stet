@@ -4,11 +4,12 @@ import ./rules/level { Level }
 import ./rules/salvage { Damage }
 import ./rules/tools { Tool }
 import ./rules/town { Contact }
+import ./rules/track { Track }
 import ./rules/waters { Forecast }
 
 // This follows "letters" or "would".
-pub fn outcome(fate: Fate) -> Text {
-  match fate {
+pub fn outcome(way: Track) -> Text {
+  match way.fate {
     :afloat => "circle and reach nobody"
     :delivered(finder) => "wash up on {finder.name()}"
     :lost => "go over the edge"
@@ -21,7 +22,7 @@ pub fn changes(before: [Forecast], after: [Forecast]) -> Text {
   for next in after {
     (people, fate) = (next.village.people, next.track.fate)
     if before.any(now => now.village.people == people and now.track.fate == fate) { continue }
-    sentences.push("{people.name()}'s letters would {outcome(fate)}.")
+    sentences.push("{people.name()}'s letters would {outcome(next.track)}.")
   }
 
   sentences.join(" ")

@@ -1,0 +1,36 @@
+import ./rules/chart { Chart, Village }
+import ./rules/grid { Point, Tile }
+import ./rules/helpers { block, coralie }
+import ./rules/land { Land }
+import ./rules/waters { Waters }
+
+// In fiftieths of a tile.
+type Nudge = Int where -20 <= it <= 20
+
+// A lagoon of one tile has laps of every size up to that, and near the rim it's open to the edge.
+fn forecast_in(pool: Tile, x: Nudge, y: Nudge) -> Forecast {
+  rocks = block(pool.x - 1, pool.y - 1, 3, 3).filter(tile => tile != pool and not tile.is_on_rim())
+  start = pool.center() + Point { x: F64(x), y: F64(y) } / 50.0
+  Forecast {
+    village: Village { people: coralie, home: pool, facing: :east },
+    track: Waters(:single, Chart { land: Land.from_tiles(rocks) }).track(coralie, start),
+  }
+}
+
+fn what_is_seen(way: Track) -> Text {
+  if way.fate is :lost { return "go over the edge" }
+  start = way.point_at(0.0)
+  reach = way.waypoints.map(waypoint => way.point_at(waypoint.seconds).distance_to(start)).max()
+  if (reach else 0.0) >= 0.25 { "circle and reach nobody" } else { "lie still by the beach" }
+}
+
+test "the words for a track, and for a change to it, say what its bottle is seen to do" (
+  now: (Tile, Nudge, Nudge),
+  next: (Tile, Nudge, Nudge),
+) {
+  (before, after) = (forecast_in(now.0, now.1, now.2), forecast_in(next.0, next.1, next.2))
+  seen = what_is_seen(after.track)
+  expect outcome(after.track) == seen
+  is_news = seen != what_is_seen(before.track)
+  expect changes([before], [after]) == if is_news { "Coralie's letters would {seen}." } else { "" }
+}
