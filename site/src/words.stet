@@ -10,6 +10,7 @@ import ./rules/waters { Forecast }
 // This follows "letters" or "would".
 pub fn outcome(way: Track) -> Text {
   match way.fate {
+    :afloat if way.stays_put() => "lie still by the beach"
     :afloat => "circle and reach nobody"
     :delivered(finder) => "wash up on {finder.name()}"
     :lost => "go over the edge"
@@ -20,9 +21,9 @@ pub fn outcome(way: Track) -> Text {
 pub fn changes(before: [Forecast], after: [Forecast]) -> Text {
   var sentences = List<Text>()
   for next in after {
-    (people, fate) = (next.village.people, next.track.fate)
-    if before.any(now => now.village.people == people and now.track.fate == fate) { continue }
-    sentences.push("{people.name()}'s letters would {outcome(next.track)}.")
+    (people, said) = (next.village.people, outcome(next.track))
+    if before.any(now => now.village.people == people and outcome(now.track) == said) { continue }
+    sentences.push("{people.name()}'s letters would {said}.")
   }
 
   sentences.join(" ")

@@ -8,6 +8,9 @@ import ./mesh { Cell }
 // In tiles a second. A bottle creeps on through slack water, so that nobody waits on it for long.
 const slowest_drift = 0.5
 
+// In tiles. A track that stays this near its start is too small to see.
+const least_reach = 0.25
+
 // In tiles. Rounding may put a waypoint this far over the edge of its tile.
 const slack = 4e-9
 
@@ -34,6 +37,10 @@ pub spec fn stays_off(track: Track, land: Land) -> Bool {
 }
 
 pub fn Track.end(self) -> Waypoint { @waypoints[@waypoints.size - 1] }
+
+pub fn Track.stays_put(self) -> Bool {
+  @waypoints.all(waypoint => waypoint.point.distance_to(@waypoints[0].point) < least_reach)
+}
 
 pub fn Track.extend(edit self, current: Current, cell: Cell, point: Point) {
   proved require cell.tile().holds(point, slack) and @end().cell.tile().is_beside(cell.tile())
