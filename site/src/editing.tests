@@ -93,3 +93,18 @@ test "the arrow keys and Enter place land" {
   for key in ["up", "up", "up", "right", "enter"] { tab.press(key) }
   expect not is_water(tab, 13, 6) and is_water(tab, 12, 6)
 }
+
+const full_hint = "This sea holds eight villages, so new land stays bare rock."
+
+fn raise_square(tab: BrowserTab, x: Int, y: Int) {
+  drag(tab, [(x, y), (x + 1, y), (x + 1, y + 1), (x, y + 1)])
+  tab.hover("Dig")
+}
+
+test "a sea with eight villages says that new land stays bare, and it does" {
+  tab = open_sea()
+  for (x, y) in [(2, 2), (9, 2), (20, 1), (6, 12)] { raise_square(tab, x, y) }
+  expect tab.count(css(".island")) == 8 and helpers.remark(tab) == full_hint
+  raise_square(tab, 13, 13)
+  expect tab.count(css(".island")) == 8 and not is_water(tab, 13, 13)
+}
