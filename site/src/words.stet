@@ -77,10 +77,11 @@ pub table brief(level: Level) -> Str {
   :grand_tour        => "Four islands, two eyes and three tiles. Send one chain of letters all the way round."
 }
 
-pub table hint(tool: Tool, allows_settlers: Bool) -> Str {
-  :raise      | true  => "A lone rock steers the current. Four tiles together draw settlers."
-  :raise      | false => "A rock beside a track pushes it away. A tile on a coast reaches out to catch it."
-  :dig        | _     => "Click or drag over land to give it back to the sea."
-  :turn_beach | true  => "Click an island to move its beach to the next side."
-  :turn_beach | false => "These villages like their beaches where they are. Move the current instead."
+pub table hint(tool: Tool, allows_settlers: Bool, is_full: Bool) -> Str {
+  :raise      | _     | true  => "This sea holds eight villages, so new land stays bare rock."
+  :raise      | true  | false => "A lone rock steers the current. Four tiles together draw settlers."
+  :raise      | false | false => "A rock beside a track pushes it away. A tile on a coast reaches out to catch it."
+  :dig        | _     | _     => "Click or drag over land to give it back to the sea."
+  :turn_beach | true  | _     => "Click an island to move its beach to the next side."
+  :turn_beach | false | _     => "These villages like their beaches where they are. Move the current instead."
 }

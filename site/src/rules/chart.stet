@@ -82,7 +82,10 @@ pub fn Chart.turn_beach(edit self, tile: Tile) {
   @villages[index].facing = @villages[index].facing.turned()
 }
 
-// Founds a village on each empty island that's large enough, until every culture has one. The
+// A sea has room for one village of each culture.
+pub fn Chart.is_full(self) -> Bool { @villages.size >= Culture.all.size }
+
+// Founds a village on each empty island that's large enough, until the sea is full. The
 // newcomers are numbered from `next_number` on.
 pub fn Chart.settle(edit self, edit next_number: Int) {
   claim next_number >= old next_number and @land == old @land
@@ -91,7 +94,7 @@ pub fn Chart.settle(edit self, edit next_number: Int) {
   }
 
   for tile in @land.tiles() {
-    if @villages.size >= Culture.all.size or @village_at(tile) is not none { continue }
+    if @is_full() or @village_at(tile) is not none { continue }
     island = @land.tiles_joined_to(tile)
     if island.size < tiles_to_settle { continue }
 
