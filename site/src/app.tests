@@ -1,5 +1,5 @@
-import test_tabs { css, wait }
-import ./helpers { drag, is_water, open_sea }
+import test_tabs { BrowserTab, css, wait }
+import ./helpers { drag, is_water, open_sea, raise_square }
 
 with test_tabs
 
@@ -19,6 +19,31 @@ test "the page fits a phone, and land goes where it's put" {
   expect not is_water(tab, 21, 2) and is_water(tab, 20, 2)
   tab.click("Bottles")
   expect not tab.overflows_horizontally(css("html, .ledger"))
+}
+
+fn expect_sea_and_tools_to_fit(tab: BrowserTab, width: Int, height: Int) {
+  tab.resize(width, height)
+  wait(250ms)
+  tab.hover(css("h1"))
+  tab.scroll_by(css("h1"), 0.0, tab.bounding_box(css(".sea")).y.floor())
+  wait(250ms)
+  for target in [css(".sea"), "Raise land", "Dig", "Move beach"] {
+    box = tab.bounding_box(target)
+    expect 0.0 <= box.y and box.y + box.height <= F64(height)
+    expect 0.0 <= box.x and box.x + box.width <= F64(width)
+  }
+
+  expect not tab.overflows_horizontally(css("html"))
+}
+
+test "on a phone held sideways, the whole sea and the tools show at once" {
+  set_time_limit(2m)
+  tab = open_sea()
+  for (x, y) in [(2, 2), (9, 2), (20, 1), (6, 12)] { raise_square(tab, x, y) }
+  expect_sea_and_tools_to_fit(tab, 844, 390)
+  expect tab.bounding_box(css(".sea")).height >= 260.0
+  drag(tab, [(13, 13)])
+  expect not is_water(tab, 13, 13) and is_water(tab, 14, 13)
 }
 
 test "clicking about at random breaks nothing" {

@@ -1,5 +1,5 @@
 import test_tabs { BrowserTab, css, wait }
-import ./helpers { drag, has_dots, is_water, open_sea, pixels, roof_at }
+import ./helpers { drag, has_dots, is_water, open_sea, pixels, raise_square, roof_at }
 
 with test_tabs
 
@@ -95,11 +95,6 @@ test "the arrow keys and Enter place land" {
 }
 
 const full_hint = "This sea holds eight villages, so new land stays bare rock."
-
-fn raise_square(tab: BrowserTab, x: Int, y: Int) {
-  drag(tab, [(x, y), (x + 1, y), (x + 1, y + 1), (x, y + 1)])
-  tab.hover("Dig")
-}
 
 test "a sea with eight villages says that new land stays bare, and it does" {
   tab = open_sea()

@@ -64,6 +64,11 @@ pub fn begin_drag(tab: BrowserTab, path: [(Int, Int)]) {
   }
 }
 
+pub fn raise_square(tab: BrowserTab, x: Int, y: Int) {
+  drag(tab, [(x, y), (x + 1, y), (x + 1, y + 1), (x, y + 1)])
+  tab.hover("Dig")
+}
+
 pub fn remark(tab: BrowserTab) -> Text { tab.texts(css(".remark")).join("") }
 
 // How many bottles are launched, afloat, delivered and lost.
