@@ -46,6 +46,18 @@ test "on a phone held sideways, the whole sea and the tools show at once" {
   expect not is_water(tab, 13, 13) and is_water(tab, 14, 13)
 }
 
+test "in a window of any shape, the whole sea and the tools show at once" {
+  set_time_limit(5m)
+  tab = open_sea()
+  tab.click("Pause")
+
+  // A puzzle's toolbar also counts its land. The widths are either side of each change of layout.
+  tab.click("Anybody There?")
+  for width in [360, 568, 639, 640, 719, 720, 959, 960, 1400] {
+    for height in [320, 430, 600, 900] { expect_sea_and_tools_to_fit(tab, width, height) }
+  }
+}
+
 test "clicking about at random breaks nothing" {
   set_time_limit(5m)
   tab = open_sea()
