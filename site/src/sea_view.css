@@ -1,6 +1,9 @@
+/* In a low window, the sea leaves room for the remark and the tools under it. */
 .sea {
   position: relative;
   aspect-ratio: 3 / 2;
+  max-width: calc((100svh - 6rem) * 1.5);
+  margin-inline: auto;
   overflow: hidden;
   border-radius: 12px;
   background: #22749a;
