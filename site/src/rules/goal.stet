@@ -1,5 +1,5 @@
 // What a level asks for, and how near the player is to it.
-import ./ledger { Fate, Ledger }
+import ./ledger { Entry, Fate, Ledger }
 import ./people { People }
 import ./waters { Forecast }
 
@@ -65,6 +65,12 @@ fn chain_length(routes: [Route], ledger: Ledger, first: People) -> Int {
 }
 
 fn next_in_chain(routes: [Route], ledger: Ledger, from: People) -> People? {
+  // A link needs a track, and a letter that went the same way.
+  claim if result is some(next) {
+    routes.has(Route { from, fate: :delivered(next) })
+      and ledger.entries.has(Entry { from, fate: :delivered(next) })
+  }
+
   :delivered(to) = (try routes.first_where(route => route.from == from)).fate else return none
   if ledger.letters(from, to) > 0 { to } else { none }
 }
