@@ -90,6 +90,18 @@ test "a coast that's built out to a passing bottle catches it" {
   expect game.ocean.ledger.entries[0].fate == :delivered(heather)
 }
 
+test "a letter creeps on through slack water" {
+  var game = Game(:grand_tour)
+  game.use(:raise, [at(15, 11)])
+  _ = game.advance(1.0)
+  entries = game.ocean.ledger.entries
+  letter = entries.find_where(entry => entry.from.name() == "Samphire") else panic("it has written")
+  _ = game.advance(13.8)
+  expect game.ocean.ledger.is_afloat(letter)
+  _ = game.advance(0.4)
+  expect game.ocean.ledger.entries[letter].fate is :delivered(to) and to.name() == "Thrift"
+}
+
 // These are in and around Limone and Iris Cay, where edits are likeliest to collide.
 type NearColumn = Int where 3 <= it <= 12
 type NearRow = Int where 5 <= it <= 10

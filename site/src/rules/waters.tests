@@ -123,6 +123,18 @@ test "among any rocks a bottle keeps to its current, cuts no corner and never st
   }
 }
 
+test "among any rocks a bottle drifts at least half a tile a second" (
+  tiles: List<Tile>,
+  start: Tile,
+  gyre: Gyre,
+) {
+  way = among(tiles.filter(tile => not tile.is_on_rim()), gyre: gyre).track(coralie, start.center())
+  for i in 1..way.waypoints.size {
+    (from, to) = (way.waypoints[i - 1], way.waypoints[i])
+    expect from.point.distance_to(to.point) >= 0.5 * (to.seconds - from.seconds) - 1e-9
+  }
+}
+
 // A save can put a bottle anywhere, such as on a corner, a coast or the very edge of the sea.
 type QuarterAcross = Int where 0 <= it <= 96
 type QuarterDown = Int where 0 <= it <= 64
