@@ -34,7 +34,6 @@ fn expect_sea_and_tools_to_fit(tab: BrowserTab, width: Int, height: Int) {
   }
 
   expect not tab.overflows_horizontally(css("html"))
-  tab.hover(css("h1"))
 }
 
 test "on a phone held sideways, the whole sea and the tools show at once" {

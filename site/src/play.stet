@@ -13,6 +13,7 @@ pub table Pace | speed: F64 {
   fast         | 3.0
 }
 
+// The saved game takes this one's place as the page opens.
 pub var game = Game(:open_sea)
 pub var pace = Pace.normal
 

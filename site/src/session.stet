@@ -32,7 +32,10 @@ pub fn play_here() {
   editing.reset()
   editing.point_at(none)
   shelf.take_turn()
-  if album.open() is some(damage) { toasts.show(words.damage(damage), kind: :warning, duration: 0s) }
+  if album.open() is some(damage) {
+    toasts.show(words.damage(damage), kind: :warning, duration: 0s)
+  }
+
   play.reset_pace()
   begin(album.last_game())
 }

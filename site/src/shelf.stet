@@ -8,6 +8,8 @@ const signature_key = "post-by-ocean-current.tab"
 // Every name has the same length, so a browser whose storage is full can still swap one for
 // another.
 var name = page.uuid()
+
+// The page takes its first turn as it opens.
 var turn = Turn.over
 
 pub live is_waiting = @turn is :over

@@ -24,8 +24,8 @@ pub fn neighbors(west_faces: Direction, east_faces: Direction) -> Chart {
   }
 }
 
-// The page wrote this, without the line breaks, when tabs still merged their games. No Reply has its
-// stamp, and a rock at 5,9.
+// The page wrote this, without the line breaks, when tabs still merged their games. No Reply has
+// its stamp, and a rock at 5,9.
 pub const earlier_save = `
   {"last_played":"no_reply","stamps":["no_reply"],"games":[["open_sea",{"land":[[16,4],[17,4],[4,5],
   [5,5],[15,5],[16,5],[17,5],[18,5],[3,6],[4,6],[5,6],[6,6],[16,6],[17,6],[3,7],[4,7],[5,7],[4,8],
