@@ -13,7 +13,7 @@ fn forecast_in(pool: Tile, x: Nudge, y: Nudge) -> Forecast {
   start = pool.center() + Point { x: F64(x), y: F64(y) } / 50.0
   Forecast {
     village: Village { people: coralie, home: pool, facing: :east },
-    track: Waters(:single, Chart { land: Land.from_tiles(rocks) }).track(coralie, start),
+    track: Waters(:single, Chart(Land.from_tiles(rocks))).track(coralie, start),
   }
 }
 

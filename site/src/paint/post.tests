@@ -7,7 +7,7 @@ import ../rules/waters { Waters }
 
 // How far a bottle turns in its first second, at sixty frames a second, counting both ways.
 fn turns(rocks: [Tile], start: Point) -> F64 {
-  way = Waters(:single, Chart { land: Land.from_tiles(rocks) }).track(coralie, start)
+  way = Waters(:single, Chart(Land.from_tiles(rocks))).track(coralie, start)
   floating = Bottle { track: way, set_off_at: 0.0 }
   angles = List.filled_by(61, frame => heading(floating, F64(frame) / 60.0))
   List.filled_by(60, i => ((angles[i + 1] - angles[i] + pi).floor_mod(tau) - pi).abs()).sum() / tau

@@ -6,7 +6,32 @@ import ./people { Culture, People }
 // Anything smaller stays a bare rock, which steers bottles and doesn't catch them.
 pub const tiles_to_settle = 4
 
-pub data Village { people: People, home: Tile, facing: Direction }
+const most_extra_beaches = 2
+
+// Its first beach is on the side that it faces. Each extra one is a tile of water, oldest first.
+pub data Village { people: People, home: Tile, facing: Direction, extra_beaches: List<Tile> = [] }
+
+// The way from a tile of water to the village's island. This is none unless they share a side.
+pub fn Village.shore_from(self, land: Land, tile: Tile) -> Direction? {
+  claim (result is not none) == is_offshore(land, @home, tile)
+
+  if land.has(tile) { return none }
+  Direction.all.first_where(side => tile.toward(side) is some(shore) and land.joins(shore, @home))
+}
+
+pub spec fn is_offshore(land: Land, home: Tile, tile: Tile) -> Bool {
+  not land.has(tile) and any shore: Tile { shore.is_beside(tile) and land.joins(shore, home) }
+}
+
+// The village without the extra beaches that a change to the land has stranded.
+fn Village.left_by(self, land: Land) -> Village {
+  claim every tile: Tile {
+    result.extra_beaches.has(tile) == (@extra_beaches.has(tile) and is_offshore(land, @home, tile))
+  }
+
+  extra_beaches = @extra_beaches.filter(tile => @shore_from(land, tile) is not none)
+  Village { ..self, extra_beaches }
+}
 
 pub spec fn lives_in(villages: [Village], people: People) -> Bool {
   any village in villages { village.people == people }
@@ -19,9 +44,25 @@ pub table Refusal | reason: Str {
   bedrock         | "That land was here before you, and can't be dug up."
   old_beach       | "That village likes its beach where it is."
   no_village      | "Pick an island with a village to move its beach."
+  dry_land        | "That's land. A beach goes on the water beside it."
+  first_beach     | "A village's first beach already launches from there."
+  no_shore        | "A beach needs water that shares a side with a village's island."
+  shared_shore    | "That water is beside more than one village, and they won't share a beach."
+  three_beaches   | "That village has three beaches, which is all that it can keep."
 }
 
-pub data Chart { land: Land, villages: List<Village> = [] }
+pub type Chart { pub readonly land: Land, pub readonly villages: List<Village> = [] }
+  // This is true of every chart, so no edit, Undo or reload can break it.
+  claim every village in @villages {
+    village.extra_beaches.size <= 2
+      and every tile in village.extra_beaches { is_offshore(@land, village.home, tile) }
+  }
+
+pub fn Chart.new(take land: Land) -> Chart { Chart { land } }
+
+pub fn Chart.add_village(edit self, people: People, home: Tile, facing: Direction) {
+  @villages.push(Village { people, home, facing })
+}
 
 // The village on the island that this tile is part of.
 pub fn Chart.village_at(self, tile: Tile) -> Village? {
@@ -37,7 +78,7 @@ fn Chart.homes(self) -> List<(People, Tile)> {
   @villages.map(village => (village.people, village.home))
 }
 
-// A beach is the island's last tile in the direction that its village faces.
+// A first beach is the island's last tile in the direction that its village faces.
 pub fn Chart.beach(self, village: Village) -> Tile {
   var beach = village.home, tile = village.home
   while tile.toward(village.facing) is some(next) {
@@ -60,6 +101,7 @@ pub fn Chart.raise(edit self, tile: Tile) {
   var raised = @land
   raised.raise(tile)
   if @villages.count(village => raised.joins(tile, village.home)) > 1 { fail Refusal.bridge }
+  @villages = @villages.map(village => village.left_by(raised))
   @land = raised
 }
 
@@ -69,8 +111,8 @@ pub fn Chart.dig(edit self, tile: Tile) {
   rest = @land.tiles_joined_to(tile).filter(other => other != tile)
   @land = @land.without(tile)
   @villages = @villages.filter_map(village => {
-    if village.home != tile { return some(village) }
-    some(Village { ..village, home: try nearest_to(tile.center(), rest) })
+    home = if village.home == tile { try nearest_to(tile.center(), rest) } else { village.home }
+    some(Village { ..village, home }.left_by(@land))
   })
 }
 
@@ -80,6 +122,38 @@ pub fn Chart.turn_beach(edit self, tile: Tile) {
   index =
     @villages.find_where(village => @land.joins(tile, village.home)) else fail Refusal.no_village
   @villages[index].facing = @villages[index].facing.turned()
+}
+
+pub fn Chart.has_extra_beach(self, tile: Tile) -> Bool {
+  @villages.any(village => village.extra_beaches.has(tile))
+}
+
+pub fn Chart.add_beach(edit self, tile: Tile) {
+  claim @has_shores_of(old self)
+  claim if fails { identical(self, old self) } else { @has_extra_beach(tile) }
+
+  if @land.has(tile) { fail Refusal.dry_land }
+  if @villages.any(village => @beach(village).toward(village.facing) == tile) {
+    fail Refusal.first_beach
+  }
+
+  index = @villages.find_where(village => village.shore_from(@land, tile) is not none)
+    else fail Refusal.no_shore
+  if @villages.count(village => village.shore_from(@land, tile) is not none) > 1 {
+    fail Refusal.shared_shore
+  }
+
+  if @villages[index].extra_beaches.size >= most_extra_beaches { fail Refusal.three_beaches }
+  @villages[index].extra_beaches.push(tile)
+}
+
+pub fn Chart.remove_beach(edit self, tile: Tile) {
+  claim @has_shores_of(old self) and not @has_extra_beach(tile)
+
+  @villages = @villages.map(village => Village {
+    ..village,
+    extra_beaches: village.extra_beaches.filter(other => other != tile),
+  })
 }
 
 // A sea has room for one village of each culture.

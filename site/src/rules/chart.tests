@@ -1,7 +1,8 @@
-import ./helpers { at, block, coralie, iris, limone }
+import ./helpers { at, block, coralie, extras, iris, limone }
+import ./level { Level }
 
 fn settled(tiles: [Tile]) -> Chart {
-  var chart = Chart { land: Land.from_tiles(tiles) }, next_number = 0
+  var chart = Chart(Land.from_tiles(tiles)), next_number = 0
   chart.settle(edit next_number)
   chart
 }
@@ -50,4 +51,66 @@ test "a beach goes clockwise round its island, and is never in a lagoon" {
 
   expect chart.launch_point(chart.villages[0]) == Point { x: 5.5, y: 11.5 }
   expect chart.turn_beach(at(12, 12)) fails Refusal.no_village
+}
+
+fn open_sea_with(beaches: [Tile]) -> Chart {
+  var chart = Level.open_sea.first_chart()
+  for tile in beaches { chart.add_beach(tile) }
+  chart
+}
+
+test "a village takes two extra beaches, on water that shares a side with its island" {
+  var chart = open_sea_with([])
+  expect chart.add_beach(at(16, 4)) fails Refusal.dry_land
+  expect chart.add_beach(at(15, 3)) fails Refusal.no_shore
+  expect chart.add_beach(at(12, 1)) fails Refusal.no_shore
+  expect chart.add_beach(at(19, 5)) fails Refusal.first_beach
+  for tile in [at(17, 3), at(4, 9), at(16, 7)] { chart.add_beach(tile) }
+  expect chart.add_beach(at(14, 5)) fails Refusal.three_beaches
+  chart.remove_beach(at(17, 3))
+  chart.add_beach(at(14, 5))
+  expect extras(chart) == [[at(16, 7), at(14, 5)], [at(4, 9)], [], []]
+}
+
+test "water beside two villages takes no new beach, and keeps one that was there first" {
+  var chart = open_sea_with([at(9, 9)]), next_number = 4
+  for tile in block(7, 9, 2, 2) { chart.raise(tile) }
+  chart.settle(edit next_number)
+  expect extras(chart) == [[], [], [at(9, 9)], [], []]
+  chart.remove_beach(at(9, 9))
+  chart.turn_beach(at(7, 9))
+  expect chart.add_beach(at(9, 9)) fails Refusal.shared_shore
+}
+
+test "a bare rock takes no beach, and doesn't stop a village's" {
+  var chart = open_sea_with([])
+  chart.raise(at(17, 2))
+  expect chart.add_beach(at(17, 1)) fails Refusal.no_shore
+  expect chart.add_beach(at(17, 3)) succeeds
+}
+
+test "an extra beach goes when its tile is raised, or its shore is dug up or cut off" {
+  var chart = open_sea_with([at(17, 3), at(16, 7), at(4, 9)])
+  chart.raise(at(17, 3))
+  chart.dig(at(17, 3))
+  chart.dig(at(3, 7))
+  chart.dig(at(4, 7))
+  expect extras(chart) == [[at(16, 7)], [at(4, 9)], [], []]
+  chart.dig(at(5, 7))
+  chart.dig(at(16, 6))
+  expect extras(chart) == [[], [], [], []]
+}
+
+test "when a village moves aside, it keeps the beaches of the part that it moves to" {
+  var chart = settled(block(3, 3, 5, 1))
+  for tile in [at(7, 2), at(3, 2)] { chart.add_beach(tile) }
+  chart.dig(at(5, 3))
+  expect extras(chart) == [[at(3, 2)]]
+}
+
+test "a first beach moves alone, and can land on an extra one" {
+  var chart = open_sea_with([at(16, 7)])
+  chart.turn_beach(at(16, 5))
+  expect chart.launch_point(chart.villages[0]) == at(16, 7).center()
+  expect extras(chart)[0] == [at(16, 7)]
 }

@@ -1,4 +1,4 @@
-import ./chart { Chart, Village }
+import ./chart { Chart }
 import ./grid { Column, Direction, Row, Tile, all_tiles }
 import ./land { Land }
 import ./people { People }
@@ -13,15 +13,17 @@ pub const coralie = People { number: 0 }
 pub const limone = People { number: 1 }
 pub const iris = People { number: 2 }
 
+// Each village's extra beaches.
+pub fn extras(chart: Chart) -> List<List<Tile>> {
+  chart.villages.map(village => village.extra_beaches)
+}
+
 // Two islands that mirror each other across the middle of the sea, and so lie on the same current.
 pub fn neighbors(west_faces: Direction, east_faces: Direction) -> Chart {
-  Chart {
-    land: Land.from_tiles(block(5, 7, 2, 2) + block(17, 7, 2, 2)),
-    villages: [
-      Village { people: coralie, home: at(5, 7), facing: west_faces },
-      Village { people: limone, home: at(18, 8), facing: east_faces },
-    ],
-  }
+  var chart = Chart(Land.from_tiles(block(5, 7, 2, 2) + block(17, 7, 2, 2)))
+  chart.add_village(coralie, at(5, 7), west_faces)
+  chart.add_village(limone, at(18, 8), east_faces)
+  chart
 }
 
 // The page wrote this, without the line breaks, when tabs still merged their games. No Reply has

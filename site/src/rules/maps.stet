@@ -1,6 +1,6 @@
 // The seas that the player starts from. `#` is land, and an arrow is a village, pointing to its
 // beach.
-import ./chart { Chart, Village }
+import ./chart { Chart }
 import ./grid { Direction, all_tiles }
 import ./land { Land }
 import ./people { People }
@@ -16,13 +16,10 @@ table facing_of(mark: u8) -> Direction? {
 // The villages are numbered in reading order.
 pub fn read(map: Str, first_number: Size = 0) -> Chart {
   lines = map.lines()
-  var chart = Chart { land: Land() }
+  var chart = Chart(Land.from_tiles(all_tiles.filter(tile => lines[tile.y][tile.x] != '.')))
   for tile in all_tiles {
-    mark = lines[tile.y][tile.x]
-    if mark != '.' { chart.land.raise(tile) }
-    facing = facing_of(mark) else continue
-    people = People { number: first_number + chart.villages.size }
-    chart.villages.push(Village { people, home: tile, facing })
+    facing = facing_of(lines[tile.y][tile.x]) else continue
+    chart.add_village(People { number: first_number + chart.villages.size }, tile, facing)
   }
 
   chart

@@ -28,7 +28,7 @@ test "a village whose bottles only circle stops at two" {
 }
 
 test "a bottle that goes over the edge is lost, and reported once" {
-  var ocean = ocean_of(Chart { ..neighbors(:north, :south), villages: [] })
+  var ocean = ocean_of(Chart(neighbors(:north, :south).land))
   number = ocean.launch(coralie, at(1, 5).center())
   [ending] = ocean.advance(10.0) else panic("one bottle should have ended")
   expect ending.bottle == number and ending.point.y == 0.0

@@ -1,7 +1,7 @@
 // A game as it's kept between visits. Currents, tracks and friendships are worked out again from
 // it.
 import json { Json }
-import ./chart { Chart, Village }
+import ./chart { Chart }
 import ./game { Game }
 import ./grid { Column, Direction, Point, Row, Tile }
 import ./land { Land }
@@ -115,12 +115,12 @@ pub fn SavedGame.chart(self) -> Chart {
   claim @gives(result.land)
 
   tiles = @land.map(((x, y)) => Tile { x, y }).filter(tile => not tile.is_on_rim())
-  var restored = Chart { land: Land.from_tiles(tiles) }
+  var restored = Chart(Land.from_tiles(tiles))
   for village in @villages {
     (people, home) = (People { number: village.people }, Tile { x: village.x, y: village.y })
     is_vacant = restored.land.has(home) and restored.village_at(home) is none
     if is_vacant and restored.villages.all(other => other.people != people) {
-      restored.villages.push(Village { people, home, facing: village.facing })
+      restored.add_village(people, home, village.facing)
     }
   }
 

@@ -62,13 +62,13 @@ fn gap_between(tile: Tile, point: Point) -> F64 {
 }
 
 test "a bare island catches nothing" {
-  var chart = neighbors(:north, :south)
-  chart.villages.truncate(1)
+  var chart = Chart(neighbors(:north, :south).land)
+  chart.add_village(coralie, at(5, 7), :north)
   expect fates(chart) == [:afloat]
 }
 
 fn among(rocks: [Tile], gyre: Gyre = :single) -> Waters {
-  Waters(gyre, Chart { land: Land.from_tiles(rocks) })
+  Waters(gyre, Chart(Land.from_tiles(rocks)))
 }
 
 fn points_of(way: Track) -> List<Point> { way.waypoints.map(waypoint => waypoint.point) }
