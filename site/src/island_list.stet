@@ -10,11 +10,14 @@ pub view IslandList() {
     <p class="empty">"Nobody lives here. Raise an island of four tiles, and settlers will come."</p>
   }
   <ul>
-    for i, town in play.towns key town.village.people.number {
+    for town in play.towns key town.village.people.number {
       <li class="island">
         <h2><Name people={town.village.people}/></h2>
-        if play.forecasts.get(i) is some(forecast) {
-          <p class="forecast">"Letters {words.outcome(forecast.track)}"</p>
+        for i, forecast in play.forecasts key i {
+          if forecast.village.people != town.village.people { continue }
+          <p class="forecast" class.numbered={not town.village.extra_beaches.is_empty()}>
+            {words.whereabouts(forecast)}
+          </p>
         }
         for contact in town.contacts key contact.people.number { <ContactLine contact={contact}/> }
       </li>

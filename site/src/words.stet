@@ -17,6 +17,12 @@ pub fn outcome(way: Track) -> Text {
   }
 }
 
+pub fn whereabouts(forecast: Forecast) -> Text {
+  said = outcome(forecast.track)
+  number = forecast.village.number_of(forecast.beach) else return "Letters {said}"
+  "Beach {number}: letters {said}"
+}
+
 // Says whose letters an edit would send somewhere else.
 pub fn changes(before: [Forecast], after: [Forecast]) -> Text {
   var sentences = List<Text>()

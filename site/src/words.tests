@@ -13,6 +13,7 @@ fn forecast_in(pool: Tile, x: Nudge, y: Nudge) -> Forecast {
   start = pool.center() + Point { x: F64(x), y: F64(y) } / 50.0
   Forecast {
     village: Village { people: coralie, home: pool, facing: :east },
+    beach: :first,
     track: Waters(:single, Chart(Land.from_tiles(rocks))).track(coralie, start),
   }
 }

@@ -11,6 +11,17 @@ const most_extra_beaches = 2
 // Its first beach is on the side that it faces. Each extra one is a tile of water, oldest first.
 pub data Village { people: People, home: Tile, facing: Direction, extra_beaches: List<Tile> = [] }
 
+pub type Beach = first | extra(Tile)
+
+pub fn Village.beaches(self) -> List<Beach> {
+  [Beach.first] + @extra_beaches.map(tile => Beach.extra(tile))
+}
+
+// This is none if the village has only one.
+pub fn Village.number_of(self, beach: Beach) -> Int? {
+  if @extra_beaches.is_empty() { none } else { (try @beaches().find(beach)) + 1 }
+}
+
 // The way from a tile of water to the village's island. This is none unless they share a side.
 pub fn Village.shore_from(self, land: Land, tile: Tile) -> Direction? {
   claim (result is not none) == is_offshore(land, @home, tile)
@@ -89,9 +100,22 @@ pub fn Chart.beach(self, village: Village) -> Tile {
   beach
 }
 
-// Where a village's bottles are dropped in the water.
-pub fn Chart.launch_point(self, village: Village) -> Point {
-  @beach(village).center() + village.facing.step()
+// Every beach, in the order that they write.
+pub fn Chart.beaches(self) -> List<(Village, Beach)> {
+  claim every pair in result { @villages.has(pair.0) and pair.0.beaches().has(pair.1) }
+  claim every village in @villages {
+    every beach in village.beaches() { result.has((village, beach)) }
+  }
+
+  @villages.flat_map(village => village.beaches().map(beach => (village, beach)))
+}
+
+// Where a beach's bottles are dropped in the water.
+pub fn Chart.launch_point(self, village: Village, beach: Beach) -> Point {
+  match beach {
+    :first => @beach(village).center() + village.facing.step()
+    :extra(tile) => tile.center()
+  }
 }
 
 pub fn Chart.raise(edit self, tile: Tile) {

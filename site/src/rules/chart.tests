@@ -1,5 +1,4 @@
-import ./helpers { at, block, coralie, extras, iris, limone }
-import ./level { Level }
+import ./helpers { at, block, coralie, extras, iris, limone, open_sea_with }
 
 fn settled(tiles: [Tile]) -> Chart {
   var chart = Chart(Land.from_tiles(tiles)), next_number = 0
@@ -49,14 +48,8 @@ test "a beach goes clockwise round its island, and is never in a lagoon" {
     chart.turn_beach(at(3, 6))
   }
 
-  expect chart.launch_point(chart.villages[0]) == Point { x: 5.5, y: 11.5 }
+  expect chart.launch_point(chart.villages[0], :first) == Point { x: 5.5, y: 11.5 }
   expect chart.turn_beach(at(12, 12)) fails Refusal.no_village
-}
-
-fn open_sea_with(beaches: [Tile]) -> Chart {
-  var chart = Level.open_sea.first_chart()
-  for tile in beaches { chart.add_beach(tile) }
-  chart
 }
 
 test "a village takes two extra beaches, on water that shares a side with its island" {
@@ -111,6 +104,6 @@ test "when a village moves aside, it keeps the beaches of the part that it moves
 test "a first beach moves alone, and can land on an extra one" {
   var chart = open_sea_with([at(16, 7)])
   chart.turn_beach(at(16, 5))
-  expect chart.launch_point(chart.villages[0]) == at(16, 7).center()
+  expect chart.launch_point(chart.villages[0], :first) == at(16, 7).center()
   expect extras(chart)[0] == [at(16, 7)]
 }

@@ -117,7 +117,7 @@ test "however the land is edited, villages keep to their own islands and bottles
     chart = game.ocean.waters.chart
     for village in chart.villages {
       expect chart.villages.count(other => chart.land.joins(village.home, other.home)) == 1
-      expect not chart.land.covers(chart.launch_point(village))
+      expect not chart.land.covers(chart.launch_point(village, :first))
     }
 
     for _, bottle in game.ocean.bottles {

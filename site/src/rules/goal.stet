@@ -9,11 +9,28 @@ pub table Goal | unit: Str {
   chain_letter | "links in the chain"
 }
 
-// Where a village's track leads now.
+// Where a track leads now. A village has one for each of its beaches.
 pub data Route { from: People, fate: Fate }
 
 pub fn routes_of(forecasts: [Forecast]) -> List<Route> {
   forecasts.map(forecast => Route { from: forecast.village.people, fate: forecast.track.fate })
+}
+
+fn villages_of(routes: [Route]) -> List<People> {
+  claim every people: People {
+    result.has(people) == routes.any(route => route.from == people)
+  }
+
+  claim every i in 0..result.size {
+    every j in 0..i { result[i] != result[j] }
+  }
+
+  var everyone = List<People>()
+  for route in routes {
+    if not everyone.has(route.from) { everyone.push(route.from) }
+  }
+
+  everyone
 }
 
 pub data Progress { done: Int, needed: Int }
@@ -23,19 +40,20 @@ pub fn Progress.is_complete(self) -> Bool { @done >= @needed }
 pub fn Goal.progress(self, routes: [Route], ledger: Ledger) -> Progress {
   // No stamp for pen pals is earned while a village has none.
   claim if self is :a_pal_each and result.is_complete() {
-    routes.size >= 2 and every us in routes {
+    villages_of(routes).size >= 2 and every us in routes {
       any them in routes { ledger.are_pen_pals(us.from, them.from) }
     }
   }
 
   // Nor is Three's Company won while any two of its villages are strangers.
-  claim if self is :all_pals and routes.size == 3 and result.is_complete() {
+  spec villages = villages_of(routes)
+  claim if self is :all_pals and villages.size == 3 and result.is_complete() {
     every i in 0..3 {
-      every j in 0..i { ledger.are_pen_pals(routes[i].from, routes[j].from) }
+      every j in 0..i { ledger.are_pen_pals(villages[i], villages[j]) }
     }
   }
 
-  everyone = routes.map(route => route.from)
+  everyone = villages_of(routes)
   pal_counts = everyone.map(us => Int(everyone.count(them => ledger.are_pen_pals(us, them))))
 
   // It takes two to write, so emptying the sea wins nothing.
@@ -51,7 +69,8 @@ pub fn Goal.progress(self, routes: [Route], ledger: Ledger) -> Progress {
 }
 
 // A link is a track that leads to a new village, which has had a letter from this one. The link
-// back to the first village counts only once the chain has been to them all.
+// back to the first village counts only once the chain has been to them all. These puzzles allow no
+// extra beaches, so each village has one route.
 fn chain_length(routes: [Route], ledger: Ledger, first: People) -> Int {
   var visited: List<People> = [first], last = first
   while next_in_chain(routes, ledger, last) is some(next) {

@@ -89,6 +89,12 @@ test "pen pals are counted by island or by pair" {
   expect progress_of(:all_pals, ring, pair_and_admirer) == (1, 3)
 }
 
+test "a village with several beaches is counted once" {
+  tracks = ring[..] + [(limone, coralie), (limone, iris)]
+  expect progress_of(:a_pal_each, tracks, pair_and_admirer) == (2, 3)
+  expect progress_of(:all_pals, tracks, pair_and_admirer) == (1, 3)
+}
+
 test "an empty sea meets no goal" (goal: Goal) {
   expect not goal.progress([], Ledger()).is_complete()
 }

@@ -1,6 +1,7 @@
 import ./chart { Chart }
 import ./grid { Column, Direction, Row, Tile, all_tiles }
 import ./land { Land }
+import ./level { Level }
 import ./people { People }
 
 pub fn at(x: Column, y: Row) -> Tile { Tile { x, y } }
@@ -12,6 +13,12 @@ pub fn block(x: Int, y: Int, width: Int, height: Int) -> List<Tile> {
 pub const coralie = People { number: 0 }
 pub const limone = People { number: 1 }
 pub const iris = People { number: 2 }
+
+pub fn open_sea_with(beaches: [Tile]) -> Chart {
+  var chart = Level.open_sea.first_chart()
+  for tile in beaches { chart.add_beach(tile) }
+  chart
+}
 
 // Each village's extra beaches.
 pub fn extras(chart: Chart) -> List<List<Tile>> {

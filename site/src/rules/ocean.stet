@@ -8,7 +8,7 @@ import ./waters { Forecast, Waters, begins_at, ends_at_its_fate }
 const first_post = 1.0
 const seconds_between_posts = 5.0
 
-// A village whose track reaches nobody stops writing once it has this many bottles afloat.
+// A beach whose track reaches nobody waits while its village has this many afloat for each beach.
 const most_idle_bottles = 2
 
 pub data Bottle { track: Track, set_off_at: F64 }
@@ -154,7 +154,9 @@ pub spec fn has_drifted(before: Ocean, after: Ocean, seconds: F64) -> Bool {
 spec fn is_just_posted(ocean: Ocean, number: Int) -> Bool {
   any village in ocean.waters.chart.villages {
     ocean.ledger.entries.get(number) == Entry { from: village.people, fate: :afloat }
-      and sets_off(ocean, number, ocean.waters.chart.launch_point(village))
+      and any beach in village.beaches() {
+        sets_off(ocean, number, ocean.waters.chart.launch_point(village, beach))
+      }
   }
 }
 
@@ -216,11 +218,13 @@ fn Ocean.post_letters(edit self) {
 
   for forecast in @waters.forecasts() {
     if not @is_worth_writing(forecast) { continue }
-    _ = @launch(forecast.village.people, @waters.chart.launch_point(forecast.village))
+    point = @waters.chart.launch_point(forecast.village, forecast.beach)
+    _ = @launch(forecast.village.people, point)
   }
 }
 
 fn Ocean.is_worth_writing(self, forecast: Forecast) -> Bool {
   afloat = @bottles.count((number, _) => @ledger.entries[number].from == forecast.village.people)
-  forecast.track.fate is :delivered(_) or afloat < most_idle_bottles
+  forecast.track.fate is :delivered(_)
+    or afloat < most_idle_bottles * forecast.village.beaches().size
 }

@@ -1,6 +1,6 @@
 import ./chart { Chart }
 import ./grid { Tile }
-import ./helpers { at, coralie, limone, neighbors }
+import ./helpers { at, coralie, limone, neighbors, open_sea_with }
 import ./ledger { Tally }
 
 fn ocean_of(chart: Chart) -> Ocean { Ocean(Waters(:single, chart)) }
@@ -65,4 +65,37 @@ test "every letter meets the fate that its dotted track foretold" (rocks: List<T
     expect ocean.ledger.entries[i]
       == Entry { from: forecast.village.people, fate: forecast.track.fate }
   }
+}
+
+test "each beach writes in turn, and idle ones wait at two bottles afloat for each beach" {
+  var ocean = ocean_of(open_sea_with([at(9, 9), at(13, 10)]))
+  ocean.run(1)
+  expect ocean.ledger.entries.map(entry => entry.from.name())
+    == ["Coralie", "Limone", "Iris Cay", "Iris Cay", "Iris Cay", "Rosehip"]
+  expect [2, 3, 4].map(number => ocean.bottles.get(number)?.point_at(1.0).tile())
+    == [at(11, 8), at(9, 9), at(13, 10)]
+  ocean.run(14)
+  expect ocean.ledger.tally == Tally { afloat: 9, delivered: 3, lost: 3 }
+}
+
+test "the bottles that were just launched count toward an idle beach's wait" {
+  var ocean = ocean_of(open_sea_with([]))
+  ocean.run(1)
+  ocean.reshape(Waters(:single, open_sea_with([at(9, 9)])))
+
+  // Iris Cay has one afloat, and then three. Its first beach makes four, so its second waits.
+  ocean.run(20)
+  numbers = ocean.bottles.keys().filter(number => ocean.ledger.entries[number].from == helpers.iris)
+  expect numbers.sorted().map(number => ocean.bottles.get(number)?.track.end().point.tile())
+    == [at(11, 8), at(11, 8), at(9, 9), at(11, 8)]
+}
+
+test "a bottle carries on when its beach is removed" {
+  var ocean = ocean_of(open_sea_with([at(17, 3)]))
+  ocean.run(3)
+  before = copy ocean.bottles
+  ocean.reshape(Waters(:single, open_sea_with([])))
+  expect ocean.bottles == before
+  ocean.run(12)
+  expect ocean.ledger.entries[1] == Entry { from: coralie, fate: :delivered(limone) }
 }

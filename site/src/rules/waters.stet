@@ -1,5 +1,5 @@
 // A chart together with the current around it, which is all that decides where a bottle goes.
-import ./chart { Chart, Village }
+import ./chart { Beach, Chart, Village }
 import ./current { Current }
 import ./drift
 import ./grid { Point, Tile, line_stays_on_tiles }
@@ -12,7 +12,7 @@ import ./track { Track, stays_off }
 // A bottle washes up when it comes this near to an island that has a village.
 pub const surf_width = 0.3
 
-pub data Forecast { village: Village, track: Track }
+pub data Forecast { village: Village, beach: Beach, track: Track }
 
 pub type Waters { pub readonly chart: Chart, pub readonly current: Current }
   claim @current.land == @chart.land
@@ -25,16 +25,17 @@ pub fn Waters.new(gyre: Gyre, take chart: Chart) -> Waters {
 
 // The track of the next letter from each beach.
 pub fn Waters.forecasts(self) -> List<Forecast> {
-  claim result.size == @chart.villages.size
+  claim result.size == @chart.beaches().size
   claim every i, forecast in result {
-    forecast.village == @chart.villages[i]
+    (forecast.village, forecast.beach) == @chart.beaches()[i]
       and stays_off(forecast.track, @chart.land)
       and ends_at_its_fate(forecast.track, @chart)
   }
 
-  @chart.villages.map(village => Forecast {
+  @chart.beaches().map(((village, beach)) => Forecast {
     village,
-    track: @track(village.people, @chart.launch_point(village)),
+    beach,
+    track: @track(village.people, @chart.launch_point(village, beach)),
   })
 }
 
