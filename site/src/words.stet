@@ -90,4 +90,5 @@ pub table hint(tool: Tool, allows_settlers: Bool, is_full: Bool) -> Str {
   :dig        | _     | _     => "Click or drag over land to give it back to the sea."
   :turn_beach | true  | _     => "Click an island to move its beach to the next side."
   :turn_beach | false | _     => "These villages like their beaches where they are. Move the current instead."
+  :add_beach  | _     | _     => "Pick a marked tile to add a beach, or an extra beach to remove it."
 }

@@ -55,6 +55,7 @@ pub table Refusal | reason: Str {
   bedrock         | "That land was here before you, and can't be dug up."
   old_beach       | "That village likes its beach where it is."
   no_village      | "Pick an island with a village to move its beach."
+  no_beaches      | "This puzzle allows no extra beaches."
   dry_land        | "That's land. A beach goes on the water beside it."
   first_beach     | "A village's first beach already launches from there."
   no_shore        | "A beach needs water that shares a side with a village's island."

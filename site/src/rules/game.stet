@@ -8,10 +8,10 @@ import ./tools { Tool }
 import ./waters { Waters }
 
 // In a puzzle, the land and the beaches that it began with stay put, and there's only so much more.
-pub data Limits { given: Chart, allowance: Int? }
+pub data Limits { given: Chart, allowance: Int?, beaches: Int? }
 
 pub fn limits_of(level: Level) -> Limits {
-  Limits { given: level.first_chart(), allowance: level.allowance }
+  Limits { given: level.first_chart(), allowance: level.allowance, beaches: level.beaches }
 }
 
 // This is none if there's no limit.
@@ -27,6 +27,12 @@ pub fn Limits.spent_tiles(self, chart: Chart) -> List<Tile> {
 
 pub fn Limits.allows_settlers(self) -> Bool { (@allowance else return true) >= tiles_to_settle }
 
+// Whether the tool would put a new beach on this tile.
+pub fn Limits.accepts_beach(self, chart: Chart, tile: Tile) -> Bool {
+  edited = @edited(chart, :add_beach, tile) catch _ { return false }
+  edited.has_extra_beach(tile)
+}
+
 // The chart as it would be after the tool was used. It fails with a Refusal.
 pub fn Limits.edited(self, chart: Chart, tool: Tool, tile: Tile) -> Chart {
   claim if succeeds and @land_left(result) is some(left) { left >= 0 }
@@ -34,6 +40,7 @@ pub fn Limits.edited(self, chart: Chart, tool: Tool, tile: Tile) -> Chart {
     result.land.tiles().size <= @given.land.tiles().size + allowed
   }
 
+  if tool is :add_beach and @beaches == 0 { fail Refusal.no_beaches }
   if @allowance is not none {
     if tool is :dig and @given.land.has(tile) { fail Refusal.bedrock }
     if tool is :turn_beach

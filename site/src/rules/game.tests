@@ -1,5 +1,7 @@
+import random
 import ./goal
 import ./helpers { at, block, limone }
+import ./people { People }
 
 fn Game.use(edit self, tool: Tool, tiles: [Tile]) {
   limits = limits_of(@level)
@@ -123,5 +125,62 @@ test "however the land is edited, villages keep to their own islands and bottles
     for _, bottle in game.ocean.bottles {
       expect not chart.land.covers(bottle.point_at(game.ocean.seconds))
     }
+  }
+}
+
+test "Add beach removes an extra beach, even under a first one, and the first puzzles refuse it" {
+  var game = Game(:open_sea)
+  game.use(:add_beach, [at(16, 7), at(17, 3)])
+  game.use(:turn_beach, [at(16, 5)])
+  game.use(:add_beach, [at(16, 7)])
+  expect helpers.extras(game.ocean.waters.chart)[0] == [at(17, 3)]
+  expect game.use(:add_beach, [at(16, 7)]) fails Refusal.first_beach
+
+  limits = limits_of(Level.all[each(1..=7)])
+  for tile in grid.all_tiles {
+    expect limits.edited(limits.given, :add_beach, tile) fails Refusal.no_beaches
+  }
+}
+
+// The villages whose islands share a side with a tile of water.
+fn owners_of(chart: Chart, tile: Tile) -> List<People> {
+  if chart.land.has(tile) { return [] }
+  chart.villages
+    .filter(village => {
+      chart.land.tiles_joined_to(village.home)
+        .any(shore => (shore.x - tile.x).abs() + (shore.y - tile.y).abs() == 1)
+    })
+    .map(village => village.people)
+}
+
+// Who would get a new beach here, in the ticket's words.
+fn taker_of(chart: Chart, model: [(People, Tile)], tile: Tile) -> People? {
+  [owner] = owners_of(chart, tile) else return none
+  is_taken = model.any(beach => beach.1 == tile)
+    or chart.villages.any(village => chart.launch_point(village, :first) == tile.center())
+  if is_taken or model.count(beach => beach.0 == owner) == 2 { none } else { owner }
+}
+
+test "under any run of tools, the extra beaches are those of a plain list" (seed: u32) {
+  set_time_limit(5m)
+  var dice = random.new(seed), chart = Level.open_sea.first_chart(), model = List<(People, Tile)>()
+  var next_number = 4
+  limits = limits_of(:open_sea)
+  for _ in 0..60 {
+    tool = [Tool.add_beach, :add_beach, :add_beach, :raise, :dig, :turn_beach][dice.below(6)]
+    tile = at(4 + dice.below(8), 6 + dice.below(5))
+    taker = taker_of(chart, model, tile)
+    expect limits.accepts_beach(chart, tile) == (taker is not none)
+    if tool is :add_beach {
+      model.retain(beach => beach.1 != tile)
+      if taker is some(owner) { model.push((owner, tile)) }
+    }
+
+    chart = limits.edited(chart, tool, tile) catch _ { copy chart }
+    chart.settle(edit next_number)
+    model.retain(beach => owners_of(chart, beach.1).has(beach.0))
+    expect helpers.extras(chart) == chart.villages.map(village => {
+      model.filter(beach => beach.0 == village.people).map(beach => beach.1)
+    })
   }
 }

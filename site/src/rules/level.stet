@@ -1,19 +1,20 @@
-// The open sea, where anything goes, and the puzzles, which allow just a few tiles of land.
+// The open sea, where anything goes, and the puzzles, which allow just a few tiles of land or
+// extra beaches.
 import json { Json }
 import ./chart { Chart }
 import ./goal { Goal }
 import ./gyre { Gyre }
 import ./maps
 
-pub table Level     | title: Str              | gyre: Gyre | goal: Goal    | allowance: Int? {
-  open_sea          | "The Open Sea"          | :single    | :a_pal_each   | none
-  anybody_there     | "Anybody There?"        | :single    | :a_pal_each   | 7
-  no_reply          | "No Reply"              | :single    | :a_pal_each   | 2
-  edge_of_the_world | "The Edge of the World" | :single    | :a_pal_each   | 2
-  chain_letter      | "Chain Letter"          | :single    | :chain_letter | 3
-  threes_company    | "Three's Company"       | :single    | :all_pals     | 3
-  two_eyes          | "Two Eyes"              | :twin      | :a_pal_each   | 3
-  grand_tour        | "The Grand Tour"        | :twin      | :chain_letter | 3
+pub table Level     | title: Str              | gyre: Gyre | goal: Goal    | allowance: Int? | beaches: Int? {
+  open_sea          | "The Open Sea"          | :single    | :a_pal_each   | none            | none
+  anybody_there     | "Anybody There?"        | :single    | :a_pal_each   | 7               | 0
+  no_reply          | "No Reply"              | :single    | :a_pal_each   | 2               | 0
+  edge_of_the_world | "The Edge of the World" | :single    | :a_pal_each   | 2               | 0
+  chain_letter      | "Chain Letter"          | :single    | :chain_letter | 3               | 0
+  threes_company    | "Three's Company"       | :single    | :all_pals     | 3               | 0
+  two_eyes          | "Two Eyes"              | :twin      | :a_pal_each   | 3               | 0
+  grand_tour        | "The Grand Tour"        | :twin      | :chain_letter | 3               | 0
 }
 
 pub Level is Json

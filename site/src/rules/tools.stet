@@ -2,7 +2,7 @@
 import ./chart { Chart, lives_in }
 import ./grid { Point, Tile }
 
-pub type Tool = raise | dig | turn_beach
+pub type Tool = raise | dig | turn_beach | add_beach
 
 pub fn Tool.used_on(self, take chart: Chart, tile: Tile) -> Chart {
   claim if succeeds {
@@ -25,6 +25,8 @@ pub fn Tool.used_on(self, take chart: Chart, tile: Tile) -> Chart {
     :raise => chart.raise(tile)
     :dig => chart.dig(tile)
     :turn_beach => chart.turn_beach(tile)
+    :add_beach if chart.has_extra_beach(tile) => chart.remove_beach(tile)
+    :add_beach => chart.add_beach(tile)
   }
 
   chart
