@@ -10,7 +10,7 @@ import ./shelf
 import ./words
 
 // Whatever has just happened, a reload or another tab would find the chart that's on the screen.
-tested claim play.chart == (album.saved_game(play.level)?.chart() else play.limits.given)
+tested claim play.chart == (album.saved_game(play.level)?.chart(play.level) else play.limits.given)
 
 // They'd also find a clock that's at most five seconds slow.
 tested claim play.game.ocean.seconds <= (album.saved_game(play.level)?.time() else 0.0) + 5.0

@@ -172,6 +172,18 @@ pub fn Chart.add_beach(edit self, tile: Tile) {
   @villages[index].extra_beaches.push(tile)
 }
 
+// Gives a village back a beach from a save, if it could have kept it. That's less than a new one
+// needs, since another island or a first beach may have come later.
+pub fn Chart.restore_beach(edit self, home: Tile, tile: Tile) {
+  claim @has_shores_of(old self)
+
+  index = @villages.find_where(village => village.home == home) else return
+  is_free = @villages[index].shore_from(@land, tile) is not none and not @has_extra_beach(tile)
+  if is_free and @villages[index].extra_beaches.size < most_extra_beaches {
+    @villages[index].extra_beaches.push(tile)
+  }
+}
+
 pub fn Chart.remove_beach(edit self, tile: Tile) {
   claim @has_shores_of(old self) and not @has_extra_beach(tile)
 

@@ -2,7 +2,7 @@
 // it.
 import json { Json }
 import ./chart { Chart }
-import ./game { Game }
+import ./game { Game, limits_of }
 import ./grid { Column, Direction, Point, Row, Tile }
 import ./land { Land }
 import ./ledger { Entry }
@@ -14,7 +14,14 @@ import ./waters { Waters }
 // About thirty years. Much later than this, a frame would be too short to move the clock.
 const latest_time = 1e9
 
-pub data SavedVillage is Json { people: Size, x: Column, y: Row, facing: Direction }
+pub data SavedVillage is Json {
+  people: Size,
+  x: Column,
+  y: Row,
+  facing: Direction,
+  // These are any numbers, so that a beach that's off the sea costs only itself.
+  extra_beaches: List<(Int, Int)> = [],
+}
 
 pub type SavedBottle =
   | afloat(from: Size, x: F64, y: F64)
@@ -78,6 +85,7 @@ pub fn SavedGame.new(game: Game) -> SavedGame {
       x: village.home.x,
       y: village.home.y,
       facing: village.facing,
+      extra_beaches: village.extra_beaches.map(tile => (Int(tile.x), Int(tile.y))),
     }),
     bottles: List.filled_by(
       game.ocean.ledger.entries.size,
@@ -109,18 +117,27 @@ fn save_bottle(ocean: Ocean, number: Int) -> SavedBottle {
   }
 }
 
-// A save may have been edited by hand, so this leaves out land on the rim and villages in the
-// water.
-pub fn SavedGame.chart(self) -> Chart {
+// A save may have been edited by hand, so this leaves out land on the rim, villages in the water
+// and beaches that the level forbids.
+pub fn SavedGame.chart(self, level: Level) -> Chart {
   claim @gives(result.land)
 
   tiles = @land.map(((x, y)) => Tile { x, y }).filter(tile => not tile.is_on_rim())
-  var restored = Chart(Land.from_tiles(tiles))
+  var restored = Chart(Land.from_tiles(tiles)), beaches = List<(Tile, Tile)>()
   for village in @villages {
     (people, home) = (People { number: village.people }, Tile { x: village.x, y: village.y })
     is_vacant = restored.land.has(home) and restored.village_at(home) is none
     if is_vacant and restored.villages.all(other => other.people != people) {
       restored.add_village(people, home, village.facing)
+      for (x, y) in village.extra_beaches { beaches.push((home, grid.tile_at(x, y) else continue)) }
+    }
+  }
+
+  // No puzzle that allows a beach lets anything else move, so there it's as good as a new one.
+  limits = limits_of(level)
+  for (home, tile) in beaches {
+    if level.beaches is none or limits.accepts_beach(restored, tile) {
+      restored.restore_beach(home, tile)
     }
   }
 
@@ -131,7 +148,7 @@ pub fn SavedGame.restored(self, level: Level) -> Game {
   claim @lists(result.ocean.ledger.entries)
   claim @gives(result.ocean.waters.chart.land)
 
-  ocean = Ocean.restored(Waters(level.gyre, @chart()), @sightings(), @time())
+  ocean = Ocean.restored(Waters(level.gyre, @chart(level)), @sightings(), @time())
   var game = Game.resumed(level, ocean, @next_people)
 
   // It may have been saved in the middle of a stroke, before any settlers had come.

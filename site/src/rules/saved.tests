@@ -1,4 +1,4 @@
-import ./helpers { at, block, coralie, limone }
+import ./helpers { at, block, coralie, extras, limone, open_sea_with }
 
 test "a saved game comes back with the same chart and ledger, and its bottles where they were" {
   var game = Game(Level.all[each(0..Level.all.size)])
@@ -24,7 +24,8 @@ test "what couldn't have been built is left out of a save" {
     "bottles": [{"afloat": [0, 1e300, -5]}],
     "next_people": 3}
     `)
-  expect saved.chart().land.tiles() == [at(4, 4), at(8, 8)] and saved.chart().villages.size == 1
+  chart = saved.chart(:open_sea)
+  expect chart.land.tiles() == [at(4, 4), at(8, 8)] and chart.villages.size == 1
   expect saved.restored(:open_sea).ocean.ledger.tally.afloat == 1
 }
 
@@ -142,4 +143,43 @@ test "any save that can be read can be edited, played and saved again" (
   game.run(5)
   back = json.decode<SavedGame>(json.encode(SavedGame(game))).restored(level)
   expect back.ocean.waters.chart == level.first_chart() and back.ocean.ledger == game.ocean.ledger
+}
+
+test "extra beaches come back in order, even under a first beach or beside a second village" {
+  var game = Game(:open_sea), chart = open_sea_with([at(17, 3), at(16, 7), at(13, 10), at(9, 9)])
+  chart.turn_beach(at(16, 5))
+  game.reshape(chart)
+  game.raise(block(7, 9, 2, 2))
+  game.run(7)
+  back = json.decode<SavedGame>(json.encode(SavedGame(game))).restored(:open_sea)
+  expect back == game
+  expect extras(back.ocean.waters.chart)
+    == [[at(17, 3), at(16, 7)], [], [at(13, 10), at(9, 9)], [], []]
+}
+
+test "a saved beach that's forbidden is dropped, and costs nothing else" {
+  var game = Game(:open_sea)
+  game.reshape(open_sea_with([at(17, 3), at(16, 7)]))
+  game.run(7)
+
+  // Open water, land, a corner, Limone's shore, off the sea twice, the same tile again, and a
+  // fourth.
+  beaches = each(
+    "[12,1],[17,3],[16,7]",
+    "[17,3],[16,4],[16,7]",
+    "[15,3],[17,3],[16,7]",
+    "[4,9],[17,3],[16,7]",
+    "[24,3],[17,-1],[17,3],[16,7]",
+    "[17,3],[17,3],[16,7]",
+    "[17,3],[16,7],[14,5]",
+  )
+  text = json.encode(SavedGame(game)).replace("[17,3],[16,7]", beaches)
+  expect text.contains(beaches) and json.decode<SavedGame>(text).restored(:open_sea) == game
+}
+
+test "a puzzle that allows no extra beaches opens with none" {
+  var saved = SavedGame(Game(:no_reply))
+  saved.villages[0].extra_beaches.push((17, 7))
+  expect saved.restored(:no_reply) == Game(:no_reply)
+  expect extras(saved.chart(:open_sea)) == [[at(17, 7)], []]
 }
