@@ -27,7 +27,7 @@ fn expect_sea_and_tools_to_fit(tab: BrowserTab, width: Int, height: Int) {
   tab.hover(css("h1"))
   tab.scroll_by(css("h1"), 0.0, tab.bounding_box(css(".sea")).y.floor())
   wait(250ms)
-  for target in [css(".sea"), "Raise land", "Dig", "Move beach"] {
+  for target in [css(".sea"), "Raise land", "Dig", "Move beach", "Add beach"] {
     box = tab.bounding_box(target)
     expect 0.0 <= box.y and box.y + box.height <= F64(height)
     expect 0.0 <= box.x and box.x + box.width <= F64(width)

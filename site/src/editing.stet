@@ -22,14 +22,21 @@ pub live can_undo = @history.can_undo()
 pub live can_redo = @history.can_redo()
 pub live was_refused = @refusal is not none
 
-// The tracks as they'd be if the tool were used at the cursor.
-pub live preview = try_at_cursor() else List<Forecast>()
+// Fingers can't point, so with Add beach a press only aims, and the tool is used on letting go.
+live is_aiming = @stroke?.tool == :add_beach
+live is_drawing = @stroke is not none and not @is_aiming
 
-pub live remark: Text = @refusal?.reason else words.changes(play.forecasts, @preview)
+// The tracks as they'd be if the tool were used at the cursor.
+live tried = try_at_cursor()
+pub live preview = @tried else List<Forecast>()
+
+pub live remark: Text =
+  @refusal?.reason else words.changes(play.forecasts, @tried else play.forecasts)
 
 fn try_at_cursor() -> List<Forecast>? {
-  if @stroke is not none { return none }
-  edited = play.limits.edited(play.chart, @tool, try @cursor) catch _ { return none }
+  if @is_drawing { return none }
+  used = if @is_aiming { Tool.add_beach } else { @tool }
+  edited = play.limits.edited(play.chart, used, try @cursor) catch _ { return none }
   if edited == play.chart { none } else { play.forecasts_for(edited) }
 }
 
@@ -50,24 +57,32 @@ pub fn point_at(tile: Tile?) {
   @cursor = tile
 }
 
+// A second finger that leaves the sea mustn't spoil the first one's aim.
+pub fn look_away() {
+  if not @is_aiming { point_at(none) }
+}
+
 pub fn press(used: Tool, pointer: Int, point: Point) {
   if @stroke is some(other) and other.pointer != pointer { return }
   finish_stroke()
   @refusal = none
   @stroke = Stroke { tool: used, pointer, reached: point, before: play.chart }
-  apply(used, [point.tile() else return])
+  if @is_aiming { point_at(point.tile()) } else { apply(used, [point.tile() else return]) }
 }
 
 pub fn move(pointer: Int, point: Point) {
   held = @stroke else return point_at(point.tile())
   if held.pointer != pointer { return }
   point_at(point.tile())
-  if held.tool is not :turn_beach { apply(held.tool, tools.tiles_entered(held.reached, point)) }
+  if held.tool is :raise | :dig { apply(held.tool, tools.tiles_entered(held.reached, point)) }
   @stroke = Stroke { ..held, reached: point }
 }
 
-pub fn release(pointer: Int) {
-  if @stroke?.pointer == pointer { finish_stroke() }
+// The tile is none if the pointer was let go off the sea, or its touch was cancelled.
+pub fn release(pointer: Int, tile: Tile?) {
+  if @stroke?.pointer != pointer { return }
+  if @is_aiming and tile is some(chosen) { apply(:add_beach, [chosen]) }
+  finish_stroke()
 }
 
 // Settlers wait for the end of a stroke, so that they build in the middle of the finished island.
@@ -97,7 +112,7 @@ pub fn move_cursor(direction: Direction) {
 
 pub fn use_at_cursor() {
   press(@tool, keyboard_pointer, (@cursor else return).center())
-  release(keyboard_pointer)
+  release(keyboard_pointer, @cursor)
 }
 
 pub fn step_back() { travel(chart => @history.undo(edit chart)) }

@@ -43,6 +43,27 @@ pub fn open_sea() -> BrowserTab {
   tab
 }
 
+// The sea's clock stands at half a second, which is before the first post.
+pub fn open_with_beaches(tiles: [(Int, Int)]) -> BrowserTab {
+  tab = open_sea()
+  tab.click("Pause")
+  add_beaches(tab, tiles)
+  tab
+}
+
+pub fn add_beaches(tab: BrowserTab, tiles: [(Int, Int)]) {
+  tab.press("4")
+  for tile in tiles { drag(tab, [tile]) }
+}
+
+// Where the island list says that each beach's letters go.
+pub fn forecasts(tab: BrowserTab) -> List<Text> { tab.texts(css(".forecast")) }
+
+// Each village's extra beaches in the save, as JSON.
+pub fn saved_beaches(tab: BrowserTab) -> List<Text> {
+  saved_text(tab).split_text(`"extra_beaches":`)[1..].map(rest => Text(rest.cut('}').0))
+}
+
 pub fn point_at(tab: BrowserTab, x: Int, y: Int) {
   tab.point_at(css(".sea"), pixels(tab, x), pixels(tab, y))
 }

@@ -15,7 +15,7 @@ pub view IslandList() {
         <h2><Name people={town.village.people}/></h2>
         for i, forecast in play.forecasts key i {
           if forecast.village.people != town.village.people { continue }
-          <p class="forecast" class.numbered={not town.village.extra_beaches.is_empty()}>
+          <p class="forecast" class.numbered={forecast.number() is not none}>
             {words.whereabouts(forecast)}
           </p>
         }

@@ -88,9 +88,9 @@ pub view Sea() {
     on.mount={watch_size(element)}
     on.pointerdown={press(event)}
     on.pointermove={editing.move(event.id, point_of(event))}
-    on.pointerup={editing.release(event.id)}
-    on.pointercancel={editing.release(event.id)}
-    on.pointerleave={editing.point_at(none)}
+    on.pointerup={editing.release(event.id, point_of(event).tile())}
+    on.pointercancel={editing.release(event.id, none)}
+    on.pointerleave={editing.look_away()}
     on.blur={editing.point_at(none)}
     on.contextmenu={event.prevent_default()}
     on.keydown={press_key(event)}

@@ -25,3 +25,8 @@ button[aria-pressed="true"] {
   .tools, .controls { flex: 1 0 100%; justify-content: space-between }
   .tools button { flex: auto; padding-inline: 0.5rem }
 }
+
+/* Four tools fit across a phone only with their pictures above their names. */
+@media (width < 30rem) {
+  .tools button { flex: 1; flex-direction: column; gap: 0.1rem; height: 2.75rem; padding: 0; font-size: 0.8rem }
+}

@@ -11,6 +11,7 @@ pub const commands: List<Command<Action>> = [
   Command { id: :choose(:raise), label: "Raise land", keys: "1" },
   Command { id: :choose(:dig), label: "Dig", keys: "2" },
   Command { id: :choose(:turn_beach), label: "Move beach", keys: "3" },
+  Command { id: :choose(:add_beach), label: "Add beach", keys: "4" },
   Command { id: :undo, label: "Undo", keys: "mod+z" },
   Command { id: :redo, label: "Redo", keys: "mod+shift+z" },
   Command { id: :pause, label: "Pause", keys: "p" },
@@ -43,6 +44,9 @@ pub view Toolbar() {
       </ToolButton>
       <ToolButton tool={:turn_beach} tip="Click an island to send its letters from its next side">
         <Icon name={icons.rotate_cw}/>
+      </ToolButton>
+      <ToolButton tool={:add_beach} tip="Click the water beside an island to post from there too">
+        <Icon name={icons.anchor}/>
       </ToolButton>
     </div>
     <div class="controls">

@@ -19,20 +19,41 @@ pub fn outcome(way: Track) -> Text {
 
 pub fn whereabouts(forecast: Forecast) -> Text {
   said = outcome(forecast.track)
-  number = forecast.village.number_of(forecast.beach) else return "Letters {said}"
+  number = forecast.number() else return "Letters {said}"
   "Beach {number}: letters {said}"
 }
 
-// Says whose letters an edit would send somewhere else.
+// Says which beaches an edit would take away, and whose letters it would send somewhere else. Each
+// beach goes by the number that it has now, which is the one on the sea.
 pub fn changes(before: [Forecast], after: [Forecast]) -> Text {
   var sentences = List<Text>()
+  for now in before {
+    if now.beach is :first or same_beach(after, now) is not none { continue }
+    sentences.push("{now.village.people.name()} would lose beach {now.number() else continue}.")
+  }
+
   for next in after {
-    (people, said) = (next.village.people, outcome(next.track))
-    if before.any(now => now.village.people == people and outcome(now.track) == said) { continue }
-    sentences.push("{people.name()}'s letters would {said}.")
+    (name, said) = (next.village.people.name(), outcome(next.track))
+    now = same_beach(before, next)
+    if now is some(same) and outcome(same.track) == said { continue }
+    sentences.push(
+      if now is some(same) and same.number() is some(number) {
+        "{name}'s letters from beach {number} would {said}."
+      } else if next.beach is :first {
+        "{name}'s letters would {said}."
+      } else {
+        "Letters from here would {said}."
+      }
+    )
   }
 
   sentences.join(" ")
+}
+
+fn same_beach(forecasts: [Forecast], wanted: Forecast) -> read Forecast? {
+  forecasts.first_where(other => {
+    other.village.people == wanted.village.people and other.beach == wanted.beach
+  })
 }
 
 pub fn status(fate: Fate) -> Text {

@@ -1,6 +1,6 @@
 import ./rules/chart { Chart, Village }
 import ./rules/grid { Point, Tile }
-import ./rules/helpers { block, coralie }
+import ./rules/helpers { at, block, coralie, open_sea_with }
 import ./rules/land { Land }
 import ./rules/waters { Waters }
 
@@ -34,4 +34,25 @@ test "the words for a track, and for a change to it, say what its bottle is seen
   expect outcome(after.track) == seen
   is_news = seen != what_is_seen(before.track)
   expect changes([before], [after]) == if is_news { "Coralie's letters would {seen}." } else { "" }
+}
+
+fn preview_of(beaches: [Tile], tool: Tool, tile: Tile) -> Text {
+  chart = open_sea_with(beaches)
+  edited = tool.used_on(copy chart, tile)
+  changes(Waters(:single, chart).forecasts(), Waters(:single, edited).forecasts())
+}
+
+test "a preview calls each beach by the number that it has now" {
+  (south, north) = (at(16, 7), at(17, 3))
+  expect preview_of([], :add_beach, north) == "Letters from here would wash up on Limone."
+  expect preview_of([south, north], :add_beach, south) == "Coralie would lose beach 2."
+  expect preview_of([south, north], :dig, at(16, 6)) == "Coralie would lose beach 2."
+  expect preview_of([south, north], :raise, at(14, 6))
+    == [
+      "Coralie's letters from beach 1 would circle and reach nobody.",
+      "Coralie's letters from beach 3 would circle and reach nobody.",
+      "Limone's letters would circle and reach nobody.",
+    ].join(" ")
+  expect preview_of([north], :turn_beach, at(16, 5))
+    == "Coralie's letters from beach 1 would circle and reach nobody."
 }

@@ -17,11 +17,6 @@ pub fn Village.beaches(self) -> List<Beach> {
   [Beach.first] + @extra_beaches.map(tile => Beach.extra(tile))
 }
 
-// This is none if the village has only one.
-pub fn Village.number_of(self, beach: Beach) -> Int? {
-  if @extra_beaches.is_empty() { none } else { (try @beaches().find(beach)) + 1 }
-}
-
 // The way from a tile of water to the village's island. This is none unless they share a side.
 pub fn Village.shore_from(self, land: Land, tile: Tile) -> Direction? {
   claim (result is not none) == is_offshore(land, @home, tile)
@@ -158,14 +153,14 @@ pub fn Chart.add_beach(edit self, tile: Tile) {
   claim if fails { identical(self, old self) } else { @has_extra_beach(tile) }
 
   if @land.has(tile) { fail Refusal.dry_land }
-  if @villages.any(village => @beach(village).toward(village.facing) == tile) {
-    fail Refusal.first_beach
-  }
-
   index = @villages.find_where(village => village.shore_from(@land, tile) is not none)
     else fail Refusal.no_shore
   if @villages.count(village => village.shore_from(@land, tile) is not none) > 1 {
     fail Refusal.shared_shore
+  }
+
+  if @villages.any(village => @beach(village).toward(village.facing) == tile) {
+    fail Refusal.first_beach
   }
 
   if @villages[index].extra_beaches.size >= most_extra_beaches { fail Refusal.three_beaches }

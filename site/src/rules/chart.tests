@@ -71,7 +71,6 @@ test "water beside two villages takes no new beach, and keeps one that was there
   chart.settle(edit next_number)
   expect extras(chart) == [[], [], [at(9, 9)], [], []]
   chart.remove_beach(at(9, 9))
-  chart.turn_beach(at(7, 9))
   expect chart.add_beach(at(9, 9)) fails Refusal.shared_shore
 }
 

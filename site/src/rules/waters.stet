@@ -14,6 +14,11 @@ pub const surf_width = 0.3
 
 pub data Forecast { village: Village, beach: Beach, track: Track }
 
+// The beach's number, which is none if its village has only one.
+pub fn Forecast.number(self) -> Int? {
+  if @village.extra_beaches.is_empty() { none } else { (try @village.beaches().find(@beach)) + 1 }
+}
+
 pub type Waters { pub readonly chart: Chart, pub readonly current: Current }
   claim @current.land == @chart.land
 
