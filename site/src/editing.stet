@@ -33,6 +33,11 @@ pub live preview = @tried else List<Forecast>()
 pub live remark: Text =
   @refusal?.reason else words.changes(play.forecasts, @tried else play.forecasts)
 
+// The tiles to mark, which are those that would accept a beach.
+pub live beach_sites = grid.all_tiles.filter(tile => {
+  @tool is :add_beach and play.limits.accepts_beach(play.chart, tile)
+})
+
 fn try_at_cursor() -> List<Forecast>? {
   if @is_drawing { return none }
   used = if @is_aiming { Tool.add_beach } else { @tool }

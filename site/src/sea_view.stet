@@ -2,6 +2,7 @@
 import browser
 import ./editing
 import ./news
+import ./paint/beaches
 import ./paint/pen
 import ./paint/ripples { Ripples }
 import ./paint/scene
@@ -38,6 +39,7 @@ fn animate(canvas: HTMLCanvasElement) {
 
     brush = pen.fresh(canvas, @pixels) else continue
     foam.paint(brush, play.waters.current)
+    beaches.sites(brush, editing.beach_sites)
     if editing.cursor is some(tile) { scene.cursor(brush, tile, editing.preview) }
     scene.traffic(brush, play.game.ocean, play.forecasts, play.towns, @text_height)
     for splash in news.recent_splashes { splash.paint(brush) }

@@ -1,5 +1,7 @@
 import test_tabs { BrowserTab, TestColor, wait }
-import ./helpers { color_at, culture_of, has_dots, open_sea, is_water, roof_at }
+import ./helpers {
+  add_beaches, color_at, culture_of, has_dots, is_water, open_sea, open_with_beaches, roof_at,
+}
 import ./rules/people { Culture }
 
 with test_tabs
@@ -85,4 +87,48 @@ fn colors_near(tab: BrowserTab, x: F64, y: F64) -> List<TestColor> {
   [-0.05, 0.05].flat_map(down => {
     List.filled_by(25, i => color_at(tab, "#traffic", x - 0.72 + 0.06 * F64(i), y + down))
   })
+}
+
+// Whether the plus that marks a site is in the middle of a tile.
+fn is_marked(tab: BrowserTab, x: Int, y: Int) -> Bool {
+  color_at(tab, "#traffic", F64(x) + 0.5, F64(y) + 0.5) == paper
+    and color_at(tab, "#traffic", F64(x) + 0.25, F64(y) + 0.25).a > 60
+}
+
+const paper = TestColor { r: 0xff, g: 0xfa, b: 0xf0, a: 255 }
+
+test "the tiles that would accept a beach are marked while its tool is picked" {
+  tab = open_with_beaches([])
+  wait(250ms)
+  expect [14, 15, 16, 17, 18].filter(x => is_marked(tab, x, 3)) == [16, 17]
+  add_beaches(tab, [(14, 5), (16, 7)])
+  wait(250ms)
+  expect not is_marked(tab, 17, 3) and is_marked(tab, 5, 4)
+  tab.press("1")
+  wait(250ms)
+  expect not is_marked(tab, 5, 4)
+}
+
+// The pixels across a place, which are dark where they meet a digit.
+fn ink_across(tab: BrowserTab, x: F64, y: F64) -> List<Bool> {
+  [-0.08, 0.0, 0.08].flat_map(down => {
+    List.filled_by(7, i => {
+      color = color_at(tab, "#traffic", x - 0.09 + 0.03 * F64(i), y + down)
+      color.a == 255 and color.r < 130 and color.b < 150
+    })
+  })
+}
+
+test "an extra beach has a jetty and a dotted track, and its village's beaches are numbered" {
+  set_time_limit(2m)
+  tab = open_with_beaches([])
+  wait(250ms)
+  plank = TestColor { r: 0xd3, g: 0xa0, b: 0x68, a: 255 }
+  expect color_at(tab, "#scenery", 2.9, 6.5) != plank and not ink_across(tab, 7.5, 6.5).has(true)
+  add_beaches(tab, [(2, 6)])
+  tab.hover("Dig")
+  wait(250ms)
+  expect color_at(tab, "#scenery", 2.9, 6.5) == plank and has_dots(tab, :amber, 12.0, 1.7)
+  (one, two) = (ink_across(tab, 7.5, 6.5), ink_across(tab, 2.5, 6.5))
+  expect one.has(true) and two.has(true) and one != two
 }

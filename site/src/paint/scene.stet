@@ -4,6 +4,7 @@ import ../rules/grid { Tile }
 import ../rules/ocean { Ocean }
 import ../rules/town { Town }
 import ../rules/waters { Forecast, Waters }
+import ./beaches
 import ./pen { Pen, paper, slab, stroke }
 import ./post
 import ./terrain
@@ -35,6 +36,8 @@ pub fn traffic(pen: Pen, ocean: Ocean, forecasts: [Forecast], settled: [Town], t
   for number, bottle in ocean.bottles {
     post.bottle(pen, bottle, ocean.ledger.entries[number].from.culture(), ocean.seconds)
   }
+
+  beaches.numbers(pen, forecasts, text_height)
 }
 
 pub fn cursor(pen: Pen, tile: Tile, preview: [Forecast]) {

@@ -3,15 +3,13 @@ import browser
 import ../rules/chart { Chart, Village }
 import ../rules/grid { Point, Tile }
 import ../rules/town { Town }
+import ./beaches
 import ./pen { Pen, line, paper, placed, scatter, slab }
 import ./sprites
 
 pub fn buildings(pen: Pen, chart: Chart, town: Town) {
   village = town.village
-  placed(pen, chart.beach(village).center(), 1.0, () => {
-    pen.rotate(village.facing.step().angle())
-    sprites.jetty(pen, village.people.culture())
-  })
+  beaches.jetties(pen, chart, village)
 
   // The plots take the styles in turn. They begin with a borrowed one, so small islands show it.
   (roofs, trees) = (town.styles(:roofs), town.styles(:trees))

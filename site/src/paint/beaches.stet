@@ -1,0 +1,61 @@
+// Paints the beaches: their jetties, their numbers, and the places where another could go.
+import browser
+import ../rules/chart { Chart, Village }
+import ../rules/grid { Point, Tile }
+import ../rules/waters { Forecast }
+import ./pen { Pen, disc, ink, line, paper, placed, slab }
+import ./sprites
+
+pub fn jetties(pen: Pen, chart: Chart, village: Village) {
+  points = village.beaches().map(beach => chart.launch_point(village, beach))
+  for i, beach in village.beaches() {
+    facing = match beach {
+      :first => village.facing
+      :extra(tile) => village.shore_from(chart.land, tile)?.opposite() else panic("it has a shore")
+    }
+
+    placed(pen, points[i] - facing.step(), 1.0, () => {
+      pen.rotate(facing.step().angle())
+      pen.translate(0, 0.34 * place_in_row(points, i))
+      sprites.jetty(pen, village.people.culture())
+    })
+  }
+}
+
+// A first beach can launch from another's tile. They then stand in a row, whose middle is at zero.
+fn place_in_row(points: [Point], i: Int) -> F64 {
+  ahead = points[..i].count(point => point == points[i])
+  F64(ahead) - F64(points.count(point => point == points[i]) - 1) / 2.0
+}
+
+// `text_height` is in tiles.
+pub fn numbers(pen: Pen, forecasts: [Forecast], text_height: F64) {
+  numbered = forecasts.filter_map(forecast => {
+    some((try forecast.number(), forecast.village.people, forecast.track.waypoints[0].point))
+  })
+
+  points = numbered.map(badge => badge.2)
+  pen.font = "bold 20px sans-serif"
+  pen.text_align = :center
+  pen.text_baseline = :middle
+  for i, (number, people, point) in numbered {
+    at = point + Point { x: 1.3 * text_height * place_in_row(points, i) }
+    placed(pen, at.kept_inside(0.65 * text_height, 0.65 * text_height), text_height / 20.0, () => {
+      disc(pen, people.culture().color, 0.0, 0.0, 13.0)
+      disc(pen, paper, 0.0, 0.0, 10.0)
+      pen.fill_style = ink
+      pen.fill_text("{number}", 0, 1.5)
+    })
+  }
+}
+
+// Marks the tiles that would accept a beach.
+pub fn sites(pen: Pen, tiles: [Tile]) {
+  for tile in tiles {
+    placed(pen, tile.center(), 1.0, () => {
+      slab(pen, "rgb(245 224 169 / 0.35)", -0.4, -0.4, 0.8, 0.8, radius: 0.2)
+      line(pen, paper, 0.06, [(-0.13, 0.0), (0.13, 0.0)])
+      line(pen, paper, 0.06, [(0.0, -0.13), (0.0, 0.13)])
+    })
+  }
+}
