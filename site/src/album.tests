@@ -60,3 +60,14 @@ test "a save that can't be read at all gives new seas, and says so" {
   expect tab.count(css(".island")) == 4 and tally(tab) == ["0", "0", "0", "0"]
   expect tab.is_visible("Your save couldn't be read, so every sea starts afresh.")
 }
+
+test "a saved beach that's far from its island is dropped, and its sea opens with no message" {
+  tab = helpers.open_with_beaches([(17, 3)])
+  tab.click("Pause")
+  wait(1s)
+  save = helpers.saved_text(tab)
+  tab.close()
+  next = open_with(save.replace("[[17,3]]", "[[12,1]]"))
+  expect tally(next) == ["5", "5", "0", "0"] and next.count(css(".toast")) == 0
+  expect helpers.forecasts(next).size == 4 and not is_water(next, 17, 4)
+}

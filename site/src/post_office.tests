@@ -1,5 +1,5 @@
 import test_tabs { css, wait }
-import ./helpers { drag, open_sea, tally }
+import ./helpers { drag, forecasts, open_sea, open_with_beaches, saved_beaches, tally }
 
 // Everyone writes at 1, 6, 11 seconds and so on. A letter takes 11.8 seconds from Coralie to Limone
 // and 6.2 back. Rosehip's is lost after 3.2, and Iris Cay's circles, so it writes only twice.
@@ -82,4 +82,74 @@ test "letters that lie still by the beach aren't said to circle" {
   forecasts = tab.texts(css(".forecast"))
   expect forecasts[0] == "Letters lie still by the beach"
   expect forecasts[2] == "Letters circle and reach nobody"
+}
+
+test "a second beach keeps up a second friendship" {
+  set_time_limit(3m)
+  tab = open_sea()
+  tab.click("Pause")
+  helpers.raise_square(tab, 6, 12)
+  tab.click("Add beach")
+  helpers.point_at(tab, 2, 6)
+  expect helpers.remark(tab) == "Letters from here would wash up on Bluefjord."
+  drag(tab, [(2, 6)])
+  tab.click("Pause")
+  expect forecasts(tab)[1..3]
+    == ["Beach 1: letters wash up on Coralie", "Beach 2: letters wash up on Bluefjord"]
+
+  limones_pals = css(".island:nth-child(2) .pen-pal b")
+  wait(18500ms)
+  expect tab.texts(limones_pals) == ["Pen pal: Coralie"]
+  wait(3s)
+  expect tab.texts(limones_pals) == ["Pen pal: Coralie", "Pen pal: Bluefjord"]
+  expect tab.texts(css(".progress")) == ["3 of 5 islands with a pen pal"]
+}
+
+test "three idle beaches wait at six bottles, and keep their numbers across a reload" {
+  set_time_limit(3m)
+  tab = open_with_beaches([(9, 9), (13, 10)])
+  tab.click("Pause")
+  tab.click("Bottles")
+  wait(1s)
+  expect tab.texts(css("tbody tr")).filter(row => row != "").reversed() == [
+    "1 Coralie Afloat",
+    "2 Limone Afloat",
+    "3 Iris Cay Afloat",
+    "4 Iris Cay Afloat",
+    "5 Iris Cay Afloat",
+    "6 Rosehip Afloat",
+  ]
+  wait(14s)
+  expect tally(tab) == ["15", "9", "3", "3"]
+  tab.reload()
+  expect tally(tab) == ["15", "9", "3", "3"] and saved_beaches(tab)[2] == "[[9,9],[13,10]]"
+  expect forecasts(tab)[2..5] == [1, 2, 3].map(n => "Beach {n}: letters circle and reach nobody")
+  helpers.add_beaches(tab, [(9, 9)])
+  helpers.point_at(tab, 13, 10)
+  expect forecasts(tab).size == 5 and helpers.remark(tab) == "Iris Cay would lose beach 2."
+}
+
+test "a bottle is still listed and delivered after its beach has gone" {
+  set_time_limit(3m)
+  tab = open_with_beaches([(17, 3)])
+  tab.click("Pause")
+  wait(2500ms)
+  drag(tab, [(17, 3)])
+  expect forecasts(tab)[..2] == ["Letters wash up on Limone", "Letters wash up on Coralie"]
+  tab.click("Bottles")
+  wait(10s)
+  expect tab.texts(css("tbody tr")).has("2 Coralie Afloat")
+  wait(1500ms)
+  expect tab.texts(css("tbody tr")).has("2 Coralie Delivered to Limone")
+  wait(1s)
+  expect tally(tab) == ["12", "5", "4", "3"]
+}
+
+test "two beaches can share a tile, and Add beach removes just the extra one" {
+  tab = open_with_beaches([(16, 7)])
+  tab.click("Move beach")
+  drag(tab, [(16, 5)])
+  expect forecasts(tab)[..2] == [1, 2].map(n => "Beach {n}: letters circle and reach nobody")
+  helpers.add_beaches(tab, [(16, 7)])
+  expect forecasts(tab)[..2] == ["Letters circle and reach nobody", "Letters wash up on Coralie"]
 }
