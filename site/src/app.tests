@@ -1,5 +1,6 @@
 import test_tabs { BrowserTab, css, wait }
 import ./helpers { drag, is_water, open_sea, raise_square }
+import ./rules/level { Level }
 
 with test_tabs
 
@@ -19,6 +20,24 @@ test "the page fits a phone, and land goes where it's put" {
   expect not is_water(tab, 21, 2) and is_water(tab, 20, 2)
   tab.click("Bottles")
   expect not tab.overflows_horizontally(css("html, .ledger"))
+}
+
+test "all nine stamps and four tools can be reached on a phone" {
+  set_time_limit(2m)
+  tab = open_sea()
+  tab.resize(360, 740)
+  for level in Level.all {
+    tab.click(level.title)
+    expect tab.texts(css(".brief h2")) == [level.title]
+    expect not tab.overflows_horizontally(css("html, .tools button, .controls"))
+  }
+
+  for tool in ["Add beach", "Move beach", "Dig", "Raise land"] {
+    tab.click(tool)
+    expect tab.attribute(tool, "aria-pressed") == "true"
+  }
+
+  expect tab.count(css(".stamp")) == 9
 }
 
 fn expect_sea_and_tools_to_fit(tab: BrowserTab, width: Int, height: Int) {

@@ -43,7 +43,7 @@ pub view Stamps() {
         data-tip={label}
         on.click={session.visit(choice)}
       >
-        <span class="face" style.color={Culture.all[Int(choice)].color}>
+        <span class="face" style.color={color_of(choice)}>
           <Picture of={choice}/>
           <small>
             if choice is :open_sea { "Free" } else { "{Int(choice)}¢" }
@@ -53,6 +53,9 @@ pub view Stamps() {
     }
   </nav>
 }
+
+// There's one more stamp than there are cultures.
+fn color_of(level: Level) -> Literal { Culture.all.get(Int(level))?.color else "#17a398" }
 
 view Picture(of: Level) {
   live icon = match of {
@@ -64,6 +67,7 @@ view Picture(of: Level) {
     :threes_company => icons.heart
     :two_eyes => icons.infinity
     :grand_tour => icons.crown
+    :return_of_post => icons.reply
   }
 
   <Icon name={@icon}/>

@@ -49,3 +49,28 @@ test "starting over asks first" {
   tab.click("Wash it away")
   expect is_water(tab, 8, 2) and tally(tab) == ["0", "0", "0", "0"] and tab.is_disabled("Undo")
 }
+
+test "Return of Post is won by two beaches once their letters arrive, and its stamp outlasts them" {
+  set_time_limit(5m)
+  tab = open_sea()
+  tab.click("Return of Post")
+  tab.click("Fast forward")
+  wait(10s)
+  expect progress(tab) == "0 of 4 villages writing both ways"
+  expect tab.texts(css(".beaches-left, .land-left")) == ["2 beaches left"]
+  drag(tab, [(10, 3)])
+  expect remark(tab) == "This puzzle allows no new land." and is_water(tab, 10, 3)
+
+  helpers.add_beaches(tab, [(5, 7), (21, 10), (3, 5)])
+  expect remark(tab) == "You're out of beaches. Remove one to use it again."
+  expect tab.texts(css(".beaches-left")) == ["0 beaches left"]
+  wait(1s)
+  expect progress(tab) == "0 of 4 villages writing both ways" and tab.count(css(".earned")) == 0
+  expect test_tabs.becomes_true(15s, () => tab.is_visible("Return of Post, stamp earned"))
+  expect progress(tab) == "4 of 4 villages writing both ways" and not tab.is_visible("Next sea")
+
+  tab.click("Pause")
+  drag(tab, [(5, 7)])
+  expect progress(tab) == "2 of 4 villages writing both ways" and tab.count(css(".pen-pal")) == 4
+  expect tab.texts(css(".beaches-left")) == ["1 beach left"] and tab.count(css(".earned")) == 1
+}

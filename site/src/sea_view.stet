@@ -102,9 +102,7 @@ pub view Sea() {
   </div>
   <p class="remark" class.refused={editing.was_refused} role="status">
     if editing.remark.is_empty() {
-      <span class="muted">
-        {words.hint(editing.tool, play.limits.allows_settlers(), play.chart.is_full())}
-      </span>
+      <span class="muted">{words.hint(editing.tool, play.limits, play.chart)}</span>
     } else {
       {editing.remark}
     }

@@ -11,7 +11,7 @@
 }
 
 .controls { flex: auto; justify-content: end }
-.land-left { margin-block: auto; margin-inline-end: auto; font: bold 1.05rem var(--font-heading) }
+.land-left, .beaches-left { margin-block: auto; margin-inline-end: auto; font: bold 1.05rem var(--font-heading) }
 
 .tools button[aria-pressed="false"] { background: var(--paper); border-color: var(--rule) }
 

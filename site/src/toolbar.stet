@@ -50,8 +50,11 @@ pub view Toolbar() {
       </ToolButton>
     </div>
     <div class="controls">
-      if play.limits.land_left(play.chart) is some(left) {
+      if play.limits.land_left(play.chart) is some(left) and play.level.allowance != 0 {
         <span class="land-left">"{left.with_noun("tile", "tiles")} left"</span>
+      }
+      if play.limits.beaches_left(play.chart) is some(left) and play.level.beaches != 0 {
+        <span class="beaches-left">"{left.with_noun("beach", "beaches")} left"</span>
       }
       <IconButton runs={:undo} disabled={not editing.can_undo}>
         <Icon name={icons.undo_2}/>

@@ -1,4 +1,6 @@
 // The sentences that tell the player what's happening.
+import ./rules/chart { Chart, Refusal }
+import ./rules/game { Limits }
 import ./rules/ledger { Fate }
 import ./rules/level { Level }
 import ./rules/salvage { Damage }
@@ -102,9 +104,19 @@ pub table brief(level: Level) -> Str {
   :threes_company    => "Make all three pen pals with each other. A letter that has arrived still counts when you move your rocks."
   :two_eyes          => "This sea turns round two eyes. Land that you add to an island reaches out into other currents."
   :grand_tour        => "Four islands, two eyes and three tiles. Send one chain of letters all the way round."
+  :return_of_post    => "Nobody gets an answer. Add two beaches, so that every village has a pen pal, with tracks both ways at once."
 }
 
-pub table hint(tool: Tool, allows_settlers: Bool, is_full: Bool) -> Str {
+pub fn hint(tool: Tool, limits: Limits, chart: Chart) -> Text {
+  if tool is :add_beach and limits.beaches == 0 { return Refusal.no_beaches.reason }
+  if tool is not :add_beach and limits.allowance == 0 {
+    return "The land and the first beaches stay put here. Pick “Add beach”."
+  }
+
+  usual_hint(tool, limits.allows_settlers(), chart.is_full())
+}
+
+table usual_hint(tool: Tool, allows_settlers: Bool, is_full: Bool) -> Str {
   :raise      | _     | true  => "This sea holds eight villages, so new land stays bare rock."
   :raise      | true  | false => "A lone rock steers the current. Four tiles together draw settlers."
   :raise      | false | false => "A rock beside a track pushes it away. A tile on a coast reaches out to catch it."

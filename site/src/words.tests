@@ -1,4 +1,4 @@
-import ./rules/chart { Chart, Village }
+import ./rules/chart { Village }
 import ./rules/grid { Point, Tile }
 import ./rules/helpers { at, block, coralie, open_sea_with }
 import ./rules/land { Land }

@@ -47,10 +47,12 @@ pub table Refusal | reason: Str {
   on_rim          | "That's too near the edge of the world to build on."
   bridge          | "That would join two villages, and then who would write?"
   out_of_land     | "You're out of land. Dig some up to use it again."
+  no_land         | "This puzzle allows no new land."
   bedrock         | "That land was here before you, and can't be dug up."
   old_beach       | "That village likes its beach where it is."
   no_village      | "Pick an island with a village to move its beach."
   no_beaches      | "This puzzle allows no extra beaches."
+  out_of_beaches  | "You're out of beaches. Remove one to use it again."
   dry_land        | "That's land. A beach goes on the water beside it."
   first_beach     | "A village's first beach already launches from there."
   no_shore        | "A beach needs water that shares a side with a village's island."

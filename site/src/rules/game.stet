@@ -19,6 +19,11 @@ pub fn Limits.land_left(self, chart: Chart) -> Int? {
   (try @allowance) + @given.land.tiles().size - chart.land.tiles().size
 }
 
+// This is none if there's no limit.
+pub fn Limits.beaches_left(self, chart: Chart) -> Int? {
+  (try @beaches) - chart.villages.sum(village => Int(village.extra_beaches.size))
+}
+
 // The tiles that the player has spent in a puzzle, and can dig up to use again.
 pub fn Limits.spent_tiles(self, chart: Chart) -> List<Tile> {
   if @allowance is none { return [] }
@@ -40,18 +45,24 @@ pub fn Limits.edited(self, chart: Chart, tool: Tool, tile: Tile) -> Chart {
     result.land.tiles().size <= @given.land.tiles().size + allowed
   }
 
+  claim if succeeds and @beaches is some(allowed) {
+    result.villages.sum(village => Int(village.extra_beaches.size)) <= allowed
+  }
+
+  if tool is :raise and @allowance == 0 { fail Refusal.no_land }
   if tool is :add_beach and @beaches == 0 { fail Refusal.no_beaches }
   if @allowance is not none {
     if tool is :dig and @given.land.has(tile) { fail Refusal.bedrock }
     if tool is :turn_beach
         and chart.village_at(tile) is some(village)
-        and @given.villages.has(village) {
+        and @given.villages.any(first => first.people == village.people) {
       fail Refusal.old_beach
     }
   }
 
   changed = tool.used_on(copy chart, tile)
   if @land_left(changed) is some(spare) and spare < 0 { fail Refusal.out_of_land }
+  if @beaches_left(changed) is some(spare) and spare < 0 { fail Refusal.out_of_beaches }
   changed
 }
 

@@ -1,6 +1,7 @@
 import random
 import ./goal
 import ./helpers { at, block, limone }
+import ./ledger { Ledger }
 import ./people { People }
 
 fn Game.use(edit self, tool: Tool, tiles: [Tile]) {
@@ -22,7 +23,7 @@ fn Game.is_won(self) -> Bool {
 // Each stage is land to raise, and to dig up again before the next.
 fn solution(level: Level) -> List<List<Tile>> {
   match level {
-    :open_sea => []
+    :open_sea | :return_of_post => []
     :anybody_there => [block(18, 7, 2, 2)]
     :no_reply => [[at(5, 9)]]
     :edge_of_the_world => [[at(7, 4)]]
@@ -33,7 +34,7 @@ fn solution(level: Level) -> List<List<Tile>> {
   }
 }
 
-test "no puzzle solves itself, and each can be solved with the land that it allows" {
+test "no puzzle solves itself, and each can be solved with what it allows" {
   level = Level.all[each(1..Level.all.size)]
   var game = Game(level), raised = List<Tile>()
   game.wait_for_post()
@@ -43,6 +44,11 @@ test "no puzzle solves itself, and each can be solved with the land that it allo
     game.use(:raise, stage)
     game.wait_for_post()
     raised = stage
+  }
+
+  if level is :return_of_post {
+    game.use(:add_beach, [at(5, 7), at(21, 10)])
+    game.wait_for_post()
   }
 
   expect game.is_won()
@@ -183,4 +189,35 @@ test "under any run of tools, the extra beaches are those of a plain list" (seed
       model.filter(beach => beach.0 == village.people).map(beach => beach.1)
     })
   }
+}
+
+test "one extra beach never wins Return of Post, even if everyone is already everyone's pen pal" {
+  limits = limits_of(:return_of_post)
+  var ledger = Ledger(), tried = 0
+  for from in limits.given.villages {
+    for to in limits.given.villages {
+      bottle = ledger.launch(from.people)
+      ledger.record(bottle, :delivered(to.people))
+    }
+  }
+
+  for tile in grid.all_tiles {
+    chart = limits.edited(limits.given, :add_beach, tile) catch _ { continue }
+    routes = goal.routes_of(Waters(Level.return_of_post.gyre, chart).forecasts())
+    expect Level.return_of_post.goal.progress(routes, ledger).done <= 2
+    tried += 1
+  }
+
+  expect limits.given.villages.size == 4 and tried > 30
+}
+
+test "Return of Post allows two extra beaches and nothing else, and gives back one that's removed" {
+  var game = Game(:return_of_post)
+  game.use(:add_beach, [at(5, 7), at(3, 5)])
+  expect game.use(:add_beach, [at(21, 10)]) fails Refusal.out_of_beaches
+  expect game.use(:raise, [at(5, 7)]) fails Refusal.no_land
+  expect game.use(:dig, [at(4, 7)]) fails Refusal.bedrock
+  expect game.use(:turn_beach, [at(4, 6)]) fails Refusal.old_beach
+  game.use(:add_beach, [at(3, 5)])
+  expect game.use(:add_beach, [at(21, 10)]) succeeds
 }

@@ -7,6 +7,7 @@ pub table Goal | unit: Str {
   a_pal_each   | "islands with a pen pal"
   all_pals     | "pairs of pen pals"
   chain_letter | "links in the chain"
+  both_ways    | "villages writing both ways"
 }
 
 // Where a track leads now. A village has one for each of its beaches.
@@ -53,6 +54,18 @@ pub fn Goal.progress(self, routes: [Route], ledger: Ledger) -> Progress {
     }
   }
 
+  // Return of Post is won just when every village has a pen pal, and each has a track to the other.
+  claim if self is :both_ways {
+    result.is_complete()
+      == (villages.size >= 2 and every us in villages {
+        any them in villages {
+          ledger.are_pen_pals(us, them)
+            and routes.has(Route { from: us, fate: :delivered(them) })
+            and routes.has(Route { from: them, fate: :delivered(us) })
+        }
+      })
+  }
+
   everyone = villages_of(routes)
   pal_counts = everyone.map(us => Int(everyone.count(them => ledger.are_pen_pals(us, them))))
 
@@ -65,7 +78,17 @@ pub fn Goal.progress(self, routes: [Route], ledger: Ledger) -> Progress {
       longest = everyone.map(first => chain_length(routes, ledger, first)).max() else 0
       Progress { done: longest, needed: count }
     }
+    :both_ways => {
+      done = everyone.count(us => everyone.any(them => are_in_touch(routes, ledger, us, them)))
+      Progress { done, needed: count }
+    }
   }
+}
+
+fn are_in_touch(routes: [Route], ledger: Ledger, us: People, them: People) -> Bool {
+  ledger.are_pen_pals(us, them)
+    and routes.has(Route { from: us, fate: :delivered(them) })
+    and routes.has(Route { from: them, fate: :delivered(us) })
 }
 
 // A link is a track that leads to a new village, which has had a letter from this one. The link

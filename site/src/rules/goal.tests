@@ -95,6 +95,15 @@ test "a village with several beaches is counted once" {
   expect progress_of(:all_pals, tracks, pair_and_admirer) == (1, 3)
 }
 
+test "a village writes both ways only while it and one pen pal each have a track to the other" {
+  expect progress_of(:both_ways, pair_and_admirer, pair_and_admirer) == (2, 3)
+  expect progress_of(:both_ways, pair_and_admirer, ring) == (0, 3)
+  everything = ring[..] + ring.map(((from, to)) => (to, from))
+  expect progress_of(:both_ways, ring, everything) == (0, 3)
+  expect progress_of(:both_ways, everything, pair_and_admirer) == (2, 3)
+  expect progress_of(:both_ways, pair_and_admirer[..] + [(coralie, iris)], everything) == (3, 3)
+}
+
 test "an empty sea meets no goal" (goal: Goal) {
   expect not goal.progress([], Ledger()).is_complete()
 }

@@ -15,6 +15,7 @@ pub table Level     | title: Str              | gyre: Gyre | goal: Goal    | all
   threes_company    | "Three's Company"       | :single    | :all_pals     | 3               | 0
   two_eyes          | "Two Eyes"              | :twin      | :a_pal_each   | 3               | 0
   grand_tour        | "The Grand Tour"        | :twin      | :chain_letter | 3               | 0
+  return_of_post    | "Return of Post"        | :single    | :both_ways    | 0               | 2
 }
 
 pub Level is Json
@@ -30,5 +31,6 @@ pub fn Level.first_chart(self) -> Chart {
     :threes_company => maps.read(maps.threes_company, first_number: 16)
     :two_eyes => maps.read(maps.two_eyes, first_number: 7)
     :grand_tour => maps.read(maps.grand_tour, first_number: 19)
+    :return_of_post => maps.read(maps.return_of_post, first_number: 12)
   }
 }

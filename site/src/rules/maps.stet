@@ -176,3 +176,22 @@ pub const grand_tour = """
   ........................
   ........................
   """
+
+pub const return_of_post = """
+  ........................
+  ........................
+  .................##.....
+  ................#v#.....
+  .................#......
+  ....##..................
+  ...#<#..................
+  ....#...................
+  ........................
+  ..................##....
+  ..................#^#...
+  ......#............##...
+  .....#>##...............
+  ......##................
+  ........................
+  ........................
+  """

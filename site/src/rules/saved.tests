@@ -183,3 +183,10 @@ test "a puzzle that allows no extra beaches opens with none" {
   expect saved.restored(:no_reply) == Game(:no_reply)
   expect extras(saved.chart(:open_sea)) == [[at(17, 7)], []]
 }
+
+test "Return of Post opens with two extra beaches at most, and none on a first beach's tile" {
+  var saved = SavedGame(Game(:return_of_post))
+  saved.villages[1].extra_beaches = [(2, 6), (21, 11), (5, 7)]
+  saved.villages[2].extra_beaches = [(21, 10), (20, 12)]
+  expect extras(saved.chart(:return_of_post)) == [[], [at(5, 7)], [at(21, 10)], []]
+}
