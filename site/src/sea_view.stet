@@ -6,6 +6,7 @@ import ./paint/beaches
 import ./paint/pen
 import ./paint/ripples { Ripples }
 import ./paint/scene
+import ./paint/signs
 import ./play
 import ./rules/grid { Point }
 import ./session
@@ -20,6 +21,7 @@ var pixels = 960
 
 // In tiles. On a small screen, names don't shrink with the rest of the picture.
 live text_height = max(0.36, 9.5 * F64(grid.columns) / @width)
+live names = signs.laid_out(play.chart, play.forecasts, @text_height)
 
 fn watch_size(element: HTMLElement) {
   ResizeObserver(_ => {
@@ -39,9 +41,10 @@ fn animate(canvas: HTMLCanvasElement) {
 
     brush = pen.fresh(canvas, @pixels) else continue
     foam.paint(brush, play.waters.current)
+    scene.flags_and_names(brush, play.towns, @names, play.game.ocean.seconds, @text_height)
     beaches.sites(brush, editing.beach_sites)
     if editing.cursor is some(tile) { scene.cursor(brush, tile, editing.preview) }
-    scene.traffic(brush, play.game.ocean, play.forecasts, play.towns, @text_height)
+    scene.traffic(brush, play.game.ocean, play.forecasts, @text_height)
     for splash in news.recent_splashes { splash.paint(brush) }
   }
 }

@@ -2,7 +2,9 @@ import test_tabs { BrowserTab, TestColor, wait }
 import ./helpers {
   add_beaches, color_at, culture_of, has_dots, is_water, open_sea, open_with_beaches, roof_at,
 }
+import ./rules/helpers as samples { at }
 import ./rules/people { Culture }
+import ./rules/waters { Waters }
 
 with test_tabs
 
@@ -131,4 +133,36 @@ test "an extra beach has a jetty and a dotted track, and its village's beaches a
   expect color_at(tab, "#scenery", 2.9, 6.5) == plank and has_dots(tab, :amber, 12.0, 1.7)
   (one, two) = (ink_across(tab, 7.5, 6.5), ink_across(tab, 2.5, 6.5))
   expect one.has(true) and two.has(true) and one != two
+}
+
+test "Rosehip's dots are plain to see where its name used to hide them" {
+  tab = open_sea()
+  expect [19.0, 19.5, 20.0].all(x => has_dots(tab, :rose, x, 14.65))
+}
+
+test "where a name has no room, the dots are painted over it" {
+  set_time_limit(2m)
+  tab = open_with_beaches([(16, 7), (17, 3), (2, 6), (4, 9)])
+  tab.press("1")
+  tab.hover("Dig")
+  tab.resize(200, 740, pixel_ratio: 5.0)
+  wait(500ms)
+
+  chart = samples.open_sea_with([at(16, 7), at(17, 3), at(2, 6), at(4, 9)])
+  forecasts = Waters(:single, chart).forecasts()
+  font_size = 9.5 * 24.0 / tab.bounding_box(test_tabs.css(".sea")).width
+  var covered = 0
+  for sign in signs.laid_out(chart, forecasts, font_size) {
+    for forecast in forecasts {
+      under = forecast.track.waypoints.first_where(waypoint => {
+        gap = waypoint.point - sign.plate.middle
+        gap.x.abs() < sign.plate.reach.x - 0.8 and gap.y.abs() < sign.plate.reach.y - 0.3
+      }) else continue
+
+      expect has_dots(tab, forecast.village.people.culture(), under.point.x, under.point.y)
+      covered += 1
+    }
+  }
+
+  expect covered > 0
 }

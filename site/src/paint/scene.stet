@@ -7,6 +7,7 @@ import ../rules/waters { Forecast, Waters }
 import ./beaches
 import ./pen { Pen, paper, slab, stroke }
 import ./post
+import ./signs { Sign }
 import ./terrain
 import ./towns
 
@@ -28,10 +29,14 @@ pub fn pegs(pen: Pen, tiles: [Tile]) {
   pen.set_line_dash(List<F64>())
 }
 
-pub fn traffic(pen: Pen, ocean: Ocean, forecasts: [Forecast], settled: [Town], text_height: F64) {
+// These are painted first, so that they hide no track.
+pub fn flags_and_names(pen: Pen, settled: [Town], names: [Sign], seconds: F64, text_height: F64) {
+  for town in settled { towns.flags(pen, town, seconds) }
+  for sign in names { towns.name(pen, sign, text_height) }
+}
+
+pub fn traffic(pen: Pen, ocean: Ocean, forecasts: [Forecast], text_height: F64) {
   for forecast in forecasts { post.track(pen, forecast, ocean.seconds) }
-  for town in settled { towns.flags(pen, town, ocean.seconds) }
-  for town in settled { towns.name(pen, ocean.waters.chart, town, text_height) }
   for forecast in forecasts { post.track_end(pen, forecast) }
   for number, bottle in ocean.bottles {
     post.bottle(pen, bottle, ocean.ledger.entries[number].from.culture(), ocean.seconds)

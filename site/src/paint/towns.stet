@@ -1,10 +1,11 @@
 // Paints each village, with the roofs, trees and flags that it has made or borrowed.
 import browser
-import ../rules/chart { Chart, Village }
+import ../rules/chart { Chart }
 import ../rules/grid { Point, Tile }
 import ../rules/town { Town }
 import ./beaches
 import ./pen { Pen, line, paper, placed, scatter, slab }
+import ./signs { Sign }
 import ./sprites
 
 pub fn buildings(pen: Pen, chart: Chart, town: Town) {
@@ -59,19 +60,14 @@ pub fn flags(pen: Pen, town: Town, seconds: F64) {
 }
 
 // `text_height` is in tiles. The font is set large and scaled down, since tiny fonts are rounded.
-pub fn name(pen: Pen, chart: Chart, town: Town, text_height: F64) {
-  village = town.village
-  south_end = chart.beach(Village { ..village, facing: :south })
+pub fn name(pen: Pen, sign: Sign, text_height: F64) {
   pen.font = "italic bold 20px Georgia, serif"
   pen.text_align = :center
   pen.text_baseline = :middle
-  (scale, width) = (text_height / 20.0, pen.measure_text(village.people.name()).width + 20.0)
-
-  // It's far enough out to clear a jetty, or the envelope at the end of a track.
-  at = spot(south_end, 0.0, 1.3).kept_inside(width * scale / 2.0, text_height)
-  placed(pen, at, scale, () => {
+  (scale, width) = (text_height / 20.0, pen.measure_text(sign.name).width + 20.0)
+  placed(pen, sign.plate.middle.kept_inside(width * scale / 2.0, text_height), scale, () => {
     slab(pen, "rgb(16 48 72 / 0.6)", -width / 2.0, -14.0, width, 27.0, radius: 13.0)
     pen.fill_style = paper
-    pen.fill_text(village.people.name(), 0, 0)
+    pen.fill_text(sign.name, 0, 0)
   })
 }

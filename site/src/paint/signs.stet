@@ -1,0 +1,60 @@
+// Finds a place for each village's name, near its island and clear of the tracks.
+import ../rules/chart { Chart, Village }
+import ../rules/grid { Direction, Point }
+import ../rules/waters { Forecast }
+
+// A name's plate, or something that one shouldn't cover. `reach` is from its middle to a corner.
+pub data Patch { middle: Point, reach: Point }
+
+pub data Sign { name: Text, plate: Patch }
+
+fn square(middle: Point, reach: F64) -> Patch {
+  Patch { middle, reach: Point { x: reach, y: reach } }
+}
+
+fn Patch.overlaps(self, other: Patch) -> Bool {
+  (gap, reach) = (@middle - other.middle, @reach + other.reach)
+  gap.x.abs() < reach.x and gap.y.abs() < reach.y
+}
+
+// `text_height` is in tiles. Where nowhere is clear, a name goes where it covers least.
+pub fn laid_out(chart: Chart, forecasts: [Forecast], text_height: F64) -> List<Sign> {
+  dots = forecasts.flat_map(forecast => forecast.track.waypoints.map(at => square(at.point, 0.15)))
+  var solids = chart.land.tiles().map(tile => square(tile.center(), 0.5))
+  for forecast in forecasts {
+    solids.push(square(forecast.track.end().point, 0.3))
+    if forecast.number() is none { continue }
+    solids.push(square(forecast.track.waypoints[0].point, 0.65 * text_height))
+  }
+
+  var signs = List<Sign>()
+  for village in chart.villages {
+    plate = plates_for(chart, village, text_height).min_by(choice => {
+      (solids.count(solid => solid.overlaps(choice)), dots.count(dot => dot.overlaps(choice)))
+    }) else panic("there's always a choice")
+
+    solids.push(plate)
+    signs.push(Sign { name: village.people.name(), plate })
+  }
+
+  signs
+}
+
+// The best comes first, and is due south of the island.
+fn plates_for(chart: Chart, village: Village, text_height: F64) -> List<Patch> {
+  // A letter is a little over half as wide as it's tall, and the plate has a margin.
+  reach = Point { x: 0.28 * F64(village.people.name().size) + 0.5, y: 0.7 } * text_height
+  var plates = List<Patch>()
+  for facing in [Direction.south, :north, :west, :east] {
+    end = chart.beach(Village { people: village.people, home: village.home, facing }).center()
+    out = if facing.x == 0 { 1.3 } else { 0.8 + reach.x }
+    for aside in [0.0, 0.6, -0.6, 1.2, -1.2] {
+      for further in [0.0, -0.3, 0.4, 0.8] {
+        middle = end + facing.step() * (out + further) + facing.turned().step() * aside
+        plates.push(Patch { middle: middle.kept_inside(reach.x, text_height), reach })
+      }
+    }
+  }
+
+  plates
+}

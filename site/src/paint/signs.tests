@@ -1,0 +1,32 @@
+import ../rules/helpers { at, open_sea_with }
+import ../rules/level { Level }
+import ../rules/waters { Waters }
+
+// How near a plate's edge comes to the nearest point of any track.
+fn clearance(plate: Patch, forecasts: [Forecast]) -> F64 {
+  gaps = forecasts.flat_map(forecast => {
+    forecast.track.waypoints.map(waypoint => {
+      offset = waypoint.point - plate.middle
+      max(offset.x.abs() - plate.reach.x, offset.y.abs() - plate.reach.y)
+    })
+  })
+
+  gaps.min() else panic("there's a track")
+}
+
+test "on every new sea, large or on a phone, each name is clear of the tracks" {
+  level = Level.all[each(0..Level.all.size)]
+  forecasts = Waters(level.gyre, level.first_chart()).forecasts()
+  signs = laid_out(level.first_chart(), forecasts, each(0.36, 0.67))
+  expect signs.size == forecasts.size
+  for sign in signs { expect clearance(sign.plate, forecasts) > 0.1 }
+}
+
+test "a name stays south of its island until a track comes that way" {
+  for (chart, is_south) in [(open_sea_with([]), true), (open_sea_with([at(16, 7)]), false)] {
+    forecasts = Waters(:single, chart).forecasts()
+    plate = laid_out(chart, forecasts, 0.36)[0].plate
+    expect (plate.middle.distance_to(Point { x: 16.5, y: 7.8 }) < 0.01) == is_south
+    expect clearance(plate, forecasts) > 0.1
+  }
+}
