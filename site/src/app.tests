@@ -8,6 +8,7 @@ test "the instructions open and close" {
   tab = open_sea()
   tab.click("How to play")
   expect tab.is_visible("How the post works")
+  expect tab.is_visible("A village can post from three beaches.")
   tab.click("Back to the sea")
   expect not tab.is_visible("How the post works")
 }

@@ -27,6 +27,12 @@ pub view Help() {
         "One ends in an envelope where it meets another village's surf, or in a cross if it goes over the edge."
       </p>
       <p>
+        <b>"A village can post from three beaches. "</b>
+        "With Add beach, press the marked water beside an island to see the track, and let go to build. "
+        "Use it there again to remove the beach. One also goes if you raise its tile, or dig away its shore. "
+        "Move beach moves only a village's first."
+      </p>
+      <p>
         <b>"A letter each way makes pen pals. "</b>
         "They borrow each other's roofs at once, trees after two letters, and flags after three."
       </p>
