@@ -39,15 +39,16 @@ pub data Progress { done: Int, needed: Int }
 pub fn Progress.is_complete(self) -> Bool { @done >= @needed }
 
 pub fn Goal.progress(self, routes: [Route], ledger: Ledger) -> Progress {
+  spec villages = villages_of(routes)
+
   // No stamp for pen pals is earned while a village has none.
   claim if self is :a_pal_each and result.is_complete() {
-    villages_of(routes).size >= 2 and every us in routes {
-      any them in routes { ledger.are_pen_pals(us.from, them.from) }
+    villages.size >= 2 and every us in villages {
+      any them in villages { ledger.are_pen_pals(us, them) }
     }
   }
 
   // Nor is Three's Company won while any two of its villages are strangers.
-  spec villages = villages_of(routes)
   claim if self is :all_pals and villages.size == 3 and result.is_complete() {
     every i in 0..3 {
       every j in 0..i { ledger.are_pen_pals(villages[i], villages[j]) }
@@ -68,6 +69,20 @@ pub fn Goal.progress(self, routes: [Route], ledger: Ledger) -> Progress {
 
   everyone = villages_of(routes)
   pal_counts = everyone.map(us => Int(everyone.count(them => ledger.are_pen_pals(us, them))))
+
+  // Three villages have six friendships between them only if each has two.
+  prove if everyone.size == 3 {
+    every us in everyone {
+      everyone.count(them => ledger.are_pen_pals(us, them))
+        == Int(ledger.are_pen_pals(us, everyone[0]))
+          + Int(ledger.are_pen_pals(us, everyone[1]))
+          + Int(ledger.are_pen_pals(us, everyone[2]))
+    }
+  }
+
+  prove if everyone.size == 3 {
+    pal_counts.sum() == pal_counts[0] + pal_counts[1] + pal_counts[2]
+  }
 
   // It takes two to write, so emptying the sea wins nothing.
   count = max(everyone.size, 2)

@@ -1,5 +1,5 @@
 // What the player can do to a chart.
-import ./chart { Chart, lives_in }
+import ./chart { Chart, is_offshore, lives_in }
 import ./grid { Point, Tile }
 
 pub type Tool = raise | dig | turn_beach | add_beach
@@ -20,6 +20,24 @@ pub fn Tool.used_on(self, take chart: Chart, tile: Tile) -> Chart {
         })
     }
   }
+
+  // While a village lasts, it loses an extra beach only by Add beach, or by its being stranded.
+  claim if succeeds {
+    every was in (old chart).villages {
+      (any village in result.villages {
+        village.people == was.people and every beach in was.extra_beaches {
+          village.extra_beaches.has(beach)
+            or (self is :add_beach and beach == tile)
+            or not is_offshore(result.land, village.home, beach)
+        }
+      })
+        or (self is :dig
+          and every other: Tile { other == tile or not (old chart).land.joins(was.home, other) })
+    }
+  }
+
+  // The shores stay as they were, so no bottle that's afloat changes its track.
+  claim if succeeds and self is :add_beach { result.has_shores_of(old chart) }
 
   match self {
     :raise => chart.raise(tile)
