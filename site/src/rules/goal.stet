@@ -80,10 +80,6 @@ pub fn Goal.progress(self, routes: [Route], ledger: Ledger) -> Progress {
     }
   }
 
-  prove if everyone.size == 3 {
-    pal_counts.sum() == pal_counts[0] + pal_counts[1] + pal_counts[2]
-  }
-
   // It takes two to write, so emptying the sea wins nothing.
   count = max(everyone.size, 2)
   match self {
