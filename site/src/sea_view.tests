@@ -166,3 +166,17 @@ test "where a name has no room, the dots are painted over it" {
 
   expect covered > 0
 }
+
+test "a sea with eight villages and three beaches each posts from all twenty-four" {
+  set_time_limit(3m)
+  tab = open_sea()
+  tab.click("Pause")
+  for (x, y) in [(2, 2), (9, 2), (20, 1), (6, 12)] { helpers.raise_square(tab, x, y) }
+  add_beaches(tab, [
+    (17, 3), (16, 7), (2, 6), (4, 9), (9, 9), (13, 10), (19, 14), (17, 12),
+    (1, 2), (2, 1), (9, 1), (8, 2), (20, 0), (22, 1), (6, 14), (5, 12),
+  ])
+  tab.click("Pause")
+  wait(1s)
+  expect helpers.forecasts(tab).size == 24 and helpers.tally(tab)[0] == "24"
+}
