@@ -29,15 +29,26 @@ pub fn laid_out(chart: Chart, forecasts: [Forecast], text_height: F64) -> List<S
 
   var signs = List<Sign>()
   for village in chart.villages {
-    plate = plates_for(chart, village, text_height).min_by(choice => {
-      (solids.count(solid => solid.overlaps(choice)), dots.count(dot => dot.overlaps(choice)))
-    }) else panic("there's always a choice")
-
+    plate = clearest(plates_for(chart, village, text_height), solids, dots)
     solids.push(plate)
     signs.push(Sign { name: village.people.name(), plate })
   }
 
   signs
+}
+
+fn clearest(choices: [Patch], solids: [Patch], dots: [Patch]) -> Patch {
+  // This runs at each step of a drag, and most names find a clear place in a few tries.
+  for choice in choices {
+    if solids.any(solid => solid.overlaps(choice)) { continue }
+    if not dots.any(dot => dot.overlaps(choice)) { return choice }
+  }
+
+  least = choices.min_by(choice => {
+    (solids.count(solid => solid.overlaps(choice)), dots.count(dot => dot.overlaps(choice)))
+  })
+
+  least else panic("there's always a choice")
 }
 
 // The best comes first, and is due south of the island.
