@@ -78,6 +78,18 @@ test "in a window of any shape, the whole sea and the tools show at once" {
   }
 }
 
+test "on a small laptop, a puzzle's tools and controls share a row" {
+  set_time_limit(2m)
+  tab = open_sea()
+  tab.click("Return of Post")
+  for height in [657, 720, 730] {
+    tab.resize(1366, height)
+    wait(250ms)
+    pause = tab.bounding_box("Pause")
+    expect pause.y + pause.height <= F64(height)
+  }
+}
+
 test "clicking about at random breaks nothing" {
   set_time_limit(5m)
   tab = open_sea()

@@ -1,4 +1,5 @@
 .toolbar {
+  container-type: inline-size;
   display: flex;
   flex-wrap: wrap;
   justify-content: space-between;
@@ -19,6 +20,12 @@ button[aria-pressed="true"] {
   background: var(--primary);
   border-color: var(--primary);
   color: var(--primary-foreground);
+}
+
+/* On a small laptop, the tools give up their pictures to share a row with the controls. */
+@container (36rem <= width < 46rem) {
+  .tools button { padding-inline: 0.5rem }
+  .tools :global(svg) { display: none }
 }
 
 @media (width < 40rem) {
