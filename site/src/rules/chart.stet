@@ -14,6 +14,9 @@ pub data Village { people: People, home: Tile, facing: Direction, extra_beaches:
 pub type Beach = first | extra(Tile)
 
 pub fn Village.beaches(self) -> List<Beach> {
+  claim result.size == 1 + @extra_beaches.size and result[0] == :first
+  claim every i, tile in @extra_beaches { result[i + 1] == :extra(tile) }
+
   [Beach.first] + @extra_beaches.map(tile => Beach.extra(tile))
 }
 
