@@ -14,7 +14,7 @@ fn newest_first(entries: [Entry]) -> List<Row> {
 
   var rows = List<Row>()
   for i, entry in reverse entries {
-    rows.push(Row { number: i + 1, sender: entry.from.name(), fate: words.status(entry.fate) })
+    rows.push(Row { number: i + 1, sender: entry.from.original_name(), fate: words.status(entry.fate) })
   }
 
   rows

@@ -31,10 +31,10 @@ view ContactLine(contact: Contact) {
       <span class="mark" style.color={contact.people.culture().color}>
         <Icon name={icons.heart}/>
       </span>
-      <b>"Pen pal: {contact.people.name()} "</b>
+      <b>"Pen pal: {contact.people.original_name()} "</b>
     } else {
       <span class="mark"><Icon name={icons.mail}/></span>
-      <span>"{contact.people.name()} "</span>
+      <span>"{contact.people.original_name()} "</span>
     }
     <small>"{contact.sent} to, {contact.received} from "</small>
     if contact.is_pen_pal {
@@ -45,5 +45,5 @@ view ContactLine(contact: Contact) {
 
 pub view Name(people: People) {
   <span class="dot" style.background-color={people.culture().color}></span>
-  {people.name()}
+  {people.original_name()}
 }

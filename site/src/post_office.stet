@@ -50,9 +50,9 @@ view OpenLetter() {
   <figure class="letter" key={news.letter?.number else 0}>
     if news.letter is some(letter) {
       <figcaption>"From bottle no. {letter.number}"</figcaption>
-      <p>"Dear {letter.to.name()},"</p>
+      <p>"Dear {letter.to.original_name()},"</p>
       <p>{letter.body}</p>
-      <p class="signature">"Yours, {letter.from.name()}"</p>
+      <p class="signature">"Yours, {letter.from.original_name()}"</p>
     } else {
       <figcaption>"Waiting for the post"</figcaption>
       <p>"When a bottle washes up, you can read its letter here."</p>

@@ -14,7 +14,7 @@ pub fn outcome(way: Track) -> Text {
   match way.fate {
     :afloat if way.stays_put() => "lie still by the beach"
     :afloat => "circle and reach nobody"
-    :delivered(finder) => "wash up on {finder.name()}"
+    :delivered(finder) => "wash up on {finder.original_name()}"
     :lost => "go over the edge"
   }
 }
@@ -31,11 +31,11 @@ pub fn changes(before: [Forecast], after: [Forecast]) -> Text {
   var sentences = List<Text>()
   for now in before {
     if now.beach is :first or same_beach(after, now) is not none { continue }
-    sentences.push("{now.village.people.name()} would lose beach {now.number() else continue}.")
+    sentences.push("{now.village.people.original_name()} would lose beach {now.number() else continue}.")
   }
 
   for next in after {
-    (name, said) = (next.village.people.name(), outcome(next.track))
+    (name, said) = (next.village.people.original_name(), outcome(next.track))
     now = same_beach(before, next)
     if now is some(same) and outcome(same.track) == said { continue }
     sentences.push(
@@ -61,7 +61,7 @@ fn same_beach(forecasts: [Forecast], wanted: Forecast) -> read Forecast? {
 pub fn status(fate: Fate) -> Text {
   match fate {
     :afloat => "Afloat"
-    :delivered(finder) => "Delivered to {finder.name()}"
+    :delivered(finder) => "Delivered to {finder.original_name()}"
     :lost => "Lost over the edge"
   }
 }

@@ -31,7 +31,7 @@ pub fn laid_out(chart: Chart, forecasts: [Forecast], text_height: F64) -> List<S
   for village in chart.villages {
     plate = clearest(plates_for(chart, village, text_height), solids, dots)
     solids.push(plate)
-    signs.push(Sign { name: village.people.name(), plate })
+    signs.push(Sign { name: village.people.original_name(), plate })
   }
 
   signs
@@ -54,7 +54,7 @@ fn clearest(choices: [Patch], solids: [Patch], dots: [Patch]) -> Patch {
 // The best comes first, and is due south of the island.
 fn plates_for(chart: Chart, village: Village, text_height: F64) -> List<Patch> {
   // A letter is a little over half as wide as it's tall, and the plate has a margin.
-  reach = Point { x: 0.28 * F64(village.people.name().size) + 0.5, y: 0.7 } * text_height
+  reach = Point { x: 0.28 * F64(village.people.original_name().size) + 0.5, y: 0.7 } * text_height
   var plates = List<Patch>()
   for facing in [Direction.south, :north, :west, :east] {
     end = chart.beach(Village { people: village.people, home: village.home, facing }).center()

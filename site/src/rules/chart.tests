@@ -21,7 +21,7 @@ test "there's one village at most for each culture" {
   expect not chart.villages.any(village => village.people == iris)
   var next_number = 8
   chart.settle(edit next_number)
-  expect chart.villages.size == 8 and chart.villages[7].people.name() == "Damson"
+  expect chart.villages.size == 8 and chart.villages[7].people.original_name() == "Damson"
 }
 
 test "land can't go on the rim, or join two villages" {

@@ -3,7 +3,9 @@ import ./chart { Chart, Refusal, tiles_to_settle }
 import ./grid { Tile }
 import ./ledger { carries_on }
 import ./level { Level }
+import ./names { Names }
 import ./ocean { Ending, Ocean, has_drifted }
+import ./people { People }
 import ./tools { Tool }
 import ./waters { Waters }
 
@@ -66,15 +68,17 @@ pub fn Limits.edited(self, chart: Chart, tool: Tool, tile: Tile) -> Chart {
   changed
 }
 
-// Undo doesn't turn `next_people` back, so new settlers never inherit the letters of those who've
-// gone.
+// Undo doesn't turn `next_people` back, so new settlers never inherit the letters or the names of
+// those who've gone. The names are kept apart from the chart, which is all that Undo brings back.
 pub type Game {
   pub readonly level: Level,
   pub readonly ocean: Ocean,
   pub readonly next_people: Int,
+  pub readonly names: Names = Names(),
 }
   claim every village in @ocean.waters.chart.villages { village.people.number < @next_people }
   claim every entry in @ocean.ledger.entries { entry.highest_number() < @next_people }
+  claim every people, _ in @names.given { people.number < @next_people }
   // The page can change a game only through its methods, so this covers all that it does to one.
   claim every method {
     carries_on((old self).ocean.ledger.entries, @ocean.ledger.entries)
@@ -82,6 +86,7 @@ pub type Game {
 
 pub fn Game.new(level: Level) -> Game {
   claim result.ocean.ledger.entries.is_empty()
+  claim every people: People { result.names.of(people) == people.original_name() }
 
   chart = level.first_chart()
   Game { level, next_people: number_after(chart), ocean: Ocean(Waters(level.gyre, chart)) }
@@ -104,19 +109,39 @@ fn number_after(chart: Chart) -> Int {
 
 pub fn Game.advance(edit self, seconds: F64) -> List<Ending> {
   claim has_drifted(old @ocean, @ocean, seconds)
+  claim identical(@names, old @names)
 
   @ocean.advance(seconds)
 }
 
+pub fn Game.rename(edit self, people: People, typed: Str) {
+  require people.number < @next_people
+
+  // Every bottle, track and friendship is in the ocean, or is worked out from it.
+  claim identical(self, Game { ..old self, names: @names })
+  claim every other: People {
+    other == people or @names.of(other) == (old @names).of(other)
+  }
+
+  @names.rename(people, typed)
+}
+
 pub fn Game.reshape(edit self, chart: Chart) {
   claim identical(@ocean.ledger, old @ocean.ledger) and @ocean.waters.chart == chart
+  claim identical(@names, old @names)
 
   @next_people = max(@next_people, number_after(chart))
   @ocean.reshape(Waters(@level.gyre, chart))
 }
 
 pub fn Game.settle(edit self) {
-  claim identical(@ocean.ledger, old @ocean.ledger)
+  claim identical(@ocean.ledger, old @ocean.ledger) and identical(@names, old @names)
+
+  // Settlers inherit nobody's name.
+  claim every village in @ocean.waters.chart.villages {
+    (old @ocean.waters.chart.villages).has(village)
+      or @names.of(village.people) == village.people.original_name()
+  }
 
   // Settlers are strangers to everyone: no letter in the ledger is from them or to them.
   claim every village in @ocean.waters.chart.villages {

@@ -103,11 +103,12 @@ test "a letter creeps on through slack water" {
   game.use(:raise, [at(15, 11)])
   _ = game.advance(1.0)
   entries = game.ocean.ledger.entries
-  letter = entries.find_where(entry => entry.from.name() == "Samphire") else panic("it has written")
+  letter = entries.find_where(entry => entry.from.original_name() == "Samphire")
+    else panic("it has written")
   _ = game.advance(13.8)
   expect game.ocean.ledger.is_afloat(letter)
   _ = game.advance(0.4)
-  expect game.ocean.ledger.entries[letter].fate is :delivered(to) and to.name() == "Thrift"
+  expect game.ocean.ledger.entries[letter].fate is :delivered(to) and to.original_name() == "Thrift"
 }
 
 // These are in and around Limone and Iris Cay, where edits are likeliest to collide.
@@ -220,4 +221,15 @@ test "Return of Post allows two extra beaches and nothing else, and gives back o
   expect game.use(:turn_beach, [at(4, 6)]) fails Refusal.old_beach
   game.use(:add_beach, [at(3, 5)])
   expect game.use(:add_beach, [at(21, 10)]) succeeds
+}
+
+test "a village that's dug away keeps its name, and settlers on its island have their own" {
+  var game = Game(:open_sea)
+  rosehip = game.ocean.waters.chart.villages[3].people
+  game.rename(rosehip, "Far End")
+  game.use(:dig, block(18, 11, 4, 3))
+  game.use(:raise, block(19, 11, 2, 2))
+  expect game.ocean.waters.chart.villages.map(village => game.names.of(village.people))
+    == ["Coralie", "Limone", "Iris Cay", "Bluefjord"]
+  expect game.names.of(rosehip) == "Far End"
 }

@@ -70,7 +70,7 @@ test "every letter meets the fate that its dotted track foretold" (rocks: List<T
 test "each beach writes in turn, and idle ones wait at two bottles afloat for each beach" {
   var ocean = ocean_of(open_sea_with([at(9, 9), at(13, 10)]))
   ocean.run(1)
-  expect ocean.ledger.entries.map(entry => entry.from.name())
+  expect ocean.ledger.entries.map(entry => entry.from.original_name())
     == ["Coralie", "Limone", "Iris Cay", "Iris Cay", "Iris Cay", "Rosehip"]
   expect [2, 3, 4].map(number => ocean.bottles.get(number)?.point_at(1.0).tile())
     == [at(11, 8), at(9, 9), at(13, 10)]

@@ -23,10 +23,10 @@ pub data People { number: Size }
 
 pub fn People.culture(self) -> Culture { Culture.all[@number % Culture.all.size] }
 
-pub fn People.name(self) -> Text {
+pub fn People.original_name(self) -> Text {
   (name, generation) = (names[@number % names.size], @number / names.size + 1)
   if generation == 1 { name } else { "{name} {generation}" }
 }
 
-expect People { number: 9 }.name() == "Saffron" and People { number: 9 }.culture() == :amber
-expect People { number: 24 }.name() == "Coralie 2"
+expect People { number: 9 }.original_name() == "Saffron" and People { number: 9 }.culture() == :amber
+expect People { number: 24 }.original_name() == "Coralie 2"
