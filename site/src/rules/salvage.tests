@@ -87,3 +87,14 @@ test "a save that's cut short, or laid out by hand, keeps the seas that are whol
   expect found.stamps == [:no_reply] and found.games.get(:open_sea) == whole.games.get(:open_sea)
   expect damage == :seas([:no_reply])
 }
+
+test "no village's name is mistaken for part of a damaged save" {
+  var game = Game(:open_sea)
+  game.rename(helpers.coralie, each(":-}", "\{", `"\`, "two_eyes", `"two_eyes",{}`, "stamps"))
+  var album = Album { last_played: :no_reply }
+  album.games[:open_sea] = SavedGame(game)
+  album.games[:no_reply] = SavedGame(Game(:no_reply))
+  (found, damage) = read(json.encode(album).replace("south", "suoth"))
+  expect found.games.get(:open_sea)?.restored(:open_sea) == game and found.stamps.is_empty()
+  expect damage == :seas([:no_reply])
+}

@@ -49,6 +49,9 @@ pub data SavedGame {
   seconds: F64 = 0.0,
   // When each bottle that's afloat was at its saved point. In older saves, they're there now.
   set_off_at: Map<Int, F64> = Map(),
+  // As bytes, which JSON writes in base64. A damaged save is searched for braces and for the names
+  // of seas, and a name that was written as it was typed could pass for either.
+  names: Map<Size, List<u8>> = Map(),
 }
 
 pub SavedGame is Json { removed = ["edits", "restarts"] }
@@ -95,6 +98,10 @@ pub fn SavedGame.new(game: Game) -> SavedGame {
     seconds: game.ocean.seconds,
     set_off_at: Map.of(
       game.ocean.bottles.map((number, bottle) => (number, bottle.set_off_at)),
+      pair => pair,
+    ),
+    names: Map.of(
+      game.names.given.map((people, name) => (people.number, name.into_bytes())),
       pair => pair,
     ),
   }
@@ -150,6 +157,12 @@ pub fn SavedGame.restored(self, level: Level) -> Game {
 
   ocean = Ocean.restored(Waters(level.gyre, @chart(level)), @sightings(), @time())
   var game = Game.resumed(level, ocean, @next_people)
+
+  // A name that couldn't have been given is left out, so none lies in wait for settlers.
+  for number, name in @names {
+    if number >= game.next_people { continue }
+    game.rename(People { number }, name.utf8() else continue) catch _ { continue }
+  }
 
   // It may have been saved in the middle of a stroke, before any settlers had come.
   game.settle()

@@ -190,3 +190,28 @@ test "Return of Post opens with two extra beaches at most, and none on a first b
   saved.villages[2].extra_beaches = [(21, 10), (20, 12)]
   expect extras(saved.chart(:return_of_post)) == [[], [at(5, 7)], [at(21, 10)], []]
 }
+
+test "whatever is typed as a name comes back from a save, even if its village has gone" (
+  typed: [Text; 4],
+) {
+  var game = Game(:open_sea)
+  for i, village in Level.open_sea.first_chart().villages {
+    game.rename(village.people, typed[i]) catch _ { continue }
+  }
+
+  game.reshape(Chart(Land.from_tiles([])))
+  expect json.decode<SavedGame>(json.encode(SavedGame(game))).restored(:open_sea) == game
+}
+
+test "a saved name that couldn't have been given is dropped, and settlers don't get it" {
+  var saved = SavedGame(Game(:open_sea))
+  saved.land.extend(block(8, 2, 4, 1).map(tile => (tile.x, tile.y)))
+  for (number, name) in [(0, "W".repeat(21)), (1, ""), (3, "Mum"), (4, "Nobody")] {
+    saved.names[number] = name.into_bytes()
+  }
+
+  saved.names[2] = [0xff]
+  game = saved.restored(:open_sea)
+  expect game.ocean.waters.chart.villages.map(village => game.names.of(village.people))
+    == ["Coralie", "Limone", "Iris Cay", "Mum", "Bluefjord"]
+}
