@@ -3,18 +3,23 @@ import fields
 import extra/data_table
 import ./play
 import ./rules/ledger { Entry }
+import ./rules/names { Names }
 import ./words
 
 data Row { number: Int, sender: Text, fate: Text }
 pub Row is fields.Fields
 
-fn newest_first(entries: [Entry]) -> List<Row> {
+fn newest_first(entries: [Entry], names: Names) -> List<Row> {
   claim result.size == entries.size
   claim every i, row in result { row.number == entries.size - i }
 
   var rows = List<Row>()
   for i, entry in reverse entries {
-    rows.push(Row { number: i + 1, sender: entry.from.original_name(), fate: words.status(entry.fate) })
+    rows.push(Row {
+      number: i + 1,
+      sender: names.of(entry.from),
+      fate: words.status(entry.fate, names),
+    })
   }
 
   rows
@@ -26,7 +31,7 @@ pub view BottleList() {
     data_table.column("sender", "From", width: 86),
     data_table.column("fate", "Fate", width: 160),
   ]
-  live rows = newest_first(play.ledger.entries)
+  live rows = newest_first(play.ledger.entries, play.names)
   live table = data_table.table(@rows, row => "{row.number}", @columns, is_paged: false)
 
   <div class="bottles">

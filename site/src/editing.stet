@@ -31,7 +31,7 @@ live tried = try_at_cursor()
 pub live preview = @tried else List<Forecast>()
 
 pub live remark: Text =
-  @refusal?.reason else words.changes(play.forecasts, @tried else play.forecasts)
+  @refusal?.reason else words.changes(play.forecasts, @tried else play.forecasts, play.names)
 
 // The tiles to mark, which are those that would accept a beach.
 pub live beach_sites = grid.all_tiles.filter(tile => {

@@ -16,7 +16,7 @@ pub view IslandList() {
         for i, forecast in play.forecasts key i {
           if forecast.village.people != town.village.people { continue }
           <p class="forecast" class.numbered={forecast.number() is not none}>
-            {words.whereabouts(forecast)}
+            {words.whereabouts(forecast, play.names)}
           </p>
         }
         for contact in town.contacts key contact.people.number { <ContactLine contact={contact}/> }
@@ -31,10 +31,10 @@ view ContactLine(contact: Contact) {
       <span class="mark" style.color={contact.people.culture().color}>
         <Icon name={icons.heart}/>
       </span>
-      <b>"Pen pal: {contact.people.original_name()} "</b>
+      <b>"Pen pal: {play.names.of(contact.people)} "</b>
     } else {
       <span class="mark"><Icon name={icons.mail}/></span>
-      <span>"{contact.people.original_name()} "</span>
+      <span>"{play.names.of(contact.people)} "</span>
     }
     <small>"{contact.sent} to, {contact.received} from "</small>
     if contact.is_pen_pal {
@@ -45,5 +45,5 @@ view ContactLine(contact: Contact) {
 
 pub view Name(people: People) {
   <span class="dot" style.background-color={people.culture().color}></span>
-  {people.original_name()}
+  {play.names.of(people)}
 }

@@ -83,7 +83,7 @@ pub view Briefing() {
       <span class="badge progress" class.success={play.progress.is_complete()}>
         "{play.progress.done} of {play.progress.needed} {play.level.goal.unit}"
       </span>
-      <p>{words.brief(play.level)}</p>
+      <p>{words.brief(play.level, play.names)}</p>
     </div>
     if @is_earned and @next is some(next) {
       <button class="primary small" on.click={session.visit(next)}>

@@ -18,6 +18,7 @@ pub var game = Game(:open_sea)
 pub var pace = Pace.normal
 
 pub live level = @game.level
+pub live names = @game.names
 pub live limits = limits_of(@level)
 pub live waters = @game.ocean.waters
 pub live chart = @waters.chart

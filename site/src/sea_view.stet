@@ -21,7 +21,7 @@ var pixels = 960
 
 // In tiles. On a small screen, names don't shrink with the rest of the picture.
 live text_height = max(0.36, 9.5 * F64(grid.columns) / @width)
-live names = signs.laid_out(play.chart, play.forecasts, @text_height)
+live names = signs.laid_out(play.chart, play.names, play.forecasts, @text_height)
 
 fn watch_size(element: HTMLElement) {
   ResizeObserver(_ => {

@@ -3,6 +3,7 @@ import ./helpers {
   add_beaches, color_at, culture_of, has_dots, is_water, open_sea, open_with_beaches, roof_at,
 }
 import ./rules/helpers as samples { at }
+import ./rules/names { Names }
 import ./rules/people { Culture }
 import ./rules/waters { Waters }
 
@@ -152,7 +153,7 @@ test "where a name has no room, the dots are painted over it" {
   forecasts = Waters(:single, chart).forecasts()
   font_size = 9.5 * 24.0 / tab.bounding_box(test_tabs.css(".sea")).width
   var covered = 0
-  for sign in signs.laid_out(chart, forecasts, font_size) {
+  for sign in signs.laid_out(chart, Names(), forecasts, font_size) {
     for forecast in forecasts {
       under = forecast.track.waypoints.first_where(waypoint => {
         gap = waypoint.point - sign.plate.middle

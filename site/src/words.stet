@@ -3,6 +3,7 @@ import ./rules/chart { Chart, Refusal }
 import ./rules/game { Limits }
 import ./rules/ledger { Fate }
 import ./rules/level { Level }
+import ./rules/names { Names }
 import ./rules/salvage { Damage }
 import ./rules/tools { Tool }
 import ./rules/town { Contact }
@@ -10,34 +11,34 @@ import ./rules/track { Track }
 import ./rules/waters { Forecast }
 
 // This follows "letters" or "would".
-pub fn outcome(way: Track) -> Text {
+pub fn outcome(way: Track, names: Names) -> Text {
   match way.fate {
     :afloat if way.stays_put() => "lie still by the beach"
     :afloat => "circle and reach nobody"
-    :delivered(finder) => "wash up on {finder.original_name()}"
+    :delivered(finder) => "wash up on {names.of(finder)}"
     :lost => "go over the edge"
   }
 }
 
-pub fn whereabouts(forecast: Forecast) -> Text {
-  said = outcome(forecast.track)
+pub fn whereabouts(forecast: Forecast, names: Names) -> Text {
+  said = outcome(forecast.track, names)
   number = forecast.number() else return "Letters {said}"
   "Beach {number}: letters {said}"
 }
 
 // Says which beaches an edit would take away, and whose letters it would send somewhere else. Each
 // beach goes by the number that it has now, which is the one on the sea.
-pub fn changes(before: [Forecast], after: [Forecast]) -> Text {
+pub fn changes(before: [Forecast], after: [Forecast], names: Names) -> Text {
   var sentences = List<Text>()
   for now in before {
     if now.beach is :first or same_beach(after, now) is not none { continue }
-    sentences.push("{now.village.people.original_name()} would lose beach {now.number() else continue}.")
+    sentences.push("{names.of(now.village.people)} would lose beach {now.number() else continue}.")
   }
 
   for next in after {
-    (name, said) = (next.village.people.original_name(), outcome(next.track))
+    (name, said) = (names.of(next.village.people), outcome(next.track, names))
     now = same_beach(before, next)
-    if now is some(same) and outcome(same.track) == said { continue }
+    if now is some(same) and end_alike(same.track, next.track) { continue }
     sentences.push(
       if now is some(same) and same.number() is some(number) {
         "{name}'s letters from beach {number} would {said}."
@@ -52,16 +53,21 @@ pub fn changes(before: [Forecast], after: [Forecast]) -> Text {
   sentences.join(" ")
 }
 
+// Two villages may share a name, so the words for two tracks can't tell this.
+fn end_alike(a: Track, b: Track) -> Bool {
+  a.fate == b.fate and (a.fate is not :afloat or a.stays_put() == b.stays_put())
+}
+
 fn same_beach(forecasts: [Forecast], wanted: Forecast) -> read Forecast? {
   forecasts.first_where(other => {
     other.village.people == wanted.village.people and other.beach == wanted.beach
   })
 }
 
-pub fn status(fate: Fate) -> Text {
+pub fn status(fate: Fate, names: Names) -> Text {
   match fate {
     :afloat => "Afloat"
-    :delivered(finder) => "Delivered to {finder.original_name()}"
+    :delivered(finder) => "Delivered to {names.of(finder)}"
     :lost => "Lost over the edge"
   }
 }
@@ -95,16 +101,22 @@ fn listed(items: [Text]) -> Text {
   "{items[..items.size - 1].join(", ")} and {items[items.size - 1]}"
 }
 
-pub table brief(level: Level) -> Str {
-  :open_sea          => "Click or drag to raise land, and bend the dotted tracks until every island has a pen pal."
-  :anybody_there     => "Coralie has nobody to write to. Raise an island of four tiles on its track, and settlers will come."
-  :no_reply          => "Damson gets every letter, but its answers drift right past Saffron. One rock could change that."
-  :edge_of_the_world => "Everything that Emberly writes goes over the edge. Bend the current inward, so that it reaches Verdita."
-  :chain_letter      => "Make one loop of tracks, so that letters go from each island to the next and back to the first."
-  :threes_company    => "Make all three pen pals with each other. A letter that has arrived still counts when you move your rocks."
-  :two_eyes          => "This sea turns round two eyes. Land that you add to an island reaches out into other currents."
-  :grand_tour        => "Four islands, two eyes and three tiles. Send one chain of letters all the way round."
-  :return_of_post    => "Nobody gets an answer. Add two beaches, so that every village has a pen pal, with tracks both ways at once."
+pub fn brief(level: Level, names: Names) -> Text {
+  // These are the villages that the sea began with, in its map's reading order.
+  called = level.first_chart().villages.map(village => names.of(village.people))
+  match level {
+    :open_sea =>
+      "Click or drag to raise land, and bend the dotted tracks until every island has a pen pal."
+    :anybody_there => "{called[0]} has nobody to write to. Raise an island of four tiles on its track, and settlers will come."
+    :no_reply => "{called[1]} gets every letter, but its answers drift right past {called[0]}. One rock could change that."
+    :edge_of_the_world => "Everything that {called[0]} writes goes over the edge. Bend the current inward, so that it reaches {called[1]}."
+    :chain_letter => "Make one loop of tracks, so that letters go from each island to the next and back to the first."
+    :threes_company => "Make all three pen pals with each other. A letter that has arrived still counts when you move your rocks."
+    :two_eyes => "This sea turns round two eyes. Land that you add to an island reaches out into other currents."
+    :grand_tour =>
+      "Four islands, two eyes and three tiles. Send one chain of letters all the way round."
+    :return_of_post => "Nobody gets an answer. Add two beaches, so that every village has a pen pal, with tracks both ways at once."
+  }
 }
 
 pub fn hint(tool: Tool, limits: Limits, chart: Chart) -> Text {

@@ -1,6 +1,7 @@
 // Finds a place for each village's name, near its island and clear of the tracks.
 import ../rules/chart { Chart, Village }
 import ../rules/grid { Direction, Point }
+import ../rules/names { Names }
 import ../rules/waters { Forecast }
 
 // A name's plate, or something that one shouldn't cover. `reach` is from its middle to a corner.
@@ -18,7 +19,7 @@ fn Patch.overlaps(self, other: Patch) -> Bool {
 }
 
 // `text_height` is in tiles. Where nowhere is clear, a name goes where it covers least.
-pub fn laid_out(chart: Chart, forecasts: [Forecast], text_height: F64) -> List<Sign> {
+pub fn laid_out(chart: Chart, names: Names, forecasts: [Forecast], text_height: F64) -> List<Sign> {
   dots = forecasts.flat_map(forecast => forecast.track.waypoints.map(at => square(at.point, 0.15)))
   var solids = chart.land.tiles().map(tile => square(tile.center(), 0.5))
   for forecast in forecasts {
@@ -29,9 +30,10 @@ pub fn laid_out(chart: Chart, forecasts: [Forecast], text_height: F64) -> List<S
 
   var signs = List<Sign>()
   for village in chart.villages {
-    plate = clearest(plates_for(chart, village, text_height), solids, dots)
+    name = names.of(village.people)
+    plate = clearest(plates_for(chart, village, name, text_height), solids, dots)
     solids.push(plate)
-    signs.push(Sign { name: village.people.original_name(), plate })
+    signs.push(Sign { name, plate })
   }
 
   signs
@@ -52,9 +54,9 @@ fn clearest(choices: [Patch], solids: [Patch], dots: [Patch]) -> Patch {
 }
 
 // The best comes first, and is due south of the island.
-fn plates_for(chart: Chart, village: Village, text_height: F64) -> List<Patch> {
+fn plates_for(chart: Chart, village: Village, name: Str, text_height: F64) -> List<Patch> {
   // A letter is a little over half as wide as it's tall, and the plate has a margin.
-  reach = Point { x: 0.28 * F64(village.people.original_name().size) + 0.5, y: 0.7 } * text_height
+  reach = Point { x: 0.28 * F64(name.size) + 0.5, y: 0.7 } * text_height
   var plates = List<Patch>()
   for facing in [Direction.south, :north, :west, :east] {
     end = chart.beach(Village { people: village.people, home: village.home, facing }).center()

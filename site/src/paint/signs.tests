@@ -17,7 +17,7 @@ fn clearance(plate: Patch, forecasts: [Forecast]) -> F64 {
 test "on every new sea, large or on a phone, each name is clear of the tracks" {
   level = Level.all[each(0..Level.all.size)]
   forecasts = Waters(level.gyre, level.first_chart()).forecasts()
-  signs = laid_out(level.first_chart(), forecasts, each(0.36, 0.67))
+  signs = laid_out(level.first_chart(), Names(), forecasts, each(0.36, 0.67))
   expect signs.size == forecasts.size
   for sign in signs { expect clearance(sign.plate, forecasts) > 0.1 }
 }
@@ -25,7 +25,7 @@ test "on every new sea, large or on a phone, each name is clear of the tracks" {
 test "a name stays south of its island until a track comes that way" {
   for (chart, is_south) in [(open_sea_with([]), true), (open_sea_with([at(16, 7)]), false)] {
     forecasts = Waters(:single, chart).forecasts()
-    plate = laid_out(chart, forecasts, 0.36)[0].plate
+    plate = laid_out(chart, Names(), forecasts, 0.36)[0].plate
     expect (plate.middle.distance_to(Point { x: 16.5, y: 7.8 }) < 0.01) == is_south
     expect clearance(plate, forecasts) > 0.1
   }

@@ -28,5 +28,7 @@ pub fn People.original_name(self) -> Text {
   if generation == 1 { name } else { "{name} {generation}" }
 }
 
-expect People { number: 9 }.original_name() == "Saffron" and People { number: 9 }.culture() == :amber
+expect People { number: 9 }.original_name() == "Saffron"
+  and People { number: 9 }.culture() == :amber
+
 expect People { number: 24 }.original_name() == "Coralie 2"
