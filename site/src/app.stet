@@ -7,6 +7,8 @@ import ./help { Help }
 import ./levels_view { Briefing, Stamps }
 import ./play
 import ./post_office { PostOffice }
+import ./rules/game
+import ./rules/saved
 import ./sea_view { Sea }
 import ./session
 import ./shelf
@@ -15,6 +17,9 @@ import ./toolbar { Toolbar }
 // A game's own methods keep its ledger, so these say when the page may swap it for another game.
 claim before session.start_over() { dialog.confirm returned true }
 claim never uses play.begin except [session.visit, session.start_over, session.play_here]
+
+// A name changes only when the player saves a new one, or as a saved game is read back.
+claim never uses game.Game.rename except [play.rename, saved.SavedGame.restored]
 
 // A tab that's waiting leaves storage alone, until it's told to play.
 claim never uses Storage.set except [shelf.take_turn, shelf.write]

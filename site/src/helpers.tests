@@ -56,6 +56,16 @@ pub fn add_beaches(tab: BrowserTab, tiles: [(Int, Int)]) {
   for tile in tiles { drag(tab, [tile]) }
 }
 
+pub const name_field = "Village name"
+
+pub fn rename(tab: BrowserTab, name: Str, typed: Str) {
+  tab.click("Rename {name}")
+  tab.type(name_field, typed)
+  tab.press("enter")
+}
+
+pub fn island_names(tab: BrowserTab) -> List<Text> { tab.texts(css(".island h2")) }
+
 // Where the island list says that each beach's letters go.
 pub fn forecasts(tab: BrowserTab) -> List<Text> { tab.texts(css(".forecast")) }
 

@@ -13,10 +13,13 @@ ul { margin: 0; padding: 0; list-style: none }
 
 .island + .island { border-top: 1px dashed var(--rule) }
 
+header { display: flex; flex: 1 0 100%; align-items: center; justify-content: space-between; gap: 0.5rem }
+header button { flex: none; margin-block: -0.3rem }
+
 h2, p { margin: 0 }
 h2 { font-size: 1.05rem }
 small, .forecast { font-size: inherit; color: var(--muted-foreground) }
-.numbered { flex: 1 0 100%; padding-inline-start: 1.1rem }
+.forecast { flex: 1 0 100%; padding-inline-start: 1.1rem }
 
 .dot { display: inline-block; width: 0.65rem; height: 0.65rem; margin-inline-end: 0.45rem; border-radius: 50% }
 

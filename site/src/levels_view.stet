@@ -12,7 +12,8 @@ import ./words
 action start_over() {
   skip if running
 
-  detail = "Your land, letters and pen pals on this sea will be washed away. You keep your stamps."
+  detail =
+    "Your land, names, letters and pen pals on this sea will be washed away. You keep your stamps."
   if await dialog.confirm(
     "Start this sea over?",
     detail: detail,

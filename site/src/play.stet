@@ -4,6 +4,7 @@ import ./rules/chart { Chart }
 import ./rules/game { Game, limits_of }
 import ./rules/goal
 import ./rules/ocean { Ending }
+import ./rules/people { People }
 import ./rules/town
 import ./rules/waters { Forecast, Waters }
 
@@ -16,6 +17,7 @@ pub table Pace | speed: F64 {
 // The saved game takes this one's place as the page opens.
 pub var game = Game(:open_sea)
 pub var pace = Pace.normal
+pub var games_begun = 0
 
 pub live level = @game.level
 pub live names = @game.names
@@ -28,7 +30,10 @@ pub live friendships = town.friendships(@chart.villages, @ledger)
 pub live forecasts = @waters.forecasts()
 pub live progress = @level.goal.progress(goal.routes_of(@forecasts), @ledger)
 
-pub fn begin(take chosen: Game) { @game = chosen }
+pub fn begin(take chosen: Game) {
+  @game = chosen
+  @games_begun += 1
+}
 
 pub fn reset_pace() { @pace = :normal }
 
@@ -53,6 +58,12 @@ pub fn reshape(edited: Chart) {
 
 pub fn settle() {
   @game.settle()
+  album.keep(@game)
+}
+
+// It fails if the name is too long.
+pub fn rename(people: People, typed: Str) {
+  @game.rename(people, typed)
   album.keep(@game)
 }
 

@@ -12,6 +12,11 @@ import ./words
 // Whatever has just happened, a reload or another tab would find the chart that's on the screen.
 tested claim play.chart == (album.saved_game(play.level)?.chart(play.level) else play.limits.given)
 
+// They'd find the same names.
+tested claim play.names.given.all((people, name) => {
+  album.saved_game(play.level)?.names.get(people.number) == name.into_bytes()
+}) and play.names.given.size == (album.saved_game(play.level)?.names.size else 0)
+
 // They'd also find a clock that's at most five seconds slow.
 tested claim play.game.ocean.seconds <= (album.saved_game(play.level)?.time() else 0.0) + 5.0
 
