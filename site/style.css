@@ -52,6 +52,9 @@ body {
 h2 { font-family: var(--font-heading) }
 dialog { background: var(--paper); color: var(--ink) }
 
+/* Names are shown in these. One keeps its spaces, and may be a single word that's wider than a line. */
+.island, .letter, .remark, .brief p, .toast { white-space: pre-wrap; overflow-wrap: anywhere }
+
 .toast { background: var(--paper); font: italic bold 1rem var(--font-heading) }
 
 @media (width < 60rem) {

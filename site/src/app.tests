@@ -96,3 +96,49 @@ test "clicking about at random breaks nothing" {
   tab.run_random_steps(20)
   expect tab.title() == "Post by Ocean Current"
 }
+
+test "the widest names fit a phone, in the list, the letter, the message and the table" {
+  set_time_limit(3m)
+  tab = open_sea()
+  tab.resize(360, 740)
+  wide = each("W", "🐢").repeat(20)
+  for name in ["Rosehip", "Coralie", "Limone"] { helpers.rename(tab, name, wide) }
+  wait(13s)
+  expect tab.is_visible("{wide} and {wide} are pen pals!")
+  expect not tab.overflows_horizontally(css("html, .book, .letter, .toast"))
+  for n in 1..=4 {
+    button = css(".island:nth-child({n}) header button")
+    tab.click(button)
+    expect tab.is_focused(helpers.name_field) and not tab.overflows_horizontally(css("html, .book"))
+    tab.press("escape")
+  }
+
+  tab.click("Bottles")
+  expect tab.texts(css("tbody tr")).has("1 {wide} Delivered to {wide}")
+  expect not tab.overflows_horizontally(css("html, .ledger, .ledger td"))
+}
+
+test "a puzzle's instructions stay clear of the sea, with the widest names" {
+  set_time_limit(2m)
+  tab = open_sea()
+  tab.click("The Edge of the World")
+  for name in ["Emberly", "Verdita"] { helpers.rename(tab, name, "W".repeat(20)) }
+  for (width, height) in [(360, 740), (720, 740), (960, 600), (1366, 657)] {
+    tab.resize(width, height)
+    wait(250ms)
+    expect not tab.bounding_box(css(".brief")).overlaps(tab.bounding_box(css(".sea")))
+    expect not tab.overflows_horizontally(css("html, .brief"))
+  }
+}
+
+test "the spaces inside a name are all shown" {
+  tab = open_sea()
+  widths = ["a b", "a    b"].map(name => {
+    tab.click(css(".island:first-child header button"))
+    tab.type(helpers.name_field, name)
+    tab.press("enter")
+    tab.bounding_box(css(".island:first-child h2")).width
+  })
+
+  expect widths[1] > widths[0] + 8.0
+}

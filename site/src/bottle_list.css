@@ -8,7 +8,10 @@
 
 .ledger { max-height: min(100%, 80dvh) }
 .ledger :global(tr) { height: 2rem; --row-background: var(--paper) }
-.ledger :global(:is(td, th)) { height: 2rem; padding: 0.3rem 0.4rem; font-size: 0.8rem; white-space: nowrap }
+.ledger :global(:is(td, th)) { height: 2rem; padding: 0.3rem 0.4rem; font-size: 0.8rem }
+.ledger :global(th) { white-space: nowrap }
+.ledger :global(td) { white-space: pre-wrap; overflow-wrap: anywhere }
+.ledger :global(td:first-child) { white-space: nowrap }
 
 @media (width < 60rem) {
   .ledger { max-height: 20rem }

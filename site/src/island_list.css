@@ -24,6 +24,7 @@ small, .forecast { font-size: inherit; color: var(--muted-foreground) }
 .dot { display: inline-block; width: 0.65rem; height: 0.65rem; margin-inline-end: 0.45rem; border-radius: 50% }
 
 .contact { display: grid; flex: 1 0 100%; grid-template-columns: 1.1rem 1fr auto; align-items: center }
+.contact small:not(.borrowed) { padding-inline-start: 0.4rem }
 .mark { display: flex; font-size: 0.75rem }
 .mark :global(svg) { width: 0.8rem; height: 0.8rem }
 .pen-pal :global(svg) { fill: currentColor }

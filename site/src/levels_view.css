@@ -46,6 +46,8 @@
 
 /* The height is fixed, so that the sea doesn't move under the pointer when a button appears. */
 .briefing { display: flex; align-items: center; gap: 0.4rem; height: 4.3rem }
+/* Long names may need another line, which the sea would cover. */
+.briefing.renamed { height: auto; min-height: 4.3rem }
 .briefing button { flex: none }
 .brief { display: flex; flex: 1; flex-wrap: wrap; align-items: center; gap: 0 0.6rem }
 .brief h2 { margin: 0; font-size: 1.25rem }

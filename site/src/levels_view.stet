@@ -78,7 +78,7 @@ pub view Briefing() {
   live is_earned = album.stamps.has(play.level)
   live next = Level.all.get(Int(play.level) + 1)
 
-  <div class="briefing">
+  <div class="briefing" class.renamed={not play.names.given.is_empty()}>
     <div class="brief">
       <h2>{play.level.title}</h2>
       <span class="badge progress" class.success={play.progress.is_complete()}>
