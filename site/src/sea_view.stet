@@ -6,7 +6,8 @@ import ./paint/beaches
 import ./paint/pen
 import ./paint/ripples { Ripples }
 import ./paint/scene
-import ./paint/signs
+import ./paint/signs { Label }
+import ./paint/towns
 import ./play
 import ./rules/grid { Point }
 import ./session
@@ -19,9 +20,12 @@ const longest_frame_seconds = 0.25
 var width = 960.0
 var pixels = 960
 
+// Only a pen can measure a name, so each frame brings these up to date.
+var labels: List<Label> = []
+
 // In tiles. On a small screen, names don't shrink with the rest of the picture.
 live text_height = max(0.36, 9.5 * F64(grid.columns) / @width)
-live names = signs.laid_out(play.chart, play.names, play.forecasts, @text_height)
+live names = signs.laid_out(play.chart, @labels, play.forecasts, @text_height)
 
 fn watch_size(element: HTMLElement) {
   ResizeObserver(_ => {
@@ -40,6 +44,8 @@ fn animate(canvas: HTMLCanvasElement) {
     foam.advance(play.waters.current, seconds)
 
     brush = pen.fresh(canvas, @pixels) else continue
+    @labels =
+      play.chart.villages.map(village => towns.label(brush, village, play.names.of(village.people)))
     foam.paint(brush, play.waters.current)
     scene.flags_and_names(brush, play.towns, @names, play.game.ocean.seconds, @text_height)
     beaches.sites(brush, editing.beach_sites)

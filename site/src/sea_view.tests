@@ -3,9 +3,9 @@ import ./helpers {
   add_beaches, color_at, culture_of, has_dots, is_water, open_sea, open_with_beaches, roof_at,
 }
 import ./rules/helpers as samples { at }
-import ./rules/names { Names }
 import ./rules/people { Culture }
 import ./rules/waters { Waters }
+import ./paint/signs { labels_of }
 
 with test_tabs
 
@@ -153,7 +153,7 @@ test "where a name has no room, the dots are painted over it" {
   forecasts = Waters(:single, chart).forecasts()
   font_size = 9.5 * 24.0 / tab.bounding_box(test_tabs.css(".sea")).width
   var covered = 0
-  for sign in signs.laid_out(chart, Names(), forecasts, font_size) {
+  for sign in signs.laid_out(chart, labels_of(chart), forecasts, font_size) {
     for forecast in forecasts {
       under = forecast.track.waypoints.first_where(waypoint => {
         gap = waypoint.point - sign.plate.middle
@@ -180,4 +180,34 @@ test "a sea with eight villages and three beaches each posts from all twenty-fou
   tab.click("Pause")
   wait(1s)
   expect helpers.forecasts(tab).size == 24 and helpers.tally(tab)[0] == "24"
+}
+
+// A plate is dark and lets some of the sea through. Foam may add a little to it.
+fn is_plate(color: TestColor) -> Bool { 150 <= color.a <= 190 and color.r < 90 }
+
+// The colors from one side of the sea to the other, ten to a tile, through the middle of Rosehip's
+// name.
+fn across_rosehips_name(tab: BrowserTab) -> List<TestColor> {
+  rows = List.filled_by(35, i => 9.0 + 0.2 * F64(i)).filter(y => {
+    [21.0, 21.2, 21.4].any(x => is_plate(color_at(tab, "#traffic", x, y)))
+  })
+
+  List.filled_by(240, x => color_at(tab, "#traffic", F64(x) / 10.0, rows[rows.size / 2]))
+}
+
+test "on a phone, a long name is written whole within the sea, before and after a reload" {
+  set_time_limit(3m)
+  tab = open_sea()
+  tab.resize(360, 740, pixel_ratio: 3.0)
+
+  // Twenty of the second are wider than the sea.
+  helpers.rename(tab, "Rosehip", each("W", "‱").repeat(20))
+  for _ in 0..2 {
+    wait(250ms)
+    colors = across_rosehips_name(tab)
+    is_lettered = colors.map(color => color.a > 220 and color.r > 180)
+    for tile in 14..23 { expect is_lettered[tile * 10..tile * 10 + 10].has(true) }
+    expect not is_lettered[..3].has(true) and not is_lettered[238..].has(true)
+    tab.reload()
+  }
 }

@@ -1,11 +1,13 @@
 // Finds a place for each village's name, near its island and clear of the tracks.
 import ../rules/chart { Chart, Village }
 import ../rules/grid { Direction, Point }
-import ../rules/names { Names }
 import ../rules/waters { Forecast }
 
 // A name's plate, or something that one shouldn't cover. `reach` is from its middle to a corner.
 pub data Patch { middle: Point, reach: Point }
+
+// A village's name, and how wide it's written, as a multiple of its height.
+pub data Label { village: Village, name: Text, length: F64 }
 
 pub data Sign { name: Text, plate: Patch }
 
@@ -19,7 +21,12 @@ fn Patch.overlaps(self, other: Patch) -> Bool {
 }
 
 // `text_height` is in tiles. Where nowhere is clear, a name goes where it covers least.
-pub fn laid_out(chart: Chart, names: Names, forecasts: [Forecast], text_height: F64) -> List<Sign> {
+pub fn laid_out(
+  chart: Chart,
+  labels: [Label],
+  forecasts: [Forecast],
+  text_height: F64,
+) -> List<Sign> {
   dots = forecasts.flat_map(forecast => forecast.track.waypoints.map(at => square(at.point, 0.15)))
   var solids = chart.land.tiles().map(tile => square(tile.center(), 0.5))
   for forecast in forecasts {
@@ -29,11 +36,10 @@ pub fn laid_out(chart: Chart, names: Names, forecasts: [Forecast], text_height: 
   }
 
   var signs = List<Sign>()
-  for village in chart.villages {
-    name = names.of(village.people)
-    plate = clearest(plates_for(chart, village, name, text_height), solids, dots)
+  for label in labels {
+    plate = clearest(plates_for(chart, label, text_height), solids, dots)
     solids.push(plate)
-    signs.push(Sign { name, plate })
+    signs.push(Sign { name: label.name, plate })
   }
 
   signs
@@ -54,12 +60,17 @@ fn clearest(choices: [Patch], solids: [Patch], dots: [Patch]) -> Patch {
 }
 
 // The best comes first, and is due south of the island.
-fn plates_for(chart: Chart, village: Village, name: Str, text_height: F64) -> List<Patch> {
-  // A letter is a little over half as wide as it's tall, and the plate has a margin.
-  reach = Point { x: 0.28 * F64(name.size) + 0.5, y: 0.7 } * text_height
+fn plates_for(chart: Chart, label: Label, text_height: F64) -> List<Patch> {
+  // The plate has a margin, and is never wider than the sea.
+  reach = Point {
+    x: min((label.length + 1.0) / 2.0 * text_height, grid.middle.x),
+    y: 0.7 * text_height,
+  }
+
+  (people, home) = (label.village.people, label.village.home)
   var plates = List<Patch>()
   for facing in [Direction.south, :north, :west, :east] {
-    end = chart.beach(Village { people: village.people, home: village.home, facing }).center()
+    end = chart.beach(Village { people, home, facing }).center()
     out = if facing.x == 0 { 1.3 } else { 0.8 + reach.x }
     for aside in [0.0, 0.6, -0.6, 1.2, -1.2] {
       for further in [0.0, -0.3, 0.4, 0.8] {

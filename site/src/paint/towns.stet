@@ -1,11 +1,11 @@
 // Paints each village, with the roofs, trees and flags that it has made or borrowed.
 import browser
-import ../rules/chart { Chart }
+import ../rules/chart { Chart, Village }
 import ../rules/grid { Point, Tile }
 import ../rules/town { Town }
 import ./beaches
 import ./pen { Pen, line, paper, placed, scatter, slab }
-import ./signs { Sign }
+import ./signs { Label, Sign }
 import ./sprites
 
 pub fn buildings(pen: Pen, chart: Chart, town: Town) {
@@ -59,15 +59,24 @@ pub fn flags(pen: Pen, town: Town, seconds: F64) {
   })
 }
 
-// `text_height` is in tiles. The font is set large and scaled down, since tiny fonts are rounded.
+// The font is set large and scaled down, since tiny fonts are rounded.
+const name_font = "italic bold 20px Georgia, serif"
+
+pub fn label(pen: Pen, village: Village, called: Str) -> Label {
+  pen.font = name_font
+  Label { village, name: called, length: pen.measure_text(called).width / 20.0 }
+}
+
+// `text_height` is in tiles. A name that's wider than the sea is squeezed to fit its plate.
 pub fn name(pen: Pen, sign: Sign, text_height: F64) {
-  pen.font = "italic bold 20px Georgia, serif"
+  pen.font = name_font
   pen.text_align = :center
   pen.text_baseline = :middle
-  (scale, width) = (text_height / 20.0, pen.measure_text(sign.name).width + 20.0)
-  placed(pen, sign.plate.middle.kept_inside(width * scale / 2.0, text_height), scale, () => {
+  scale = text_height / 20.0
+  width = 2.0 * sign.plate.reach.x / scale
+  placed(pen, sign.plate.middle, scale, () => {
     slab(pen, "rgb(16 48 72 / 0.6)", -width / 2.0, -14.0, width, 27.0, radius: 13.0)
     pen.fill_style = paper
-    pen.fill_text(sign.name, 0, 0)
+    pen.fill_text(sign.name, 0, 0, max_width: width - 19.0)
   })
 }
