@@ -25,7 +25,9 @@ var labels: List<Label> = []
 
 // In tiles. On a small screen, names don't shrink with the rest of the picture.
 live text_height = max(0.36, 9.5 * F64(grid.columns) / @width)
-live names = signs.laid_out(play.chart, @labels, play.forecasts, @text_height)
+
+live names =
+  signs.laid_out(play.chart, @labels, play.forecasts, @text_height, marked: editing.beach_sites)
 
 fn watch_size(element: HTMLElement) {
   ResizeObserver(_ => {
@@ -48,7 +50,7 @@ fn animate(canvas: HTMLCanvasElement) {
       play.chart.villages.map(village => towns.label(brush, village, play.names.of(village.people)))
     foam.paint(brush, play.waters.current)
     scene.flags_and_names(brush, play.towns, @names, play.game.ocean.seconds, @text_height)
-    beaches.sites(brush, editing.beach_sites)
+    beaches.sites(brush, editing.beach_sites, @names)
     if editing.cursor is some(tile) { scene.cursor(brush, tile, editing.preview) }
     scene.traffic(brush, play.game.ocean, play.forecasts, @text_height)
     for splash in news.recent_splashes { splash.paint(brush) }

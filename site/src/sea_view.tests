@@ -2,6 +2,7 @@ import test_tabs { BrowserTab, TestColor, wait }
 import ./helpers {
   add_beaches, color_at, culture_of, has_dots, is_water, open_sea, open_with_beaches, roof_at,
 }
+import ./rules/game { limits_of }
 import ./rules/helpers as samples { at }
 import ./rules/people { Culture }
 import ./rules/waters { Waters }
@@ -210,4 +211,32 @@ test "on a phone, a long name is written whole within the sea, before and after 
     expect not is_lettered[..3].has(true) and not is_lettered[238..].has(true)
     tab.reload()
   }
+}
+
+// A mark's sand, painted over a name's plate, would let less of the sea through than either.
+fn is_mark_on_plate(color: TestColor) -> Bool {
+  185 <= color.a <= 192 and color.r - color.b > -25 and 110 < color.r < 140
+}
+
+test "no mark is painted over a name, even where the name has no room to move" {
+  set_time_limit(3m)
+  tab = open_with_beaches([])
+  is_crowded = each(false, true)
+  if is_crowded {
+    tab.resize(200, 740, pixel_ratio: 5.0)
+    for name in helpers.island_names(tab) { helpers.rename(tab, name, "i i i i i i i i i i") }
+  }
+
+  wait(250ms)
+  chart = samples.open_sea_with([])
+  var plates_on_marks = 0
+  for tile in grid.all_tiles.filter(tile => limits_of(:open_sea).accepts_beach(chart, tile)) {
+    for (x, y) in [(0.25, 0.2), (0.75, 0.2), (0.25, 0.8), (0.75, 0.8)] {
+      color = color_at(tab, "#traffic", F64(tile.x) + x, F64(tile.y) + y)
+      expect not is_mark_on_plate(color)
+      if is_plate(color) { plates_on_marks += 1 }
+    }
+  }
+
+  expect (plates_on_marks > 0) == is_crowded
 }

@@ -4,6 +4,7 @@ import ../rules/chart { Chart, Village }
 import ../rules/grid { Point, Tile }
 import ../rules/waters { Forecast }
 import ./pen { Pen, disc, ink, line, paper, placed, slab }
+import ./signs { Sign }
 import ./sprites
 
 pub fn jetties(pen: Pen, chart: Chart, village: Village) {
@@ -49,10 +50,19 @@ pub fn numbers(pen: Pen, forecasts: [Forecast], text_height: F64) {
   }
 }
 
-// Marks the tiles that would accept a beach.
-pub fn sites(pen: Pen, tiles: [Tile]) {
+// Marks the tiles that would accept a beach. A mark is cut away round any name that had no other place.
+pub fn sites(pen: Pen, tiles: [Tile], names: [Sign]) {
   for tile in tiles {
     placed(pen, tile.center(), 1.0, () => {
+      for sign in names {
+        if not sign.plate.overlaps(signs.mark_on(tile)) { continue }
+        (corner, size) = (sign.plate.middle - sign.plate.reach - tile.center(), sign.plate.reach * 2.0)
+        pen.begin_path()
+        pen.rect(-0.5, -0.5, 1.0, 1.0)
+        pen.rect(corner.x, corner.y, size.x, size.y)
+        pen.clip(fill_rule: :evenodd)
+      }
+
       slab(pen, "rgb(245 224 169 / 0.35)", -0.4, -0.4, 0.8, 0.8, radius: 0.2)
       line(pen, paper, 0.06, [(-0.13, 0.0), (0.13, 0.0)])
       line(pen, paper, 0.06, [(0.0, -0.13), (0.0, 0.13)])

@@ -1,6 +1,6 @@
-// Finds a place for each village's name, near its island and clear of the tracks.
+// Finds a place for each village's name, near its island and clear of the tracks and marks.
 import ../rules/chart { Chart, Village }
-import ../rules/grid { Direction, Point }
+import ../rules/grid { Direction, Point, Tile }
 import ../rules/waters { Forecast }
 
 // A name's plate, or something that one shouldn't cover. `reach` is from its middle to a corner.
@@ -15,10 +15,17 @@ fn square(middle: Point, reach: F64) -> Patch {
   Patch { middle, reach: Point { x: reach, y: reach } }
 }
 
-fn Patch.overlaps(self, other: Patch) -> Bool {
+pub fn Patch.overlaps(self, other: Patch) -> Bool {
   (gap, reach) = (@middle - other.middle, @reach + other.reach)
   gap.x.abs() < reach.x and gap.y.abs() < reach.y
 }
+
+fn Patch.covers_any(self, others: [Patch]) -> Bool { others.any(other => @overlaps(other)) }
+
+fn Patch.covered(self, others: [Patch]) -> Int { others.count(other => @overlaps(other)) }
+
+// The mark on a tile that would accept a beach.
+pub fn mark_on(tile: Tile) -> Patch { square(tile.center(), 0.4) }
 
 // `text_height` is in tiles. Where nowhere is clear, a name goes where it covers least.
 pub fn laid_out(
@@ -26,7 +33,9 @@ pub fn laid_out(
   labels: [Label],
   forecasts: [Forecast],
   text_height: F64,
+  marked: [Tile] = [],
 ) -> List<Sign> {
+  marks = marked.map(mark_on)
   dots = forecasts.flat_map(forecast => forecast.track.waypoints.map(at => square(at.point, 0.15)))
   var solids = chart.land.tiles().map(tile => square(tile.center(), 0.5))
   for forecast in forecasts {
@@ -37,23 +46,32 @@ pub fn laid_out(
 
   var signs = List<Sign>()
   for label in labels {
-    plate = clearest(plates_for(chart, label, text_height), solids, dots)
-    solids.push(plate)
+    plate = clearest(plates_for(chart, label, text_height), signs, solids, marks, dots)
     signs.push(Sign { name: label.name, plate })
   }
 
   signs
 }
 
-fn clearest(choices: [Patch], solids: [Patch], dots: [Patch]) -> Patch {
+fn clearest(
+  choices: [Patch],
+  signs: [Sign],
+  solids: [Patch],
+  marks: [Patch],
+  dots: [Patch],
+) -> Patch {
   // This runs at each step of a drag, and most names find a clear place in a few tries.
+  plates = signs.map(sign => sign.plate)
   for choice in choices {
-    if solids.any(solid => solid.overlaps(choice)) { continue }
-    if not dots.any(dot => dot.overlaps(choice)) { return choice }
+    if choice.covers_any(plates) or choice.covers_any(solids) or choice.covers_any(marks) {
+      continue
+    }
+
+    if not choice.covers_any(dots) { return choice }
   }
 
   least = choices.min_by(choice => {
-    (solids.count(solid => solid.overlaps(choice)), dots.count(dot => dot.overlaps(choice)))
+    (choice.covered(plates), choice.covered(solids), choice.covered(marks), choice.covered(dots))
   })
 
   least else panic("there's always a choice")

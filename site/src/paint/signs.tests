@@ -1,3 +1,4 @@
+import ../rules/game { limits_of }
 import ../rules/helpers { at, open_sea_with }
 import ../rules/level { Level }
 import ../rules/waters { Waters }
@@ -46,5 +47,28 @@ test "however long a name is, its plate lies within the sea" (lengths: [u8; 4]) 
     for corner in [sign.plate.middle - sign.plate.reach, sign.plate.middle + sign.plate.reach] {
       expect corner.distance_to(corner.kept_inside(0.0, 0.0)) < 1e-9
     }
+  }
+}
+
+test "large or on a phone, the names on a new open sea move clear of the marks and the tracks" {
+  chart = open_sea_with([])
+  marked = grid.all_tiles.filter(tile => limits_of(:open_sea).accepts_beach(chart, tile))
+  forecasts = Waters(:single, chart).forecasts()
+  for sign in laid_out(chart, labels_of(chart), forecasts, each(0.36, 0.67), marked: marked) {
+    for tile in marked {
+      gap = tile.center() - sign.plate.middle
+      expect max(gap.x.abs() - sign.plate.reach.x, gap.y.abs() - sign.plate.reach.y) >= 0.4
+    }
+
+    expect clearance(sign.plate, forecasts) > 0.1
+  }
+}
+
+test "four long names on a phone cover marks sooner than each other" {
+  chart = open_sea_with([])
+  labels = labels_of(chart).map(label => Label { ..label, length: 18.0 })
+  laid = laid_out(chart, labels, Waters(:single, chart).forecasts(), 0.67, marked: grid.all_tiles)
+  for sign in laid {
+    expect laid.count(other => other.plate.overlaps(sign.plate)) == 1
   }
 }
