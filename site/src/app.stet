@@ -3,6 +3,7 @@ import widgets/dialog
 import widgets/shortcuts
 import widgets/toasts
 import widgets/tooltips
+import ./editing
 import ./help { Help }
 import ./levels_view { Briefing, Stamps }
 import ./play
@@ -30,6 +31,7 @@ view Page() {
 
   <div
     class="page light"
+    on.pointerdown={editing.move_on()}
     on.keydown={
       if shelf.is_waiting { return }
       if @listener.press(event, toolbar.commands) is some(id) { toolbar.run(id) }

@@ -18,6 +18,9 @@ var stroke: Stroke? = none
 var refusal: Refusal? = none
 var history = undo.History<Chart>.new(max_steps: 200)
 
+// The tile of a beach that has just been added, until the player moves on.
+var new_beach: Tile? = none
+
 pub live can_undo = @history.can_undo()
 pub live can_redo = @history.can_redo()
 pub live was_refused = @refusal is not none
@@ -30,8 +33,13 @@ live is_drawing = @stroke is not none and not @is_aiming
 live tried = try_at_cursor()
 pub live preview = @tried else List<Forecast>()
 
-pub live remark: Text =
-  @refusal?.reason else words.changes(play.forecasts, @tried else play.forecasts, play.names)
+live builder = play.chart.villages.first_where(village => {
+  @new_beach is some(tile) and village.extra_beaches.has(tile)
+})?.people
+
+pub live remark: Text = @refusal?.reason
+  else @builder.map(people => words.new_beach(people, play.names))
+  else words.changes(play.forecasts, @tried else play.forecasts, play.names)
 
 // The tiles to mark, which are those that would accept a beach.
 pub live beach_sites = grid.all_tiles.filter(tile => {
@@ -55,10 +63,15 @@ pub fn reset() {
 pub fn choose(chosen: Tool) {
   @tool = chosen
   @refusal = none
+  move_on()
 }
+
+// Call this when the player does anything but point.
+pub fn move_on() { @new_beach = none }
 
 pub fn point_at(tile: Tile?) {
   if tile != @cursor and tile is not none and @stroke is none { @refusal = none }
+  if tile != @new_beach and tile is not none { move_on() }
   @cursor = tile
 }
 
@@ -71,6 +84,7 @@ pub fn press(used: Tool, pointer: Int, point: Point) {
   if @stroke is some(other) and other.pointer != pointer { return }
   finish_stroke()
   @refusal = none
+  move_on()
   @stroke = Stroke { tool: used, pointer, reached: point, before: play.chart }
   if @is_aiming { point_at(point.tile()) } else { apply(used, [point.tile() else return]) }
 }
@@ -86,7 +100,11 @@ pub fn move(pointer: Int, point: Point) {
 // The tile is none if the pointer was let go off the sea, or its touch was cancelled.
 pub fn release(pointer: Int, tile: Tile?) {
   if @stroke?.pointer != pointer { return }
-  if @is_aiming and tile is some(chosen) { apply(:add_beach, [chosen]) }
+  if @is_aiming and tile is some(chosen) {
+    apply(:add_beach, [chosen])
+    if play.chart.has_extra_beach(chosen) { @new_beach = chosen }
+  }
+
   finish_stroke()
 }
 

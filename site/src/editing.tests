@@ -226,7 +226,37 @@ test "the arrow keys and Enter add a beach, and remove it" {
   tab = open_with_beaches([])
   tab.focus(css(".sea"))
   for key in ["down", "down", "enter"] { tab.press(key) }
-  expect saved_beaches(tab)[2] == "[[12,9]]" and remark(tab) == "Iris Cay would lose beach 2."
+  expect saved_beaches(tab)[2] == "[[12,9]]" and remark(tab) == "Iris Cay has a new beach."
   tab.press("enter")
-  expect saved_beaches(tab)[2] == "[]"
+  expect saved_beaches(tab)[2] == "[]" and remark(tab).starts_with("Letters from here would")
+}
+
+test "a new beach is announced until the player points at another tile" {
+  tab = open_with_beaches([(17, 3)])
+  expect remark(tab) == "Coralie has a new beach."
+  tab.point_at(css(".sea"), pixels(tab, 17) + 5.0, pixels(tab, 3))
+  wait(1s)
+  expect remark(tab) == "Coralie has a new beach."
+  helpers.point_at(tab, 16, 7)
+  expect remark(tab) == "Letters from here would circle and reach nobody."
+  helpers.point_at(tab, 17, 3)
+  expect remark(tab) == "Coralie would lose beach 2."
+}
+
+test "a new beach is announced after the finger has lifted, until the player does something else" {
+  set_time_limit(2m)
+  tab = open_with_beaches([])
+  helpers.rename(tab, "Coralie", "Home")
+  tab.finger_down(css(".sea"), pixels(tab, 17), pixels(tab, 3))
+  tab.finger_up()
+  expect remark(tab) == "Home has a new beach."
+  match each("press again", "shortcut", "undo and redo", "open a book", "tab away") {
+    "press again" => tab.finger_down(css(".sea"), pixels(tab, 17), pixels(tab, 3))
+    "shortcut" => tab.press("p")
+    "undo and redo" => for key in ["ctrl+z", "ctrl+shift+z"] { tab.press(key) }
+    "open a book" => tab.tap("Bottles")
+    else => tab.press("tab")
+  }
+
+  expect not remark(tab).contains("new beach") and saved_beaches(tab)[0] == "[[17,3]]"
 }

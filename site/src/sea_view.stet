@@ -104,7 +104,10 @@ pub view Sea() {
     on.pointerup={editing.release(event.id, point_of(event).tile())}
     on.pointercancel={editing.release(event.id, none)}
     on.pointerleave={editing.look_away()}
-    on.blur={editing.point_at(none)}
+    on.blur={
+      editing.point_at(none)
+      editing.move_on()
+    }
     on.contextmenu={event.prevent_default()}
     on.keydown={press_key(event)}
   >

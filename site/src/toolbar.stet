@@ -19,6 +19,7 @@ pub const commands: List<Command<Action>> = [
 ]
 
 pub fn run(chosen: Action) {
+  editing.move_on()
   match chosen {
     :choose(tool) => editing.choose(tool)
     :undo => editing.step_back()

@@ -4,6 +4,7 @@ import ./rules/game { Limits }
 import ./rules/ledger { Fate }
 import ./rules/level { Level }
 import ./rules/names { Names }
+import ./rules/people { People }
 import ./rules/salvage { Damage }
 import ./rules/tools { Tool }
 import ./rules/town { Contact }
@@ -63,6 +64,8 @@ fn same_beach(forecasts: [Forecast], wanted: Forecast) -> read Forecast? {
     other.village.people == wanted.village.people and other.beach == wanted.beach
   })
 }
+
+pub fn new_beach(builder: People, names: Names) -> Text { "{names.of(builder)} has a new beach." }
 
 pub fn status(fate: Fate, names: Names) -> Text {
   match fate {

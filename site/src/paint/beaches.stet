@@ -50,13 +50,15 @@ pub fn numbers(pen: Pen, forecasts: [Forecast], text_height: F64) {
   }
 }
 
-// Marks the tiles that would accept a beach. A mark is cut away round any name that had no other place.
+// Marks the tiles that would accept a beach. A mark is cut away round any name that had no other
+// place.
 pub fn sites(pen: Pen, tiles: [Tile], names: [Sign]) {
   for tile in tiles {
     placed(pen, tile.center(), 1.0, () => {
       for sign in names {
         if not sign.plate.overlaps(signs.mark_on(tile)) { continue }
-        (corner, size) = (sign.plate.middle - sign.plate.reach - tile.center(), sign.plate.reach * 2.0)
+        (corner, size) =
+          (sign.plate.middle - sign.plate.reach - tile.center(), sign.plate.reach * 2.0)
         pen.begin_path()
         pen.rect(-0.5, -0.5, 1.0, 1.0)
         pen.rect(corner.x, corner.y, size.x, size.y)
