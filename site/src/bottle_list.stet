@@ -17,7 +17,7 @@ fn newest_first(entries: [Entry], names: Names) -> List<Row> {
   for i, entry in reverse entries {
     rows.push(Row {
       number: i + 1,
-      sender: names.of(entry.from),
+      sender: names.shown(entry.from),
       fate: words.status(entry.fate, names),
     })
   }

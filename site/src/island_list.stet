@@ -55,10 +55,10 @@ view ContactLine(contact: Contact) {
       <span class="mark" style.color={contact.people.culture().color}>
         <Icon name={icons.heart}/>
       </span>
-      <b>"Pen pal: {play.names.of(contact.people)} "</b>
+      <b>"Pen pal: {play.names.shown(contact.people)} "</b>
     } else {
       <span class="mark"><Icon name={icons.mail}/></span>
-      <span>"{play.names.of(contact.people)} "</span>
+      <span>"{play.names.shown(contact.people)} "</span>
     }
     <small>"{contact.sent} to, {contact.received} from "</small>
     if contact.is_pen_pal {
@@ -69,5 +69,5 @@ view ContactLine(contact: Contact) {
 
 pub view Name(people: People) {
   <span class="dot" style.background-color={people.culture().color}></span>
-  {play.names.of(people)}
+  <bdi>{play.names.of(people)}</bdi>
 }

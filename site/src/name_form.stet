@@ -29,6 +29,7 @@ pub view NameForm(people: People, on.close) {
       aria-label="Village name"
       aria-invalid={@is_refused}
       placeholder={people.original_name()}
+      dir="auto"
       autocomplete="off"
       autofocus
       value={edit @typed}

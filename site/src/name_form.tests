@@ -100,6 +100,15 @@ test "a name in any script is listed as it was typed, and can be searched for" {
   }
 }
 
+test "a name that reads from right to left keeps its direction in a sentence, and can be found" {
+  tab = open_sea()
+  wait(1s)
+  rename(tab, "Limone", "דן!")
+  expect island_names(tab)[1] == "דן!"
+    and forecasts(tab)[0] == "Letters wash up on \u{2068}דן!\u{2069}"
+  expect rows_found(tab, "דן!") == ["2 \u{2068}דן!\u{2069} Afloat"]
+}
+
 test "two villages that share a name share no letters" {
   set_time_limit(2m)
   tab = open_sea()

@@ -49,7 +49,10 @@ action show(opened: Letter) {
 }
 
 fn celebrate(first: People, second: People) {
-  toasts.show("{play.names.of(first)} and {play.names.of(second)} are pen pals!", kind: :success)
+  toasts.show(
+    "{play.names.shown(first)} and {play.names.shown(second)} are pen pals!",
+    kind: :success,
+  )
   for village in play.chart.villages {
     if village.people != first and village.people != second { continue }
     friend = if village.people == first { second } else { first }

@@ -50,9 +50,9 @@ view OpenLetter() {
   <figure class="letter" key={news.letter?.number else 0}>
     if news.letter is some(letter) {
       <figcaption>"From bottle no. {letter.number}"</figcaption>
-      <p>"Dear {play.names.of(letter.to)},"</p>
+      <p>"Dear {play.names.shown(letter.to)},"</p>
       <p>{letter.body}</p>
-      <p class="signature">"Yours, {play.names.of(letter.from)}"</p>
+      <p class="signature">"Yours, {play.names.shown(letter.from)}"</p>
     } else {
       <figcaption>"Waiting for the post"</figcaption>
       <p>"When a bottle washes up, you can read its letter here."</p>

@@ -46,8 +46,9 @@ fn animate(canvas: HTMLCanvasElement) {
     foam.advance(play.waters.current, seconds)
 
     brush = pen.fresh(canvas, @pixels) else continue
-    @labels =
-      play.chart.villages.map(village => towns.label(brush, village, play.names.of(village.people)))
+    @labels = play.chart.villages.map(
+      village => towns.label(brush, village, play.names.shown(village.people))
+    )
     foam.paint(brush, play.waters.current)
     scene.flags_and_names(brush, play.towns, @names, play.game.ocean.seconds, @text_height)
     beaches.sites(brush, editing.beach_sites, @names)

@@ -16,7 +16,7 @@ pub fn outcome(way: Track, names: Names) -> Text {
   match way.fate {
     :afloat if way.stays_put() => "lie still by the beach"
     :afloat => "circle and reach nobody"
-    :delivered(finder) => "wash up on {names.of(finder)}"
+    :delivered(finder) => "wash up on {names.shown(finder)}"
     :lost => "go over the edge"
   }
 }
@@ -33,11 +33,13 @@ pub fn changes(before: [Forecast], after: [Forecast], names: Names) -> Text {
   var sentences = List<Text>()
   for now in before {
     if now.beach is :first or same_beach(after, now) is not none { continue }
-    sentences.push("{names.of(now.village.people)} would lose beach {now.number() else continue}.")
+    sentences.push(
+      "{names.shown(now.village.people)} would lose beach {now.number() else continue}."
+    )
   }
 
   for next in after {
-    (name, said) = (names.of(next.village.people), outcome(next.track, names))
+    (name, said) = (names.shown(next.village.people), outcome(next.track, names))
     now = same_beach(before, next)
     if now is some(same) and end_alike(same.track, next.track) { continue }
     sentences.push(
@@ -65,12 +67,14 @@ fn same_beach(forecasts: [Forecast], wanted: Forecast) -> read Forecast? {
   })
 }
 
-pub fn new_beach(builder: People, names: Names) -> Text { "{names.of(builder)} has a new beach." }
+pub fn new_beach(builder: People, names: Names) -> Text {
+  "{names.shown(builder)} has a new beach."
+}
 
 pub fn status(fate: Fate, names: Names) -> Text {
   match fate {
     :afloat => "Afloat"
-    :delivered(finder) => "Delivered to {names.of(finder)}"
+    :delivered(finder) => "Delivered to {names.shown(finder)}"
     :lost => "Lost over the edge"
   }
 }
@@ -106,7 +110,7 @@ fn listed(items: [Text]) -> Text {
 
 pub fn brief(level: Level, names: Names) -> Text {
   // These are the villages that the sea began with, in its map's reading order.
-  called = level.first_chart().villages.map(village => names.of(village.people))
+  called = level.first_chart().villages.map(village => names.shown(village.people))
   match level {
     :open_sea =>
       "Click or drag to raise land, and bend the dotted tracks until every island has a pen pal."

@@ -16,6 +16,24 @@ pub fn Names.new() -> Names { Names {} }
 
 pub fn Names.of(self, people: People) -> Text { @given.get(people) else people.original_name() }
 
+// The name for a sentence or the sea. One that reads from right to left goes between two invisible
+// marks, without which its punctuation and the words beside it would change places.
+pub fn Names.shown(self, people: People) -> Text {
+  name = @of(people)
+  for character in name.chars {
+    if turns_text_round(character) { return "\u{2068}{name}\u{2069}" }
+  }
+
+  name
+}
+
+// Unicode's blocks for right-to-left scripts, and its controls for direction.
+fn turns_text_round(character: Char) -> Bool {
+  character is '\u{590}'..='\u{8ff}' | '\u{fb1d}'..='\u{fdff}' | '\u{fe70}'..='\u{fefc}'
+    or character is '\u{10800}'..='\u{10fff}' | '\u{1e800}'..='\u{1efff}'
+    or character is '\u{200f}' | '\u{202a}'..='\u{202e}' | '\u{2066}'..='\u{2069}'
+}
+
 pub fn Names.rename(edit self, people: People, typed: Str) {
   spec wanted = unicode.trim(typed)
   claim fails == (unicode.grapheme_count(wanted) > 20)

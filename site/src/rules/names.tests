@@ -27,3 +27,12 @@ test "two villages can share a name, and one keeps it when the other changes" {
   names.rename(coralie, "")
   expect names.of(coralie) == "Coralie" and names.of(limone) == "Ben"
 }
+
+test "only a name that reads from right to left is set apart from the words around it" {
+  (name, is_set_apart) =
+    each(("דן!", true), ("🐢 سلمى", true), ("\u{202e}Ben", true), ("Île 島 🐢", false))
+  var names = Names()
+  names.rename(coralie, name)
+  expect names.of(coralie) == name
+  expect names.shown(coralie) == if is_set_apart { "\u{2068}{name}\u{2069}" } else { Text(name) }
+}
