@@ -9,6 +9,7 @@ test "the instructions open and close" {
   tab.click("How to play")
   expect tab.is_visible("How the post works")
   expect tab.is_visible("A village can post from three beaches.")
+  expect tab.has_text(css("dialog"), "Press Rename beside it in the island list")
   tab.click("Back to the sea")
   expect not tab.is_visible("How the post works")
 }

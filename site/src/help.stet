@@ -2,6 +2,7 @@
 import icons { Icon }
 import widgets/dialog
 import widgets/shortcuts
+import ./rules/names { longest_name }
 import ./toolbar
 
 pub view Help() {
@@ -35,6 +36,11 @@ pub view Help() {
       <p>
         <b>"A letter each way makes pen pals. "</b>
         "They borrow each other's roofs at once, trees after two letters, and flags after three."
+      </p>
+      <p>
+        <b>"Name a village after a friend. "</b>
+        "Press Rename beside it in the island list, and type up to {longest_name} characters. "
+        "An empty name gives back the original."
       </p>
       <details>
         <summary>"Keys"</summary>
