@@ -1,4 +1,5 @@
 // One level being played: its ocean, and what the player is allowed to do to it.
+import unicode
 import ./chart { Chart, Refusal, tiles_to_settle }
 import ./grid { Tile }
 import ./ledger { carries_on }
@@ -122,6 +123,12 @@ pub fn Game.rename(edit self, people: People, typed: Str) {
   claim every other: People {
     other == people or @names.of(other) == (old @names).of(other)
   }
+
+  spec wanted = unicode.trim(typed)
+  claim fails == (unicode.grapheme_count(wanted) > 20)
+  claim if fails { identical(self, old self) }
+  claim if succeeds and wanted.is_empty() { @names.of(people) == people.original_name() }
+  claim if succeeds and not wanted.is_empty() { @names.of(people) == wanted }
 
   @names.rename(people, typed)
 }
