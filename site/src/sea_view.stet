@@ -36,6 +36,15 @@ fn watch_size(element: HTMLElement) {
   }).observe(element)
 }
 
+fn measure_names(brush: pen.Pen) {
+  measured = play.chart.villages.map(village => {
+    towns.label(brush, village, play.names.shown(village.people))
+  })
+
+  // Even an equal list would have the names laid out again, which is too slow for every frame.
+  if measured != @labels { @labels = measured }
+}
+
 fn animate(canvas: HTMLCanvasElement) {
   var foam = Ripples(), last_frame = await Window.next_frame()
   loop {
@@ -46,9 +55,7 @@ fn animate(canvas: HTMLCanvasElement) {
     foam.advance(play.waters.current, seconds)
 
     brush = pen.fresh(canvas, @pixels) else continue
-    @labels = play.chart.villages.map(
-      village => towns.label(brush, village, play.names.shown(village.people))
-    )
+    measure_names(brush)
     foam.paint(brush, play.waters.current)
     scene.flags_and_names(brush, play.towns, @names, play.game.ocean.seconds, @text_height)
     beaches.sites(brush, editing.beach_sites, @names)
