@@ -1,6 +1,7 @@
 #!/usr/bin/env -S python3 -B
 """Pointing at the sea, with scroll bars that take up room."""
 import json
+import random
 
 from lib.chromium import open_tab
 
@@ -12,6 +13,14 @@ def point_at(tab, x, y):
 
 def saved_sea(tab):
     return json.loads(tab.ask("localStorage['post-by-ocean-current']"))["games"][0][1]
+
+
+def add_beaches(tab, tiles):
+    tab.press("4")
+    for x, y in tiles:
+        point_at(tab, x + 0.5, y + 0.5)
+        tab.click()
+    tab.press("1")
 
 
 # Each line of it is in the window, and is the topmost thing there.
@@ -30,11 +39,7 @@ def can_read_remark(tab):
 
 def a_click_under_a_long_preview_raises_its_own_tile(tab, window):
     tab.open_new_sea(*window)
-    tab.press("4")
-    for beach in [(17.5, 3.5), (3.5, 5.5)]:
-        point_at(tab, *beach)
-        tab.click()
-    tab.press("1")
+    add_beaches(tab, [(17, 3), (3, 5)])
     sea, land = tab.box(".sea"), saved_sea(tab)["land"]
 
     point_at(tab, 3 - 4 * 24 / sea["width"], 5.5)
@@ -45,6 +50,40 @@ def a_click_under_a_long_preview_raises_its_own_tile(tab, window):
     assert saved_sea(tab)["villages"][1]["extra_beaches"] == [[3, 5]], window
 
 
+def layout(tab):
+    boxes = [tab.box(part) for part in [".sea", ".toolbar", "aside"]]
+    return boxes, tab.ask("document.scrollingElement.scrollHeight")
+
+
+def pointing_moves_nothing_and_the_whole_preview_shows(tab):
+    tab.open_new_sea(1366, 768)
+    add_beaches(tab, [(17, 3), (18, 4), (3, 5), (2, 6), (19, 14)])
+    for village in [0, 1]:
+        tab.rename(village, "W" * 20)
+
+    dice, longest = random.Random(1), 0
+    for widest in [480, 640, 960, 1920] * 4:
+        window = (widest - dice.randrange(widest // 3), dice.randrange(320, 1100))
+        tab.point_at(0, 0)
+        tab.resize(*window)
+        tab.ask("scrollTo(0, 0)")
+        tab.ask(f"scrollTo(0, {dice.choice([0, dice.random()]) * tab.box('.sea')['bottom']})")
+        before, sea = layout(tab), tab.box(".sea")
+
+        # These have anything from no preview to one of three sentences.
+        for x, y in [(2, 5), (14, 6), (12, 0), (19, 14), (6, 15)]:
+            if not 0 < sea["y"] + (y + 0.5) * sea["height"] / 16 < window[1]:
+                continue
+            point_at(tab, x + 0.5, y + 0.5)
+            assert layout(tab) == before, f"pointing at {x},{y} moved the page at {window}"
+            sentences = tab.text(".remark").count(" would ")
+            assert sentences == 0 or can_read_remark(tab), f"{x},{y} at {window}"
+            longest = max(longest, sentences)
+
+    assert longest == 3
+
+
 with open_tab() as tab:
     for window in [(1366, 768), (1280, 720), (1536, 730), (1920, 950)]:
         a_click_under_a_long_preview_raises_its_own_tile(tab, window)
+    pointing_moves_nothing_and_the_whole_preview_shows(tab)

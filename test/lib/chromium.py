@@ -116,3 +116,8 @@ class Tab:
         box = self.box(selector)
         self.point_at(box["x"] + box["width"] / 2, box["y"] + box["height"] / 2)
         self.click()
+
+    def rename(self, village, name):
+        self.click_on(f"#rename-{village}")
+        self.send("Input.insertText", text=name)
+        self.click_on("form .primary")
