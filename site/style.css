@@ -31,6 +31,11 @@ body {
   padding: 1.1rem 1.25rem 0.5rem;
   background: none;
   color: inherit;
+
+  /* A long remark mustn't give the window more to scroll through. */
+  align-content: start;
+  min-height: 100dvh;
+  overflow-y: clip;
 }
 
 .masthead {

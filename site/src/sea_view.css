@@ -20,17 +20,27 @@ canvas {
   height: 100%;
 }
 
-.remark {
-  min-height: 1.75rem;
-  margin: 0;
-  padding-block: 0.25rem;
-  font-size: 0.85rem;
-  line-height: 1.25rem;
+.hint-room { position: relative; min-height: 1.75rem; font-size: 0.85rem; line-height: 1.25rem }
+.hint-room::before { content: attr(data-hint); display: block; visibility: hidden }
+.hint-room::before, .remark { margin: 0; padding-block: 0.25rem }
+
+/* A long remark hangs over the tools, and slides up this rail if the window ends too soon. */
+.rail { position: absolute; inset: -100dvh 0 auto; z-index: 1; pointer-events: none; overflow-anchor: none }
+.rail::before { content: ""; display: block; height: 100dvh }
+
+.remark.news {
+  position: sticky;
+  bottom: 0.125rem;
+  margin-block: 0.125rem;
+  padding: 0.125rem 0.4rem;
+  border-radius: 6px;
+  background: var(--paper);
+  box-shadow: 0 1px 4px rgb(34 56 74 / 0.25);
 }
 
 .remark.refused { color: var(--postal-red); font-weight: 600 }
 
-/* Room is kept for a second line, so that the toolbar doesn't move under a finger. */
+/* Room is kept for a second line, so that the toolbar stays put as the hint changes. */
 @media (width < 40rem) {
-  .remark { min-height: 3rem }
+  .hint-room { min-height: 3rem }
 }

@@ -122,11 +122,19 @@ pub view Sea() {
     <canvas id="scenery" aria-hidden="true" on.mount={@scenery = element}></canvas>
     <canvas id="traffic" aria-hidden="true" on.mount={await animate(element)}></canvas>
   </div>
-  <p class="remark" class.refused={editing.was_refused} role="status">
-    if editing.remark.is_empty() {
-      <span class="muted">{words.hint(editing.tool, play.limits, play.chart)}</span>
-    } else {
-      {editing.remark}
-    }
-  </p>
+  <Remark/>
+}
+
+// Only the hint takes up room on the page, so nothing that's said in its place can move the sea.
+view Remark() {
+  live hint = words.hint(editing.tool, play.limits, play.chart)
+  live has_news = not editing.remark.is_empty()
+
+  <div class="hint-room" data-hint={@hint}>
+    <div class="rail">
+      <p class="remark" class.news={@has_news} class.refused={editing.was_refused} role="status">
+        if @has_news { {editing.remark} } else { <span class="muted">{@hint}</span> }
+      </p>
+    </div>
+  </div>
 }
