@@ -260,3 +260,25 @@ test "a new beach is announced after the finger has lifted, until the player doe
 
   expect not remark(tab).contains("new beach") and saved_beaches(tab)[0] == "[[17,3]]"
 }
+
+// No hand is quite still, so this moves the pointer a pixel from where it went down in the window.
+fn click_while(tab: BrowserTab, x: Int, y: Int, upset: fn()) {
+  helpers.point_at(tab, x, y)
+  (before, across, down) = (tab.bounding_box(css(".sea")), pixels(tab, x), pixels(tab, y))
+  tab.pointer_down()
+  upset()
+  wait(250ms)
+  after = tab.bounding_box(css(".sea"))
+  expect after != before
+  tab.point_at(css(".sea"), before.x + across - after.x + 1.0, before.y + down - after.y)
+  tab.pointer_up()
+}
+
+test "a click that shortens the island list, and so scrolls the page, raises just its own tile" {
+  tab = open_with_beaches([(17, 3)])
+  tab.press("1")
+  tab.resize(600, 1120)
+  tab.scroll_by(css(".sea"), 0.0, 1000.0)
+  click_while(tab, 17, 3, () => {})
+  expect not is_water(tab, 17, 3) and is_water(tab, 17, 2)
+}
