@@ -1,3 +1,4 @@
+import random
 import test_tabs { BrowserTab, css, wait }
 import ./helpers {
   add_beaches, drag, forecasts, has_dots, is_water, open_sea, open_with_beaches, pixels,
@@ -282,3 +283,23 @@ test "a click that shortens the island list, and so scrolls the page, raises jus
   click_while(tab, 17, 3, () => {})
   expect not is_water(tab, 17, 3) and is_water(tab, 17, 2)
 }
+
+test "however the sea moves while the button is down, a click does what it does on a still sea" {
+  set_time_limit(3m)
+  var dice = random.new(each(1, 2, 3))
+  tab = open_with_beaches([])
+  for (key, x, y) in [("1", 9, 2), ("2", 4, 6), ("4", 5, 4)] {
+    tab.resize(1280, 800)
+    tab.press(key)
+    drag(tab, [(x, y)])
+    wanted = saved_chart(tab)
+    tab.press("ctrl+z")
+    expect saved_chart(tab) != wanted
+    (width, height) = (700 + dice.below(1200), 500 + dice.below(280))
+    click_while(tab, x, y, () => tab.resize(width, height))
+    expect saved_chart(tab) == wanted
+  }
+}
+
+// The land and the villages.
+fn saved_chart(tab: BrowserTab) -> Text { helpers.saved_text(tab).cut_text(`"bottles"`).0 }
