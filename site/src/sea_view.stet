@@ -9,7 +9,8 @@ import ./paint/scene
 import ./paint/signs { Label }
 import ./paint/towns
 import ./play
-import ./rules/grid { Point }
+import ./pointer
+import ./rules/grid
 import ./session
 import ./words
 
@@ -65,14 +66,10 @@ fn animate(canvas: HTMLCanvasElement) {
   }
 }
 
-fn point_of(event: PointerEvent) -> Point {
-  Point { x: event.x, y: event.y } * (F64(grid.columns) / event.width)
-}
-
 fn press(event: PointerEvent) {
   match event.button {
-    0 => editing.press(editing.tool, event.id, point_of(event))
-    2 => editing.press(:dig, event.id, point_of(event))
+    0 => editing.press(editing.tool, event.id, pointer.press(event))
+    2 => editing.press(:dig, event.id, pointer.press(event))
     else => {}
   }
 }
@@ -108,9 +105,12 @@ pub view Sea() {
     tabindex="0"
     on.mount={watch_size(element)}
     on.pointerdown={press(event)}
-    on.pointermove={editing.move(event.id, point_of(event))}
-    on.pointerup={editing.release(event.id, point_of(event).tile())}
-    on.pointercancel={editing.release(event.id, none)}
+    on.pointermove={editing.move(event.id, pointer.follow(event))}
+    on.pointerup={editing.release(event.id, pointer.release(event).tile())}
+    on.pointercancel={
+      pointer.forget(event)
+      editing.release(event.id, none)
+    }
     on.pointerleave={editing.look_away()}
     on.blur={
       editing.point_at(none)
