@@ -303,3 +303,52 @@ test "however the sea moves while the button is down, a click does what it does 
 
 // The land and the villages.
 fn saved_chart(tab: BrowserTab) -> Text { helpers.saved_text(tab).cut_text(`"bottles"`).0 }
+
+// Each village's people and home in the save, as JSON.
+fn saved_homes(tab: BrowserTab) -> List<Text> {
+  helpers.saved_text(tab).split_text(`"people":`)[1..].map(rest => Text(rest.cut_text(`,"f`).0))
+}
+
+test "a village that's cut off by a channel moves to the larger piece, with its name and pen pal" {
+  set_time_limit(3m)
+  tab = open_sea()
+  wait(15500ms)
+  tab.click("Pause")
+  helpers.rename(tab, "Coralie", "Mum")
+  tab.click("Dig")
+  ending = each("reload", "drag on", "undo")
+  drag(tab, if ending == "drag on" { [(16, 4), (16, 6), (15, 5)] } else { [(16, 4), (16, 6)] })
+  if ending == "reload" { tab.reload() }
+  if ending == "undo" { tab.click("Undo") }
+
+  expect helpers.island_names(tab) == ["Mum", "Limone", "Iris Cay", "Rosehip"]
+  expect tab.texts(css(".pen-pal b")) == ["Pen pal: Limone", "Pen pal: Mum"]
+  expect saved_homes(tab)[0] == if ending == "undo" { `0,"x":16,"y":5` } else { `0,"x":17,"y":5` }
+  expect roof_at(tab, 17, 5) == :coral
+  expect [(17, 4), (18, 5), (17, 6)].all(((x, y)) => not is_water(tab, x, y))
+  expect [4, 5, 6].all(y => is_water(tab, 16, y) == (ending != "undo"))
+  expect is_water(tab, 15, 5) == (ending == "drag on")
+}
+
+test "a village that moves to the larger piece keeps the beaches there, as the preview says" {
+  tab = open_with_beaches([(14, 5), (18, 4)])
+  tab.press("2")
+  for y in [4, 5] { drag(tab, [(16, y)]) }
+  helpers.point_at(tab, 16, 6)
+  expect remark(tab) == "Coralie would lose beach 2."
+  drag(tab, [(16, 6)])
+  expect saved_beaches(tab) == ["[[18,4]]", "[]", "[]", "[]"]
+}
+
+test "a village stays on a piece that ties for largest, and settlers take the one that it doesn't" {
+  (west_end, bluefjord, emberly) = each((6, 12, 7), (5, 9, 12))
+  tab = open_with_beaches([])
+  tab.press("1")
+  drag(tab, [(11, 2), (14, 2)])
+  expect saved_homes(tab)[4] == `4,"x":12,"y":2`
+  drag(tab, [(10, 2), (west_end, 2)])
+  tab.press("2")
+  drag(tab, [(10, 2)])
+  expect helpers.island_names(tab)[4..] == ["Bluefjord", "Emberly"]
+  expect saved_homes(tab)[4..] == ["4,\"x\":{bluefjord},\"y\":2", "5,\"x\":{emberly},\"y\":2"]
+}
