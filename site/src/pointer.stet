@@ -15,8 +15,12 @@ fn in_window(event: PointerEvent) -> Point { Point { x: event.client_x, y: event
 
 // These three take the sea's events, and say which point of it is meant.
 pub fn press(event: PointerEvent) -> Point {
-  @clicks[event.id] =
-    Click { on_sea: on_sea(event), in_window: in_window(event), scale: scale_of(event) }
+  @clicks[event.id] = Click {
+    on_sea: on_sea(event),
+    in_window: in_window(event),
+    scale: scale_of(event),
+  }
+
   on_sea(event)
 }
 

@@ -1,3 +1,4 @@
+import random
 import ./helpers { at, block, coralie, extras, iris, limone, open_sea_with }
 
 fn settled(tiles: [Tile]) -> Chart {
@@ -38,6 +39,40 @@ test "a village moves aside when its ground is dug up" {
   chart.dig(at(5, 3))
   expect chart.villages.map(village => village.home) == [at(4, 3)]
   expect chart.village_at(at(6, 3)) is none
+}
+
+// The tiles that can be walked to from `start`.
+fn walk(tiles: [Tile], start: Tile) -> List<Tile> {
+  var reached: List<Tile> = [start]
+  loop {
+    further = tiles.filter(tile => reached.any(other => other.touches(tile)))
+    if further == reached { return reached }
+    reached = further
+  }
+}
+
+// Where a village stands after a tile is dug, in the ticket's words. The tiles are in reading
+// order.
+fn home_after(tiles: [Tile], home: Tile, dug: Tile) -> Tile? {
+  rest = walk(tiles, home).filter(tile => tile != dug)
+  rest.min_by(tile => {
+    (-walk(rest, tile).size, (tile.x - home.x).pow(2) + (tile.y - home.y).pow(2), tile.index())
+  })
+}
+
+test "as ragged islands are dug away, each village keeps to the nearest tile of a largest piece" (
+  seed: u32,
+) {
+  var dice = random.new(seed)
+  var tiles = block(2, 2, 8, 5).filter(_ => dice.below(2) == 0)
+  var chart = settled(tiles), model = chart.villages.map(village => (village.people, village.home))
+  while not tiles.is_empty() {
+    dug = tiles[dice.below(tiles.size)]
+    model = model.filter_map(((people, home)) => some((people, try home_after(tiles, home, dug))))
+    tiles.retain(tile => tile != dug)
+    chart.dig(dug)
+    expect chart.homes() == model
+  }
 }
 
 test "a beach goes clockwise round its island, and is never in a lagoon" {

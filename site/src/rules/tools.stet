@@ -21,6 +21,24 @@ pub fn Tool.used_on(self, take chart: Chart, tile: Tile) -> Chart {
     }
   }
 
+  // Digging leaves an island's village on a piece of it that's at least as large as any other.
+  claim if succeeds and self is :dig {
+    every was in (old chart).villages {
+      every other: Tile {
+        if other != tile
+            and (old chart).land.joins(tile, was.home)
+            and (old chart).land.joins(tile, other) {
+          any village in result.villages {
+            village.people == was.people
+              and (old chart).land.joins(tile, village.home)
+              and result.land.tiles_joined_to(village.home).size
+                >= result.land.tiles_joined_to(other).size
+          }
+        }
+      }
+    }
+  }
+
   // While a village lasts, it loses an extra beach only by Add beach, or by its being stranded.
   claim if succeeds {
     every was in (old chart).villages {
