@@ -335,9 +335,12 @@ test "a village that moves to the larger piece keeps the beaches there, as the p
   tab.press("2")
   for y in [4, 5] { drag(tab, [(16, y)]) }
   helpers.point_at(tab, 16, 6)
-  expect remark(tab) == "Coralie would lose beach 2."
+  expect forecasts(tab)[2] != "Beach 3: letters wash up on Limone"
+  expect remark(tab)
+    == "Coralie would lose beach 2. Coralie's letters from beach 3 would wash up on Limone."
   drag(tab, [(16, 6)])
   expect saved_beaches(tab) == ["[[18,4]]", "[]", "[]", "[]"]
+  expect forecasts(tab)[1] == "Beach 2: letters wash up on Limone"
 }
 
 test "a village stays on a piece that ties for largest, and settlers take the one that it doesn't" {

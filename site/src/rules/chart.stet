@@ -130,13 +130,15 @@ pub fn Chart.raise(edit self, tile: Tile) {
   @land = raised
 }
 
-// A village whose ground is dug up moves to the nearest tile of its island, or leaves with the
-// last.
+// The island's village keeps a largest piece of what's left. It moves to the nearest tile of one
+// unless it's on one already, and leaves with the last tile.
 pub fn Chart.dig(edit self, tile: Tile) {
-  rest = @land.tiles_joined_to(tile).filter(other => other != tile)
+  island = @land.tiles_joined_to(tile)
   @land = @land.without(tile)
+  kept = @land.on_largest_islands(island.filter(other => other != tile))
   @villages = @villages.filter_map(village => {
-    home = if village.home == tile { try nearest_to(tile.center(), rest) } else { village.home }
+    must_move = island.has(village.home) and not kept.has(village.home)
+    home = if must_move { try nearest_to(village.home.center(), kept) } else { village.home }
     some(Village { ..village, home }.left_by(@land))
   })
 }

@@ -48,6 +48,18 @@ pub fn Land.tiles_joined_to(self, tile: Tile) -> List<Tile> {
   all_tiles.filter(other => @joins(tile, other))
 }
 
+// Those of the tiles whose island is at least as large as that of any other.
+pub fn Land.on_largest_islands(self, tiles: [Tile]) -> List<Tile> {
+  claim result.is_empty() == tiles.is_empty()
+  claim every tile in result {
+    tiles.has(tile)
+      and every other in tiles { @tiles_joined_to(tile).size >= @tiles_joined_to(other).size }
+  }
+
+  largest = tiles.map(tile => @tiles_joined_to(tile).size).max()
+  tiles.filter(tile => @tiles_joined_to(tile).size == largest)
+}
+
 pub fn Land.raise(edit self, tile: Tile) {
   claim every other: Tile { @has(other) == (other == tile or old @has(other)) }
 
