@@ -355,3 +355,18 @@ test "a village stays on a piece that ties for largest, and settlers take the on
   expect helpers.island_names(tab)[4..] == ["Bluefjord", "Emberly"]
   expect saved_homes(tab)[4..] == ["4,\"x\":{bluefjord},\"y\":2", "5,\"x\":{emberly},\"y\":2"]
 }
+
+test "pointing Dig at a village's last tile says that it would leave, and at other land doesn't" {
+  set_time_limit(2m)
+  tab = open_with_beaches([])
+  tab.press("1")
+  drag(tab, [(9, 2)])
+  tab.press("2")
+  for tile in [(10, 9), (11, 9), (10, 10), (11, 10)] { drag(tab, [tile]) }
+  helpers.point_at(tab, 12, 10)
+  expect remark(tab).starts_with("Iris Cay would leave the sea.")
+  for (x, y) in [(4, 8), (9, 2)] {
+    helpers.point_at(tab, x, y)
+    expect not remark(tab).contains("leave")
+  }
+}

@@ -27,15 +27,19 @@ pub fn whereabouts(forecast: Forecast, names: Names) -> Text {
   "Beach {number}: letters {said}"
 }
 
-// Says which beaches an edit would take away, and whose letters it would send somewhere else. Each
-// beach goes by the number that it has now, which is the one on the sea.
+// Says which villages and beaches an edit would take away, and whose letters it would send
+// somewhere else. Each beach goes by the number that it has now, which is the one on the sea.
 pub fn changes(before: [Forecast], after: [Forecast], names: Names) -> Text {
   var sentences = List<Text>()
   for now in before {
-    if now.beach is :first or same_beach(after, now) is not none { continue }
-    sentences.push(
-      "{names.shown(now.village.people)} would lose beach {now.number() else continue}."
-    )
+    if same_beach(after, now) is not none { continue }
+    name = names.shown(now.village.people)
+
+    // A village has its first beach for as long as it lasts.
+    sentences.push(match now.beach {
+      :first => "{name} would leave the sea."
+      :extra(_) => "{name} would lose beach {now.number() else continue}."
+    })
   }
 
   for next in after {

@@ -93,3 +93,21 @@ test "a puzzle's instructions call each village by its name, even if that was an
   expect brief(:no_reply, names)
     == "Saffron gets every letter, but its answers drift right past Dad. One rock could change that."
 }
+
+test "a preview begins by saying that a village would leave, just when digging removes it" {
+  var chart = open_sea_with([at(17, 3), at(13, 10)]), names = Names()
+  names.rename(iris, "Mum")
+  for tile in chart.land.tiles() {
+    (villages, before) = (copy chart.villages, Waters(:single, chart).forecasts())
+    chart.dig(tile)
+    said = changes(before, Waters(:single, chart).forecasts(), names)
+    if villages.first_where(was => chart.villages.all(now => now.people != was.people))
+        is some(gone) {
+      expect said.starts_with("{names.shown(gone.people)} would leave the sea.")
+    }
+
+    expect said.split_text("leave").size - 1 == villages.size - chart.villages.size
+  }
+
+  expect chart.villages.is_empty()
+}
