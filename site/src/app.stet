@@ -7,6 +7,7 @@ import ./editing
 import ./help { Help }
 import ./levels_view { Briefing, Stamps }
 import ./play
+import ./pointer
 import ./post_office { PostOffice }
 import ./rules/game
 import ./rules/saved
@@ -31,6 +32,7 @@ view Page() {
 
   <div
     class="page light"
+    on.mount={pointer.watch_buttons()}
     on.pointerdown={editing.move_on()}
     on.keydown={
       if shelf.is_waiting { return }

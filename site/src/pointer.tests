@@ -14,7 +14,7 @@ fn bring_up(tab: BrowserTab, button: Str) {
     }
     "Dismiss" => {
       // The message about a damaged save stays up, and in a small window it's over the sea.
-      tab.resize(600, 560)
+      tab.resize(600, 600)
       tab.store(:local, helpers.save_key, "damaged", is_heard: false)
       tab.reload()
     }

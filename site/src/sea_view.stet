@@ -67,6 +67,7 @@ fn animate(canvas: HTMLCanvasElement) {
 }
 
 fn press(event: PointerEvent) {
+  if pointer.was_meant_for_a_button(event) { return }
   match event.button {
     0 => editing.press(editing.tool, event.id, pointer.press(event))
     2 => editing.press(:dig, event.id, pointer.press(event))
