@@ -1,12 +1,15 @@
 #!/usr/bin/env -S python3 -B
 """The Bottles table in its panel, with scroll bars that take up room."""
+import random
+
 from lib.chromium import open_tab
 
 
 def sideways_scrollers(tab):
     return tab.ask("""
       [...document.querySelectorAll('html, .books, .book, .bottles, .ledger, .ledger td')]
-        .filter(part => part.scrollWidth > part.clientWidth).map(part => part.className || part.tagName)
+        .filter(part => part.scrollWidth > part.clientWidth)
+        .map(part => part.className || part.tagName)
     """)
 
 
@@ -34,7 +37,7 @@ def expect_table_to_fit(tab, window):
     assert panel["left"] <= table["left"] and table["right"] <= panel["right"], window
 
 
-with open_tab() as tab:
+def fourteen_bottles_fit(tab):
     tab.open_new_sea(1366, 768)
     tab.rename(1, "Uncle Bartholomew")
     tab.rename(3, "W" * 20)
@@ -49,3 +52,31 @@ with open_tab() as tab:
         assert set(lines_of(tab, "Bartholomew")) == {1}, window
     expect_table_to_fit(tab, (360, 740))
     assert min(lines_of(tab, "W" * 20)) > 1
+
+
+def a_long_ledger_fits_a_window_of_any_width(tab):
+    names = ["Bartholomew", "Grandmamma", "Aunt Wilhelmina", "W" * 20]
+    tab.open_new_sea(1366, 768)
+    for village, name in enumerate(names):
+        tab.rename(village, name)
+    tab.ask("""{
+      const save = JSON.parse(localStorage['post-by-ocean-current'])
+      const bottle = (_, i) => ({delivered: [i % 4, (i + 1) % 4]})
+      save.games[0][1].bottles = Array.from({length: 1200}, bottle)
+      localStorage['post-by-ocean-current'] = JSON.stringify(save)
+    }""")
+    tab.open_paused()
+    tab.click_on("[role=tab]:last-of-type")
+
+    # The first few are either side of each change of layout.
+    dice = random.Random(1)
+    for width in [360, 639, 640, 800, 959, 960] + [dice.randrange(360, 2000) for _ in range(20)]:
+        window = (width, dice.randrange(600, 1100))
+        expect_table_to_fit(tab, window)
+        for word in ["Bartholomew", "Grandmamma", "Wilhelmina"]:
+            assert width < 800 or set(lines_of(tab, word)) == {1}, f"{word} at {window}"
+
+
+with open_tab() as tab:
+    fourteen_bottles_fit(tab)
+    a_long_ledger_fits_a_window_of_any_width(tab)

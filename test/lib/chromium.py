@@ -85,6 +85,9 @@ class Tab:
         self.send("Page.navigate", url="about:blank")
         self.send("Storage.clearDataForOrigin", origin=self.origin, storageTypes="local_storage")
         self.resize(width, height)
+        self.open_paused()
+
+    def open_paused(self):
         self.send("Page.navigate", url=self.origin)
         self.wait_until("document.querySelector('.sea')")
         self.press("p")
