@@ -26,10 +26,11 @@ fn newest_first(entries: [Entry], names: Names) -> List<Row> {
 }
 
 pub view BottleList() {
+  // Fate also takes all the room that's left. Together they fit a phone, with two scroll bars.
   live columns = [
     data_table.column("number", "No.", width: 56, numeric: true),
-    data_table.column("sender", "From", width: 86),
-    data_table.column("fate", "Fate", width: 160),
+    data_table.column("sender", "From", width: 112),
+    data_table.column("fate", "Fate", width: 100),
   ]
   live rows = newest_first(play.ledger.entries, play.names)
   live table = data_table.table(@rows, row => "{row.number}", @columns, is_paged: false)
