@@ -240,3 +240,29 @@ test "no mark is painted over a name, even where the name has no room to move" {
 
   expect (plates_on_marks > 0) == is_crowded
 }
+
+// On a small sea, no pixel of a dot has just its village's color. Foam is fainter than this.
+fn has_track(tab: BrowserTab, x: F64, y: F64) -> Bool {
+  nudges = [0.0, -0.08, 0.08, -0.16, 0.16, -0.24, 0.24]
+  nudges.any(across => nudges.any(down => color_at(tab, "#traffic", x + across, y + down).a > 200))
+}
+
+test "a sea that opens 300 pixels wide has its tracks and names where they belong" {
+  set_time_limit(2m)
+  (across, down) = each((319, 640), (800, 296))
+  tab = open_sea()
+  tab.resize(across, down)
+  tab.reload()
+  wait(500ms)
+  expect tab.bounding_box(test_tabs.css(".sea")).width.round() == 300.0
+
+  // These are the four jetties, and the top of Iris Cay's loop.
+  for (x, y) in [(19.5, 5.5), (7.5, 6.5), (11.5, 8.5), (22.5, 12.5), (11.8, 6.8)] {
+    expect has_track(tab, x, y)
+  }
+
+  // These are the middles of the four names.
+  for (x, y) in [(16.5, 7.7), (3.9, 10.5), (11.5, 11.7), (20.1, 10.1)] {
+    expect [-1.0, 0.0, 1.0].all(along => color_at(tab, "#traffic", x + along, y).a >= 150)
+  }
+}
