@@ -266,3 +266,19 @@ test "a sea that opens 300 pixels wide has its tracks and names where they belon
     expect [-1.0, 0.0, 1.0].all(along => color_at(tab, "#traffic", x + along, y).a >= 150)
   }
 }
+
+// Each canvas is stretched over the sea, so what's on it lines up only if it has the sea's shape.
+test "whatever size the sea opens at, on any screen, both layers of its picture have its shape" {
+  set_time_limit(3m)
+  tab = open_sea()
+  ratio = each(1, 2, 3)
+  for sea_width in 100..=900 by 50 {
+    tab.resize(sea_width + 19, 800, pixel_ratio: F64(ratio))
+    tab.reload()
+    wait(500ms)
+    for layer in ["#scenery", "#traffic"] {
+      size = ["width", "height"].map(side => tab.attribute(test_tabs.css(layer), side)?.to_int())
+      expect size == [some(sea_width * ratio), some(sea_width * ratio * 2 / 3)]
+    }
+  }
+}
