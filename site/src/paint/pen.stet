@@ -10,9 +10,10 @@ pub const paper = "#fffaf0"
 
 // Wipes the canvas, and sizes it to be sharp at this many pixels across.
 pub fn fresh(canvas: HTMLCanvasElement, pixels: Int) -> Pen? {
-  if canvas.width != pixels {
+  height = pixels * grid.rows / grid.columns
+  if canvas.width != pixels or canvas.height != height {
     canvas.width = pixels
-    canvas.height = pixels * grid.rows / grid.columns
+    canvas.height = height
   }
 
   pen = try canvas.get_context("2d")
