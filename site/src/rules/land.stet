@@ -56,6 +56,8 @@ pub fn Land.on_largest_islands(self, tiles: [Tile]) -> List<Tile> {
       and every other in tiles { @tiles_joined_to(tile).size >= @tiles_joined_to(other).size }
   }
 
+  // Most digging cuts nothing, and measuring a large island from each of its tiles is slow.
+  if tiles.all(tile => @joins(tile, tiles[0])) { return tiles }
   largest = tiles.map(tile => @tiles_joined_to(tile).size).max()
   tiles.filter(tile => @tiles_joined_to(tile).size == largest)
 }
