@@ -50,6 +50,15 @@ def a_click_under_a_long_preview_raises_its_own_tile(tab, window):
     assert saved_sea(tab)["villages"][1]["extra_beaches"] == [[3, 5]], window
 
 
+def a_click_passes_through_a_preview_that_covers_its_tile(tab):
+    tab.open_new_sea(844, 340)
+    add_beaches(tab, [(17, 3), (3, 5)])
+    point_at(tab, 14.5, 6.5)
+    assert tab.box(".remark")["top"] < tab.pointer["y"] < tab.box(".remark")["bottom"]
+    tab.click()
+    assert [14, 6] in saved_sea(tab)["land"]
+
+
 def layout(tab):
     boxes = [tab.box(part) for part in [".sea", ".toolbar", "aside"]]
     return boxes, tab.ask("document.scrollingElement.scrollHeight")
@@ -86,4 +95,5 @@ def pointing_moves_nothing_and_the_whole_preview_shows(tab):
 with open_tab() as tab:
     for window in [(1366, 768), (1280, 720), (1536, 730), (1920, 950)]:
         a_click_under_a_long_preview_raises_its_own_tile(tab, window)
+    a_click_passes_through_a_preview_that_covers_its_tile(tab)
     pointing_moves_nothing_and_the_whole_preview_shows(tab)
