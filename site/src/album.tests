@@ -62,7 +62,8 @@ test "a save that can't be read at all gives new seas, and says so" {
 }
 
 test "a saved beach that's far from its island is dropped, and its sea opens with no message" {
-  tab = helpers.open_with_beaches([(17, 3)])
+  tab = helpers.open_paused()
+  helpers.add_beaches(tab, [(17, 3)])
   tab.click("Pause")
   wait(1s)
   save = helpers.saved_text(tab)

@@ -1,5 +1,5 @@
 import test_tabs { BrowserTab, css, wait }
-import ./helpers { drag, is_water, open_sea, raise_square }
+import ./helpers { drag, fill_sea, is_water, open_paused, open_sea }
 import ./rules/level { Level }
 
 with test_tabs
@@ -60,7 +60,7 @@ fn expect_sea_and_tools_to_fit(tab: BrowserTab, width: Int, height: Int) {
 test "on a phone held sideways, the whole sea and the tools show at once" {
   set_time_limit(2m)
   tab = open_sea()
-  for (x, y) in [(2, 2), (9, 2), (20, 1), (6, 12)] { raise_square(tab, x, y) }
+  fill_sea(tab)
   expect_sea_and_tools_to_fit(tab, 844, 390)
   expect tab.bounding_box(css(".sea")).height >= 260.0
   drag(tab, [(13, 13)])
@@ -69,8 +69,7 @@ test "on a phone held sideways, the whole sea and the tools show at once" {
 
 test "in a window of any shape, the whole sea and the tools show at once" {
   set_time_limit(5m)
-  tab = open_sea()
-  tab.click("Pause")
+  tab = open_paused()
 
   // A puzzle's toolbar also counts its land. The widths are either side of each change of layout.
   tab.click("Anybody There?")

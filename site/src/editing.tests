@@ -1,9 +1,10 @@
 import random
 import test_tabs { BrowserTab, css, wait }
 import ./helpers {
-  add_beaches, drag, forecasts, has_dots, is_water, open_sea, open_with_beaches, pixels,
-  raise_square, remark, roof_at, saved_beaches,
+  add_beaches, drag, fill_sea, forecasts, has_dots, is_water, open_paused, open_sea, pixels,
+  raise_square, remark, roof_at, saved_beaches, saved_sea,
 }
+import ./rules/saved { SavedVillage }
 
 with test_tabs
 
@@ -102,7 +103,7 @@ const full_hint = "This sea holds eight villages, so new land stays bare rock."
 
 test "a sea with eight villages says that new land stays bare, and it does" {
   tab = open_sea()
-  for (x, y) in [(2, 2), (9, 2), (20, 1), (6, 12)] { raise_square(tab, x, y) }
+  fill_sea(tab)
   expect tab.count(css(".island")) == 8 and helpers.remark(tab) == full_hint
   raise_square(tab, 13, 13)
   expect tab.count(css(".island")) == 8 and not is_water(tab, 13, 13)
@@ -110,9 +111,8 @@ test "a sea with eight villages says that new land stays bare, and it does" {
 
 test "as villages come and go, the hint promises settlers just when a new island draws them" {
   set_time_limit(3m)
-  tab = open_sea()
-  tab.click("Pause")
-  for i, (x, y) in [(2, 2), (9, 2), (20, 1), (6, 12), (13, 13), (2, 12), (13, 1)] {
+  tab = open_paused()
+  for i, (x, y) in helpers.filling_squares[..] + [(13, 13), (2, 12), (13, 1)] {
     // The sea is full by now, so this makes room for just one more.
     if i == 5 {
       tab.click("Undo")
@@ -130,7 +130,8 @@ test "as villages come and go, the hint promises settlers just when a new island
 
 test "a beach that's refused says why, and leaves nothing to undo" {
   set_time_limit(2m)
-  tab = open_with_beaches([])
+  tab = open_paused()
+  tab.press("4")
   no_shore = "A beach needs water that shares a side with a village's island."
   for (tile, reason) in [
     ((16, 4), "That's land. A beach goes on the water beside it."),
@@ -156,7 +157,7 @@ test "a beach that's refused says why, and leaves nothing to undo" {
   add_beaches(tab, [(9, 9)])
   tab.press("1")
   raise_square(tab, 7, 9)
-  expect saved_beaches(tab) == ["[]", "[]", "[[9,9]]", "[]", "[]"]
+  expect saved_beaches(tab) == [[], [], [(9, 9)], [], []]
 
   tab.click("No Reply")
   add_beaches(tab, [(17, 7)])
@@ -165,33 +166,35 @@ test "a beach that's refused says why, and leaves nothing to undo" {
 
 test "an edit takes away the beaches that it strands, and Undo brings them back" {
   set_time_limit(2m)
-  tab = open_with_beaches([(17, 3)])
+  tab = open_paused()
+  add_beaches(tab, [(17, 3)])
   tab.press("2")
   drag(tab, [(17, 4)])
-  expect saved_beaches(tab)[0] == "[]" and is_water(tab, 17, 4)
+  expect saved_beaches(tab)[0] == [] and is_water(tab, 17, 4)
   tab.click("Undo")
-  expect saved_beaches(tab)[0] == "[[17,3]]" and not is_water(tab, 17, 4)
+  expect saved_beaches(tab)[0] == [(17, 3)] and not is_water(tab, 17, 4)
   tab.click("Redo")
-  expect saved_beaches(tab)[0] == "[]" and is_water(tab, 17, 4)
+  expect saved_beaches(tab)[0] == [] and is_water(tab, 17, 4)
   tab.click("Undo")
   for key in ["1", "2"] {
     tab.press(key)
     drag(tab, [(17, 3)])
-    expect saved_beaches(tab)[0] == "[]"
+    expect saved_beaches(tab)[0] == []
   }
 
   add_beaches(tab, [(4, 9)])
   tab.press("2")
   for x in 3..=5 {
-    expect saved_beaches(tab)[1] == "[[4,9]]"
+    expect saved_beaches(tab)[1] == [(4, 9)]
     drag(tab, [(x, 7)])
   }
 
-  expect saved_beaches(tab)[1] == "[]" and forecasts(tab).size == 4 and not is_water(tab, 4, 8)
+  expect saved_beaches(tab)[1] == [] and forecasts(tab).size == 4 and not is_water(tab, 4, 8)
 }
 
 test "with Add beach a finger previews as it slides, and uses the tile where it lets go" {
-  tab = open_with_beaches([])
+  tab = open_paused()
+  tab.press("4")
   tab.resize(360, 740)
   wait(250ms)
   tab.finger_down(css(".sea"), pixels(tab, 16), pixels(tab, 7))
@@ -201,11 +204,12 @@ test "with Add beach a finger previews as it slides, and uses the tile where it 
   tab.finger_move(css(".sea"), pixels(tab, 17), pixels(tab, 3))
   expect remark(tab) == "Letters from here would wash up on Limone." and tab.is_disabled("Undo")
   tab.finger_up()
-  expect saved_beaches(tab) == ["[[17,3]]", "[]", "[]", "[]"]
+  expect saved_beaches(tab) == [[(17, 3)], [], [], []]
 }
 
 test "a press with Add beach does nothing if it ends off the sea, or is cut short" {
-  tab = open_with_beaches([])
+  tab = open_paused()
+  tab.press("4")
   tab.finger_down(css(".sea"), pixels(tab, 17), pixels(tab, 3))
   match each("slide off", "cancel", "undo") {
     "slide off" => {
@@ -224,16 +228,18 @@ test "a press with Add beach does nothing if it ends off the sea, or is cut shor
 }
 
 test "the arrow keys and Enter add a beach, and remove it" {
-  tab = open_with_beaches([])
+  tab = open_paused()
+  tab.press("4")
   tab.focus(css(".sea"))
   for key in ["down", "down", "enter"] { tab.press(key) }
-  expect saved_beaches(tab)[2] == "[[12,9]]" and remark(tab) == "Iris Cay has a new beach."
+  expect saved_beaches(tab)[2] == [(12, 9)] and remark(tab) == "Iris Cay has a new beach."
   tab.press("enter")
-  expect saved_beaches(tab)[2] == "[]" and remark(tab).starts_with("Letters from here would")
+  expect saved_beaches(tab)[2] == [] and remark(tab).starts_with("Letters from here would")
 }
 
 test "a new beach is announced until the player points at another tile" {
-  tab = open_with_beaches([(17, 3)])
+  tab = open_paused()
+  add_beaches(tab, [(17, 3)])
   expect remark(tab) == "Coralie has a new beach."
   tab.point_at(css(".sea"), pixels(tab, 17) + 5.0, pixels(tab, 3))
   wait(1s)
@@ -246,7 +252,8 @@ test "a new beach is announced until the player points at another tile" {
 
 test "a new beach is announced after the finger has lifted, until the player does something else" {
   set_time_limit(2m)
-  tab = open_with_beaches([])
+  tab = open_paused()
+  tab.press("4")
   helpers.rename(tab, "Coralie", "Home")
   tab.finger_down(css(".sea"), pixels(tab, 17), pixels(tab, 3))
   tab.finger_up()
@@ -259,7 +266,7 @@ test "a new beach is announced after the finger has lifted, until the player doe
     else => tab.press("tab")
   }
 
-  expect not remark(tab).contains("new beach") and saved_beaches(tab)[0] == "[[17,3]]"
+  expect not remark(tab).contains("new beach") and saved_beaches(tab)[0] == [(17, 3)]
 }
 
 // No hand is quite still, so this moves the pointer a pixel from where it went down in the window.
@@ -276,7 +283,8 @@ fn click_while(tab: BrowserTab, x: Int, y: Int, upset: fn()) {
 }
 
 test "a click that shortens the island list, and so scrolls the page, raises just its own tile" {
-  tab = open_with_beaches([(17, 3)])
+  tab = open_paused()
+  add_beaches(tab, [(17, 3)])
   tab.press("1")
   tab.resize(600, 1120)
   tab.scroll_by(css(".sea"), 0.0, 1000.0)
@@ -287,7 +295,7 @@ test "a click that shortens the island list, and so scrolls the page, raises jus
 test "however the sea moves while the button is down, a click does what it does on a still sea" {
   set_time_limit(3m)
   var dice = random.new(each(1, 2, 3))
-  tab = open_with_beaches([])
+  tab = open_paused()
   for (key, x, y) in [("1", 9, 2), ("2", 4, 6), ("4", 5, 4)] {
     tab.resize(1280, 800)
     tab.press(key)
@@ -301,12 +309,14 @@ test "however the sea moves while the button is down, a click does what it does 
   }
 }
 
-// The land and the villages.
-fn saved_chart(tab: BrowserTab) -> Text { helpers.saved_text(tab).cut_text(`"bottles"`).0 }
+fn saved_chart(tab: BrowserTab) -> (List<(grid.Column, grid.Row)>, List<SavedVillage>) {
+  sea = saved_sea(tab)
+  (sea.land, sea.villages)
+}
 
-// Each village's people and home in the save, as JSON.
-fn saved_homes(tab: BrowserTab) -> List<Text> {
-  helpers.saved_text(tab).split_text(`"people":`)[1..].map(rest => Text(rest.cut_text(`,"f`).0))
+// The number of each village's people, and the column and row of its home.
+fn saved_homes(tab: BrowserTab) -> List<(Int, Int, Int)> {
+  saved_sea(tab).villages.map(village => (Int(village.people), Int(village.x), Int(village.y)))
 }
 
 test "a village that's cut off by a channel moves to the larger piece, with its name and pen pal" {
@@ -323,7 +333,7 @@ test "a village that's cut off by a channel moves to the larger piece, with its 
 
   expect helpers.island_names(tab) == ["Mum", "Limone", "Iris Cay", "Rosehip"]
   expect tab.texts(css(".pen-pal b")) == ["Pen pal: Limone", "Pen pal: Mum"]
-  expect saved_homes(tab)[0] == if ending == "undo" { `0,"x":16,"y":5` } else { `0,"x":17,"y":5` }
+  expect saved_homes(tab)[0] == if ending == "undo" { (0, 16, 5) } else { (0, 17, 5) }
   expect roof_at(tab, 17, 5) == :coral
   expect [(17, 4), (18, 5), (17, 6)].all(((x, y)) => not is_water(tab, x, y))
   expect [4, 5, 6].all(y => is_water(tab, 16, y) == (ending != "undo"))
@@ -331,7 +341,8 @@ test "a village that's cut off by a channel moves to the larger piece, with its 
 }
 
 test "a village that moves to the larger piece keeps the beaches there, as the preview says" {
-  tab = open_with_beaches([(14, 5), (18, 4)])
+  tab = open_paused()
+  add_beaches(tab, [(14, 5), (18, 4)])
   tab.press("2")
   for y in [4, 5] { drag(tab, [(16, y)]) }
   helpers.point_at(tab, 16, 6)
@@ -339,27 +350,25 @@ test "a village that moves to the larger piece keeps the beaches there, as the p
   expect remark(tab)
     == "Coralie would lose beach 2. Coralie's letters from beach 3 would wash up on Limone."
   drag(tab, [(16, 6)])
-  expect saved_beaches(tab) == ["[[18,4]]", "[]", "[]", "[]"]
+  expect saved_beaches(tab) == [[(18, 4)], [], [], []]
   expect forecasts(tab)[1] == "Beach 2: letters wash up on Limone"
 }
 
 test "a village stays on a piece that ties for largest, and settlers take the one that it doesn't" {
   (west_end, bluefjord, emberly) = each((6, 12, 7), (5, 9, 12))
-  tab = open_with_beaches([])
-  tab.press("1")
+  tab = open_paused()
   drag(tab, [(11, 2), (14, 2)])
-  expect saved_homes(tab)[4] == `4,"x":12,"y":2`
+  expect saved_homes(tab)[4] == (4, 12, 2)
   drag(tab, [(10, 2), (west_end, 2)])
   tab.press("2")
   drag(tab, [(10, 2)])
   expect helpers.island_names(tab)[4..] == ["Bluefjord", "Emberly"]
-  expect saved_homes(tab)[4..] == ["4,\"x\":{bluefjord},\"y\":2", "5,\"x\":{emberly},\"y\":2"]
+  expect saved_homes(tab)[4..] == [(4, bluefjord, 2), (5, emberly, 2)]
 }
 
 test "pointing Dig at a village's last tile says that it would leave, and at other land doesn't" {
   set_time_limit(2m)
-  tab = open_with_beaches([])
-  tab.press("1")
+  tab = open_paused()
   drag(tab, [(9, 2)])
   tab.press("2")
   for tile in [(10, 9), (11, 9), (10, 10), (11, 10)] { drag(tab, [tile]) }

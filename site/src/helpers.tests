@@ -1,5 +1,7 @@
+import json
 import test_tabs { BrowserTab, TestColor, css, open_tab, wait }
 import ./rules/people { Culture }
+import ./rules/saved { SavedGame }
 
 // Places on the sea are given in tiles.
 pub fn color_at(tab: BrowserTab, canvas: Str, x: F64, y: F64) -> TestColor {
@@ -27,12 +29,16 @@ pub fn roof_at(tab: BrowserTab, x: Int, y: Int) -> Culture? {
   culture_of(color_at(tab, "#scenery", F64(x) + 0.5, F64(y) + 0.43))
 }
 
-// Whether a dot of this color is within a third of a tile of a place.
-pub fn has_dots(tab: BrowserTab, culture: Culture, x: F64, y: F64) -> Bool {
+// Whether a wanted color is within a third of a tile of a place, in the layer that moves.
+pub fn has_color_near(tab: BrowserTab, x: F64, y: F64, is_wanted: fn(TestColor) -> Bool) -> Bool {
   nudges = [0.0, -0.08, 0.08, -0.16, 0.16, -0.24, 0.24]
   nudges.any(across => {
-    nudges.any(down => culture_of(color_at(tab, "#traffic", x + across, y + down)) == culture)
+    nudges.any(down => is_wanted(color_at(tab, "#traffic", x + across, y + down)))
   })
+}
+
+pub fn has_dots(tab: BrowserTab, culture: Culture, x: F64, y: F64) -> Bool {
+  has_color_near(tab, x, y, color => culture_of(color) == culture)
 }
 
 // Few frames make a long wait quick to test.
@@ -44,13 +50,13 @@ pub fn open_sea() -> BrowserTab {
 }
 
 // The sea's clock stands at half a second, which is before the first post.
-pub fn open_with_beaches(tiles: [(Int, Int)]) -> BrowserTab {
+pub fn open_paused() -> BrowserTab {
   tab = open_sea()
   tab.click("Pause")
-  add_beaches(tab, tiles)
   tab
 }
 
+// This leaves Add beach picked.
 pub fn add_beaches(tab: BrowserTab, tiles: [(Int, Int)]) {
   tab.press("4")
   for tile in tiles { drag(tab, [tile]) }
@@ -69,10 +75,7 @@ pub fn island_names(tab: BrowserTab) -> List<Text> { tab.texts(css(".island h2")
 // Where the island list says that each beach's letters go.
 pub fn forecasts(tab: BrowserTab) -> List<Text> { tab.texts(css(".forecast")) }
 
-// Each village's extra beaches in the save, as JSON.
-pub fn saved_beaches(tab: BrowserTab) -> List<Text> {
-  saved_text(tab).split_text(`"extra_beaches":`)[1..].map(rest => Text(rest.cut('}').0))
-}
+pub fn progress(tab: BrowserTab) -> Text { tab.texts(css(".progress")).join("") }
 
 pub fn point_at(tab: BrowserTab, x: Int, y: Int) {
   tab.point_at(css(".sea"), pixels(tab, x), pixels(tab, y))
@@ -100,6 +103,13 @@ pub fn raise_square(tab: BrowserTab, x: Int, y: Int) {
   tab.hover("Dig")
 }
 
+// The northwest tiles of four squares, whose settlers bring the Open Sea to eight villages.
+pub const filling_squares = [(2, 2), (9, 2), (20, 1), (6, 12)]
+
+pub fn fill_sea(tab: BrowserTab) {
+  for (x, y) in filling_squares { raise_square(tab, x, y) }
+}
+
 pub fn remark(tab: BrowserTab) -> Text { tab.texts(css(".remark")).join("") }
 
 // How many bottles are launched, afloat, delivered and lost.
@@ -110,6 +120,16 @@ pub const warning = "This browser isn't saving your seas."
 
 pub fn saved_text(tab: BrowserTab) -> Text {
   tab.stored(:local, save_key) else panic("nothing was saved")
+}
+
+// The Open Sea, which comes first in the save since the page opens on it.
+pub fn saved_sea(tab: BrowserTab) -> SavedGame {
+  json.parse(saved_text(tab)).at("games").item(0).item(1).decode<SavedGame>()
+}
+
+// Each village's extra beaches.
+pub fn saved_beaches(tab: BrowserTab) -> List<List<(Int, Int)>> {
+  saved_sea(tab).villages.map(village => village.extra_beaches)
 }
 
 pub fn is_playing(tab: BrowserTab) -> Bool { tab.is_visible(css(".sea")) }

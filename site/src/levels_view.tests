@@ -1,9 +1,7 @@
-import test_tabs { BrowserTab, css, wait }
-import ./helpers { drag, is_water, open_sea, remark, tally }
+import test_tabs { css, wait }
+import ./helpers { drag, forecasts, is_water, open_sea, progress, remark, tally }
 
 with test_tabs
-
-fn progress(tab: BrowserTab) -> Text { tab.texts(css(".progress")).join("") }
 
 test "a puzzle's stamp is earned when the letters arrive, and leads on to the next" {
   set_time_limit(2m)
@@ -11,7 +9,7 @@ test "a puzzle's stamp is earned when the letters arrive, and leads on to the ne
   tab.click("No Reply")
   tab.click("Fast forward")
   drag(tab, [(5, 9)])
-  expect tab.texts(css(".forecast")) == ["Letters wash up on Damson", "Letters wash up on Saffron"]
+  expect forecasts(tab) == ["Letters wash up on Damson", "Letters wash up on Saffron"]
   expect progress(tab) == "0 of 2 islands with a pen pal" and not tab.is_visible("Next sea")
   expect test_tabs.becomes_true(8s, () => tab.is_visible("Next sea"))
   button = tab.bounding_box("Next sea")

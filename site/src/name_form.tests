@@ -1,5 +1,7 @@
 import test_tabs { BrowserTab, css, wait }
-import ./helpers { drag, forecasts, island_names, name_field, open_sea, rename, tally }
+import ./helpers {
+  drag, forecasts, island_names, name_field, open_paused, open_sea, progress, rename, tally,
+}
 
 with test_tabs
 
@@ -42,8 +44,7 @@ test "a new name shows in the list, the letter and every row, and a reload keeps
 
 test "the game's keys do nothing while a name is typed, and work again afterwards" {
   set_time_limit(2m)
-  tab = open_sea()
-  tab.click("Pause")
+  tab = open_paused()
   drag(tab, [(8, 2)])
   tab.click("Rename Coralie")
   expect tab.value(name_field) == "Coralie" and tab.is_focused(name_field)
@@ -116,7 +117,7 @@ test "two villages that share a name share no letters" {
   rename(tab, "Limone", "Ben")
   wait(15s)
   expect tab.is_visible("Coralie and Ben are pen pals!") and tally(tab) == ["11", "5", "3", "3"]
-  expect tab.texts(css(".progress")) == ["2 of 4 islands with a pen pal"]
+  expect progress(tab) == "2 of 4 islands with a pen pal"
   expect island_names(tab) == ["Coralie", "Ben", "Coralie", "Rosehip"]
   expect [1, 2, 3].map(n => tab.count(css(".island:nth-child({n}) .pen-pal"))) == [1, 1, 0]
 }

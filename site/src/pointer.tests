@@ -1,9 +1,8 @@
 import test_tabs { BrowserTab, css, wait }
-import ./helpers { drag, open_with_beaches, saved_text }
+import ./helpers { drag, open_paused, saved_sea }
+import ./rules/saved { SavedVillage }
 
 with test_tabs
-
-fn saved_land(tab: BrowserTab) -> Text { saved_text(tab).cut_text(`"villages"`).0 }
 
 fn bring_up(tab: BrowserTab, button: Str) {
   match button {
@@ -31,19 +30,18 @@ fn click_again(tab: BrowserTab) {
 
 test "a double click on a button over the sea raises no land, and a click a second later does" {
   set_time_limit(3m)
-  tab = open_with_beaches([])
-  tab.press("1")
+  tab = open_paused()
   tab.resize(1920, 1080)
-  untouched = saved_land(tab)
+  untouched = saved_sea(tab).land
   button = each("Wash it away", "Back to the sea", "Play here")
   bring_up(tab, button)
   tab.click(button)
   wait(250ms)
   click_again(tab)
-  expect saved_land(tab) == untouched and tab.is_disabled("Undo")
+  expect saved_sea(tab).land == untouched and tab.is_disabled("Undo")
   wait(1s)
   click_again(tab)
-  expect saved_land(tab) != untouched
+  expect saved_sea(tab).land != untouched
 }
 
 // The point is in the window.
@@ -60,7 +58,7 @@ fn press_at(tab: BrowserTab, target: Str, x: F64, y: F64, is_finger: Bool) {
 
 test "after any button has gone, just the presses within half a second and 10 pixels use no tool" {
   set_time_limit(5m)
-  tab = open_with_beaches([])
+  tab = open_paused()
   tab.resize(1920, 1080)
   button = each("Wash it away", "Cancel", "Back to the sea", "Play here", "Dismiss")
   is_finger = each(false, true)
@@ -86,8 +84,7 @@ test "after any button has gone, just the presses within half a second and 10 pi
 }
 
 test "a press on the sea uses its tool, just after a click on a button beside it that stays" {
-  tab = open_with_beaches([])
-  tab.press("1")
+  tab = open_paused()
   tab.resize(360, 740)
   (button, sea) = (tab.bounding_box("Start over"), tab.bounding_box(css(".sea")))
   (x, y) = (button.x + 20.0, button.y + button.height - 2.0)
@@ -99,7 +96,7 @@ test "a press on the sea uses its tool, just after a click on a button beside it
 }
 
 test "a click far from a button that has just gone raises its tile" {
-  tab = open_with_beaches([])
+  tab = open_paused()
   bring_up(tab, "Wash it away")
   tab.click("Wash it away")
   drag(tab, [(2, 2)])
@@ -107,9 +104,9 @@ test "a click far from a button that has just gone raises its tile" {
 }
 
 test "a double click with Move beach turns a beach twice" {
-  tab = open_with_beaches([])
+  tab = open_paused()
   tab.click("Move beach")
   helpers.point_at(tab, 16, 5)
   tab.double_click(css(".sea"))
-  expect saved_text(tab).contains(`"people":0,"x":16,"y":5,"facing":"west"`)
+  expect saved_sea(tab).villages[0] == SavedVillage { people: 0, x: 16, y: 5, facing: :west }
 }

@@ -1,5 +1,7 @@
 import test_tabs { css, wait }
-import ./helpers { drag, forecasts, open_sea, open_with_beaches, saved_beaches, tally }
+import ./helpers {
+  add_beaches, drag, forecasts, island_names, open_paused, open_sea, progress, saved_beaches, tally,
+}
 
 // Everyone writes at 1, 6, 11 seconds and so on. A letter takes 11.8 seconds from Coralie to Limone
 // and 6.2 back. Rosehip's is lost after 3.2, and Iris Cay's circles, so it writes only twice.
@@ -31,8 +33,8 @@ test "every bottle is counted and listed once, as afloat, delivered or lost" {
 
 test "the islands say where their letters go, and are pen pals after one has arrived each way" {
   tab = open_sea()
-  expect tab.texts(css(".island h2")) == ["Coralie", "Limone", "Iris Cay", "Rosehip"]
-  expect tab.texts(css(".forecast")) == [
+  expect island_names(tab) == ["Coralie", "Limone", "Iris Cay", "Rosehip"]
+  expect forecasts(tab) == [
     "Letters wash up on Limone",
     "Letters wash up on Coralie",
     "Letters circle and reach nobody",
@@ -48,8 +50,7 @@ test "the islands say where their letters go, and are pen pals after one has arr
 }
 
 test "Pause stops the post, and Fast forward runs it three times as fast" {
-  tab = open_sea()
-  tab.click("Pause")
+  tab = open_paused()
   wait(5s)
   expect tally(tab) == ["0", "0", "0", "0"]
   tab.click("Fast forward")
@@ -79,15 +80,13 @@ test "letters that lie still by the beach aren't said to circle" {
   drag(tab, [(16, 5)])
   expect helpers.remark(tab) == "Coralie's letters would lie still by the beach."
   drag(tab, [(16, 5)])
-  forecasts = tab.texts(css(".forecast"))
-  expect forecasts[0] == "Letters lie still by the beach"
-  expect forecasts[2] == "Letters circle and reach nobody"
+  expect forecasts(tab)[0] == "Letters lie still by the beach"
+  expect forecasts(tab)[2] == "Letters circle and reach nobody"
 }
 
 test "a second beach keeps up a second friendship" {
   set_time_limit(3m)
-  tab = open_sea()
-  tab.click("Pause")
+  tab = open_paused()
   helpers.raise_square(tab, 6, 12)
   tab.click("Add beach")
   helpers.point_at(tab, 2, 6)
@@ -102,12 +101,13 @@ test "a second beach keeps up a second friendship" {
   expect tab.texts(limones_pals) == ["Pen pal: Coralie"]
   wait(3s)
   expect tab.texts(limones_pals) == ["Pen pal: Coralie", "Pen pal: Bluefjord"]
-  expect tab.texts(css(".progress")) == ["3 of 5 islands with a pen pal"]
+  expect progress(tab) == "3 of 5 islands with a pen pal"
 }
 
 test "three idle beaches wait at six bottles, and keep their numbers across a reload" {
   set_time_limit(3m)
-  tab = open_with_beaches([(9, 9), (13, 10)])
+  tab = open_paused()
+  add_beaches(tab, [(9, 9), (13, 10)])
   tab.click("Pause")
   tab.click("Bottles")
   wait(1s)
@@ -122,16 +122,17 @@ test "three idle beaches wait at six bottles, and keep their numbers across a re
   wait(14s)
   expect tally(tab) == ["15", "9", "3", "3"]
   tab.reload()
-  expect tally(tab) == ["15", "9", "3", "3"] and saved_beaches(tab)[2] == "[[9,9],[13,10]]"
+  expect tally(tab) == ["15", "9", "3", "3"] and saved_beaches(tab)[2] == [(9, 9), (13, 10)]
   expect forecasts(tab)[2..5] == [1, 2, 3].map(n => "Beach {n}: letters circle and reach nobody")
-  helpers.add_beaches(tab, [(9, 9)])
+  add_beaches(tab, [(9, 9)])
   helpers.point_at(tab, 13, 10)
   expect forecasts(tab).size == 5 and helpers.remark(tab) == "Iris Cay would lose beach 2."
 }
 
 test "a bottle is still listed and delivered after its beach has gone" {
   set_time_limit(3m)
-  tab = open_with_beaches([(17, 3)])
+  tab = open_paused()
+  add_beaches(tab, [(17, 3)])
   tab.click("Pause")
   wait(2500ms)
   drag(tab, [(17, 3)])
@@ -146,10 +147,11 @@ test "a bottle is still listed and delivered after its beach has gone" {
 }
 
 test "two beaches can share a tile, and Add beach removes just the extra one" {
-  tab = open_with_beaches([(16, 7)])
+  tab = open_paused()
+  add_beaches(tab, [(16, 7)])
   tab.click("Move beach")
   drag(tab, [(16, 5)])
   expect forecasts(tab)[..2] == [1, 2].map(n => "Beach {n}: letters circle and reach nobody")
-  helpers.add_beaches(tab, [(16, 7)])
+  add_beaches(tab, [(16, 7)])
   expect forecasts(tab)[..2] == ["Letters circle and reach nobody", "Letters wash up on Coralie"]
 }

@@ -1,6 +1,6 @@
 import test_tabs { BrowserTab, TestColor, wait }
 import ./helpers {
-  add_beaches, color_at, culture_of, has_dots, is_water, open_sea, open_with_beaches, roof_at,
+  add_beaches, color_at, culture_of, fill_sea, has_dots, is_water, open_paused, open_sea, roof_at,
 }
 import ./rules/game { limits_of }
 import ./rules/helpers as samples { at }
@@ -102,7 +102,8 @@ fn is_marked(tab: BrowserTab, x: Int, y: Int) -> Bool {
 const paper = TestColor { r: 0xff, g: 0xfa, b: 0xf0, a: 255 }
 
 test "the tiles that would accept a beach are marked while its tool is picked" {
-  tab = open_with_beaches([])
+  tab = open_paused()
+  tab.press("4")
   wait(250ms)
   expect [14, 15, 16, 17, 18].filter(x => is_marked(tab, x, 3)) == [16, 17]
   add_beaches(tab, [(14, 5), (16, 7)])
@@ -125,7 +126,8 @@ fn ink_across(tab: BrowserTab, x: F64, y: F64) -> List<Bool> {
 
 test "an extra beach has a jetty and a dotted track, and its village's beaches are numbered" {
   set_time_limit(2m)
-  tab = open_with_beaches([])
+  tab = open_paused()
+  tab.press("4")
   wait(250ms)
   plank = TestColor { r: 0xd3, g: 0xa0, b: 0x68, a: 255 }
   expect color_at(tab, "#scenery", 2.9, 6.5) != plank and not ink_across(tab, 7.5, 6.5).has(true)
@@ -144,7 +146,8 @@ test "Rosehip's dots are plain to see where its name used to hide them" {
 
 test "where a name has no room, the dots are painted over it" {
   set_time_limit(2m)
-  tab = open_with_beaches([(16, 7), (17, 3), (2, 6), (4, 9)])
+  tab = open_paused()
+  add_beaches(tab, [(16, 7), (17, 3), (2, 6), (4, 9)])
   tab.press("1")
   tab.hover("Dig")
   tab.resize(200, 740, pixel_ratio: 5.0)
@@ -171,9 +174,8 @@ test "where a name has no room, the dots are painted over it" {
 
 test "a sea with eight villages and three beaches each posts from all twenty-four" {
   set_time_limit(3m)
-  tab = open_sea()
-  tab.click("Pause")
-  for (x, y) in [(2, 2), (9, 2), (20, 1), (6, 12)] { helpers.raise_square(tab, x, y) }
+  tab = open_paused()
+  fill_sea(tab)
   add_beaches(tab, [
     (17, 3), (16, 7), (2, 6), (4, 9), (9, 9), (13, 10), (19, 14), (17, 12),
     (1, 2), (2, 1), (9, 1), (8, 2), (20, 0), (22, 1), (6, 14), (5, 12),
@@ -220,7 +222,8 @@ fn is_mark_on_plate(color: TestColor) -> Bool {
 
 test "no mark is painted over a name, even where the name has no room to move" {
   set_time_limit(3m)
-  tab = open_with_beaches([])
+  tab = open_paused()
+  tab.press("4")
   is_crowded = each(false, true)
   if is_crowded {
     tab.resize(200, 740, pixel_ratio: 5.0)
@@ -243,8 +246,7 @@ test "no mark is painted over a name, even where the name has no room to move" {
 
 // On a small sea, no pixel of a dot has just its village's color. Foam is fainter than this.
 fn has_track(tab: BrowserTab, x: F64, y: F64) -> Bool {
-  nudges = [0.0, -0.08, 0.08, -0.16, 0.16, -0.24, 0.24]
-  nudges.any(across => nudges.any(down => color_at(tab, "#traffic", x + across, y + down).a > 200))
+  helpers.has_color_near(tab, x, y, color => color.a > 200)
 }
 
 test "a sea that opens 300 pixels wide has its tracks and names where they belong" {

@@ -1,12 +1,10 @@
-import json
 import random
 import test_tabs { BrowserTab, css, open_blank_tab, wait }
 import ./helpers {
-  begin_drag, drag, is_playing, is_waiting, is_water, open_sea, save_key, saved_text, tally,
-  warning,
+  begin_drag, drag, is_playing, is_waiting, is_water, open_paused, open_sea, save_key, saved_sea,
+  saved_text, tally, warning,
 }
 import ./rules/ledger { Entry }
-import ./rules/saved { SavedGame }
 
 with test_tabs
 
@@ -36,8 +34,7 @@ test "a reload just after a launch, a loss or a delivery keeps it" {
 }
 
 test "a reload in the middle of a drag keeps what it has drawn" {
-  tab = open_sea()
-  tab.click("Pause")
+  tab = open_paused()
   begin_drag(tab, [(8, 2), (11, 2)])
   tab.reload()
   wait(500ms)
@@ -135,8 +132,7 @@ test "a tab that begins to wait withdraws its question about starting over" {
 }
 
 test "a paused tab saves its play when room comes back" {
-  tab = open_sea()
-  tab.click("Pause")
+  tab = open_paused()
   tab.set_storage_full(true)
   drag(tab, [(8, 2)])
   expect tab.is_visible(warning)
@@ -279,10 +275,6 @@ test "a tab that's opened while storage is full plays, and just one plays once t
   listed = ledger_shown(second)
   second.reload()
   expect ledger_shown(second) == listed and listed[0] == "23"
-}
-
-fn saved_sea(tab: BrowserTab) -> SavedGame {
-  json.parse(saved_text(tab)).at("games").item(0).item(1).decode<SavedGame>()
 }
 
 type Deed = reload | play_here | raise | wait | fill_storage | make_room
