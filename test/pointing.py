@@ -59,6 +59,19 @@ def a_click_passes_through_a_preview_that_covers_its_tile(tab):
     assert [14, 6] in saved_sea(tab)["land"]
 
 
+# Stet's page tests have no middle button.
+def a_middle_click_does_nothing(tab):
+    tab.open_new_sea(1366, 768)
+    add_beaches(tab, [(17, 3)])
+    tab.press("4")
+    before = saved_sea(tab)
+    point_at(tab, 16.5, 7.5)
+    tab.click("middle")
+    assert saved_sea(tab) == before
+    tab.click()
+    assert saved_sea(tab)["villages"][0]["extra_beaches"] == [[17, 3], [16, 7]]
+
+
 def layout(tab):
     boxes = [tab.box(part) for part in [".sea", ".toolbar", "aside"]]
     return boxes, tab.ask("document.scrollingElement.scrollHeight")
@@ -96,4 +109,5 @@ with open_tab() as tab:
     for window in [(1366, 768), (1280, 720), (1536, 730), (1920, 950)]:
         a_click_under_a_long_preview_raises_its_own_tile(tab, window)
     a_click_passes_through_a_preview_that_covers_its_tile(tab)
+    a_middle_click_does_nothing(tab)
     pointing_moves_nothing_and_the_whole_preview_shows(tab)

@@ -1,6 +1,8 @@
 // Strokes, previews and Undo, by mouse, finger and key.
 import test_tabs { BrowserTab, css, wait }
-import ./helpers { drag, has_dots, is_water, open_sea, pixels, remark, roof_at }
+import ./helpers {
+  drag, has_dots, is_water, open_paused, open_sea, pixels, remark, roof_at, saved_sea,
+}
 
 with test_tabs
 
@@ -93,4 +95,27 @@ test "the arrow keys and Enter place land" {
   tab.focus(css(".sea"))
   for key in ["up", "up", "up", "right", "enter"] { tab.press(key) }
   expect not is_water(tab, 13, 6) and is_water(tab, 12, 6)
+}
+
+test "the arrow keys go on from the tile that's pointed at, and the space bar uses the tool" {
+  tab = open_paused()
+  before = saved_sea(tab).land
+  tab.focus(css(".sea"))
+  helpers.point_at(tab, 9, 2)
+  for key in ["right", "space"] { tab.press(key) }
+  expect saved_sea(tab).land.filter(tile => not before.has(tile)) == [(10, 2)]
+}
+
+test "Undo goes back 200 steps, and no further" {
+  set_time_limit(5m)
+  tab = open_paused()
+  drag(tab, [(9, 2)])
+  tab.press("3")
+  helpers.point_at(tab, 16, 5)
+  for _ in 0..200 { tab.press("enter") }
+  for _ in 0..199 { tab.press("ctrl+z") }
+  expect tab.is_enabled("Undo") and saved_sea(tab).villages[0].facing == :south
+  tab.click("Undo")
+  expect tab.is_disabled("Undo") and saved_sea(tab).villages[0].facing == :east
+  expect not is_water(tab, 9, 2)
 }

@@ -114,3 +114,11 @@ test "the arrow keys and Enter add a beach, and remove it" {
   tab.press("enter")
   expect saved_beaches(tab)[2] == [] and remark(tab).starts_with("Letters from here would")
 }
+
+test "a right click digs while Add beach stays picked" {
+  tab = open_paused()
+  add_beaches(tab, [(17, 3)])
+  helpers.point_at(tab, 17, 4)
+  tab.right_click(css(".sea"))
+  expect is_water(tab, 17, 4) and saved_beaches(tab)[0] == [] and helpers.is_on(tab, "Add beach")
+}

@@ -1,6 +1,8 @@
 import json
 import test_tabs { BrowserTab, TestColor, css, open_tab, wait }
+import ./rules/level { Level }
 import ./rules/people { Culture }
+import ./rules/salvage { Album }
 import ./rules/saved { SavedGame }
 
 // Places on the sea are given in tiles.
@@ -75,6 +77,11 @@ pub fn island_names(tab: BrowserTab) -> List<Text> { tab.texts(css(".island h2")
 // Where the island list says that each beach's letters go.
 pub fn forecasts(tab: BrowserTab) -> List<Text> { tab.texts(css(".forecast")) }
 
+// Whether a tool is picked, or Pause or Fast forward is on.
+pub fn is_on(tab: BrowserTab, button: Str) -> Bool {
+  tab.attribute(button, "aria-pressed") == "true"
+}
+
 pub fn progress(tab: BrowserTab) -> Text { tab.texts(css(".progress")).join("") }
 
 pub fn point_at(tab: BrowserTab, x: Int, y: Int) {
@@ -110,6 +117,13 @@ pub fn fill_sea(tab: BrowserTab) {
   for (x, y) in filling_squares { raise_square(tab, x, y) }
 }
 
+// Drags that pass over every tile of an island of the Open Sea.
+pub const all_of_iris_cay = [(10, 9), (11, 9), (11, 10), (10, 10), (12, 10)]
+
+pub const all_of_rosehip = [
+  (19, 11), (20, 11), (20, 12), (21, 12), (18, 12), (19, 12), (19, 13), (20, 13),
+]
+
 pub fn remark(tab: BrowserTab) -> Text { tab.texts(css(".remark")).join("") }
 
 // How many bottles are launched, afloat, delivered and lost.
@@ -122,9 +136,8 @@ pub fn saved_text(tab: BrowserTab) -> Text {
   tab.stored(:local, save_key) else panic("nothing was saved")
 }
 
-// The Open Sea, which comes first in the save since the page opens on it.
-pub fn saved_sea(tab: BrowserTab) -> SavedGame {
-  json.parse(saved_text(tab)).at("games").item(0).item(1).decode<SavedGame>()
+pub fn saved_sea(tab: BrowserTab, level: Level = :open_sea) -> SavedGame {
+  json.decode<Album>(saved_text(tab)).games.get(level) else panic("that sea wasn't saved")
 }
 
 // Each village's extra beaches.

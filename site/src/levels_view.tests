@@ -1,5 +1,7 @@
 import test_tabs { css, wait }
-import ./helpers { drag, forecasts, is_water, open_sea, progress, remark, tally }
+import ./helpers {
+  drag, forecasts, is_water, open_paused, open_sea, progress, remark, saved_sea, tally,
+}
 
 with test_tabs
 
@@ -34,6 +36,50 @@ test "a puzzle counts its land, and a stroke stops when that runs out" {
   drag(tab, [(10, 3)])
   tab.click("No Reply")
   expect tab.texts(css(".land-left")) == ["1 tile left"]
+}
+
+test "in a puzzle, Move beach turns the beach of settlers, and not of a village that it began with" {
+  tab = open_paused()
+  tab.click("Anybody There?")
+  drag(tab, [(18, 7), (19, 7), (19, 8), (18, 8)])
+  expect helpers.island_names(tab) == ["Coralie", "Limone"]
+  expect saved_sea(tab, level: :anybody_there).villages[1].facing == :west
+  tab.click("Move beach")
+  for tile in [(18, 7), (5, 7)] { drag(tab, [tile]) }
+  expect remark(tab) == "That village likes its beach where it is."
+  expect saved_sea(tab, level: :anybody_there).villages.map(village => village.facing)
+    == [:north, :north]
+}
+
+test "in a puzzle, a first beach follows its coast when land is raised there" {
+  tab = open_paused()
+  tab.click("No Reply")
+  drag(tab, [(19, 6)])
+  tab.click("Pause")
+  wait(1500ms)
+
+  // Saffron's people have the number 9.
+  expect saved_sea(tab, level: :no_reply).bottles[0] == :afloat(9, 19.5, 5.5)
+  expect tab.texts(css(".land-left")) == ["1 tile left"]
+}
+
+test "digging up villages can earn the Open Sea's stamp, and Undo doesn't take it back" {
+  set_time_limit(2m)
+  tab = open_sea()
+  wait(13s)
+  tab.click("Pause")
+  tab.click("Dig")
+  drag(tab, helpers.all_of_iris_cay)
+  wait(250ms)
+  expect progress(tab) == "2 of 3 islands with a pen pal" and tab.count(css(".earned")) == 0
+  drag(tab, helpers.all_of_rosehip)
+  wait(250ms)
+  expect progress(tab) == "2 of 2 islands with a pen pal"
+  expect tab.is_visible("The Open Sea, stamp earned")
+  for _ in 0..2 { tab.press("ctrl+z") }
+  wait(250ms)
+  expect progress(tab) == "2 of 4 islands with a pen pal"
+  expect tab.is_visible("The Open Sea, stamp earned")
 }
 
 test "starting over asks first" {

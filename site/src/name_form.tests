@@ -131,7 +131,7 @@ test "a village keeps its last name through digging, Undo and Redo, and settlers
   tab = paused_at_15_and_a_half()
   rename(tab, "Rosehip", "Far End")
   tab.click("Dig")
-  drag(tab, [(19, 11), (20, 11), (20, 12), (21, 12), (18, 12), (19, 12), (19, 13), (20, 13)])
+  drag(tab, helpers.all_of_rosehip)
   expect island_names(tab).size == 3 and rows_from(tab, "Far End") == ["4", "8", "11"]
   tab.click("Islands")
   tab.click("Undo")

@@ -1,8 +1,33 @@
 // How long the words under the sea stay.
 import test_tabs { css, wait }
-import ./helpers { add_beaches, open_paused, pixels, point_at, remark, rename, saved_beaches }
+import ./helpers { add_beaches, drag, open_paused, pixels, point_at, remark, rename, saved_beaches }
 
 with test_tabs
+
+test "a refusal stays until the player points at another tile, picks a tool or undoes" {
+  set_time_limit(2m)
+  refusal = "That's too near the edge of the world to build on."
+  hint = "A lone rock steers the current. Four tiles together draw settlers."
+  tab = open_paused()
+  drag(tab, [(8, 0)])
+  tab.hover(css("h1"))
+  expect remark(tab) == refusal
+  tab.click("Bottles")
+  expect remark(tab) == refusal
+  for _ in 0..2 {
+    tab.press("p")
+    expect remark(tab) == refusal
+  }
+
+  point_at(tab, 9, 0)
+  expect remark(tab) == hint
+  for key in ["1", "ctrl+z"] {
+    drag(tab, [(8, 0)])
+    expect remark(tab) == refusal
+    tab.press(key)
+    expect remark(tab) == hint
+  }
+}
 
 test "a new beach is announced until the player points at another tile" {
   tab = open_paused()

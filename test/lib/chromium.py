@@ -108,10 +108,10 @@ class Tab:
         self.send("Input.dispatchMouseEvent", type="mouseMoved", **self.pointer)
         self.wait_for_frames()
 
-    def click(self):
-        button = {"button": "left", "clickCount": 1, **self.pointer}
+    def click(self, button="left"):
+        press = {"button": button, "clickCount": 1, **self.pointer}
         for step in ["mousePressed", "mouseReleased"]:
-            self.send("Input.dispatchMouseEvent", type=step, **button)
+            self.send("Input.dispatchMouseEvent", type=step, **press)
         self.wait_for_frames()
 
     def click_on(self, selector):

@@ -85,14 +85,13 @@ fn plates_for(chart: Chart, label: Label, text_height: F64) -> List<Patch> {
     y: 0.7 * text_height,
   }
 
-  (people, home) = (label.village.people, label.village.home)
   var plates = List<Patch>()
-  for facing in [Direction.south, :north, :west, :east] {
-    end = chart.beach(Village { people, home, facing }).center()
-    out = if facing.x == 0 { 1.3 } else { 0.8 + reach.x }
+  for side in [Direction.south, :north, :west, :east] {
+    coast = chart.land.coast_toward(label.village.home, side).center()
+    out = if side.x == 0 { 1.3 } else { 0.8 + reach.x }
     for aside in [0.0, 0.6, -0.6, 1.2, -1.2] {
       for further in [0.0, -0.3, 0.4, 0.8] {
-        middle = end + facing.step() * (out + further) + facing.turned().step() * aside
+        middle = coast + side.step() * (out + further) + side.turned().step() * aside
         plates.push(Patch { middle: middle.kept_inside(reach.x, text_height), reach })
       }
     }

@@ -8,7 +8,7 @@ pub const tiles_to_settle = 4
 
 const most_extra_beaches = 2
 
-// Its first beach is on the side that it faces. Each extra one is a tile of water, oldest first.
+// Its first beach is on the coast that it faces. Each extra one is a tile of water, oldest first.
 pub data Village { people: People, home: Tile, facing: Direction, extra_beaches: List<Tile> = [] }
 
 pub type Beach = first | extra(Tile)
@@ -19,6 +19,9 @@ pub fn Village.beaches(self) -> List<Beach> {
 
   [Beach.first] + @extra_beaches.map(tile => Beach.extra(tile))
 }
+
+// The tile of land that the first beach launches from.
+fn Village.first_shore(self, land: Land) -> Tile { land.coast_toward(@home, @facing) }
 
 // The way from a tile of water to the village's island. This is none unless they share a side.
 pub fn Village.shore_from(self, land: Land, tile: Tile) -> Direction? {
@@ -90,17 +93,6 @@ fn Chart.homes(self) -> List<(People, Tile)> {
   @villages.map(village => (village.people, village.home))
 }
 
-// A first beach is the island's last tile in the direction that its village faces.
-pub fn Chart.beach(self, village: Village) -> Tile {
-  var beach = village.home, tile = village.home
-  while tile.toward(village.facing) is some(next) {
-    if @land.joins(next, village.home) { beach = next }
-    tile = next
-  }
-
-  beach
-}
-
 // Every beach, in the order that they write.
 pub fn Chart.beaches(self) -> List<(Village, Beach)> {
   claim every pair in result { @villages.has(pair.0) and pair.0.beaches().has(pair.1) }
@@ -114,7 +106,7 @@ pub fn Chart.beaches(self) -> List<(Village, Beach)> {
 // Where a beach's bottles are dropped in the water.
 pub fn Chart.launch_point(self, village: Village, beach: Beach) -> Point {
   match beach {
-    :first => @beach(village).center() + village.facing.step()
+    :first => village.first_shore(@land).center() + village.facing.step()
     :extra(tile) => tile.center()
   }
 }
@@ -166,7 +158,7 @@ pub fn Chart.add_beach(edit self, tile: Tile) {
     fail Refusal.shared_shore
   }
 
-  if @villages.any(village => @beach(village).toward(village.facing) == tile) {
+  if @villages.any(village => village.first_shore(@land).toward(village.facing) == tile) {
     fail Refusal.first_beach
   }
 

@@ -78,8 +78,8 @@ test "as ragged islands are dug away, each village keeps to the nearest tile of 
 test "a beach goes clockwise round its island, and is never in a lagoon" {
   var chart = settled(block(3, 6, 5, 5))
   chart.dig(at(6, 8))
-  for beach in [at(7, 8), at(5, 10), at(3, 8), at(5, 6), at(7, 8)] {
-    expect chart.beach(chart.villages[0]) == beach
+  for shore in [at(7, 8), at(5, 10), at(3, 8), at(5, 6), at(7, 8)] {
+    expect chart.villages[0].first_shore(chart.land) == shore
     chart.turn_beach(at(3, 6))
   }
 

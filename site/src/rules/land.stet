@@ -1,5 +1,5 @@
 // Which tiles are land, and which island each of them is part of.
-import ./grid { Point, Tile, all_tiles, tile_count }
+import ./grid { Direction, Point, Tile, all_tiles, tile_count }
 
 // An island is known by the index of its first tile, so its number changes as it's reshaped.
 pub type Island = Int where 0 <= it < tile_count
@@ -46,6 +46,17 @@ pub fn Land.tiles_joined_to(self, tile: Tile) -> List<Tile> {
 
   proof grid.no_tile_is_missing()
   all_tiles.filter(other => @joins(tile, other))
+}
+
+// The farthest tile of an island in a straight line from `start`, even if a lagoon lies between.
+pub fn Land.coast_toward(self, start: Tile, direction: Direction) -> Tile {
+  var coast = start, tile = start
+  while tile.toward(direction) is some(next) {
+    if @joins(next, start) { coast = next }
+    tile = next
+  }
+
+  coast
 }
 
 // Those of the tiles whose island is at least as large as that of any other.
