@@ -1,8 +1,9 @@
 // The game that's being played.
 import ./album
 import ./rules/chart { Chart }
-import ./rules/game { Game, limits_of }
+import ./rules/game { Game }
 import ./rules/goal
+import ./rules/limits { Limits }
 import ./rules/ocean { Ending }
 import ./rules/people { People }
 import ./rules/town
@@ -21,7 +22,7 @@ pub var games_begun = 0
 
 pub live level = @game.level
 pub live names = @game.names
-pub live limits = limits_of(@level)
+pub live limits = Limits(@level)
 pub live waters = @game.ocean.waters
 pub live chart = @waters.chart
 pub live ledger = @game.ocean.ledger

@@ -2,8 +2,8 @@ import test_tabs { BrowserTab, TestColor, wait }
 import ./helpers {
   add_beaches, color_at, culture_of, fill_sea, has_dots, is_water, open_paused, open_sea, roof_at,
 }
-import ./rules/game { limits_of }
 import ./rules/helpers as samples { at }
+import ./rules/limits { Limits }
 import ./rules/people { Culture }
 import ./rules/waters { Waters }
 import ./paint/signs { labels_of }
@@ -233,7 +233,7 @@ test "no mark is painted over a name, even where the name has no room to move" {
   wait(250ms)
   chart = samples.open_sea_with([])
   var plates_on_marks = 0
-  for tile in grid.all_tiles.filter(tile => limits_of(:open_sea).accepts_beach(chart, tile)) {
+  for tile in grid.all_tiles.filter(tile => Limits(:open_sea).accepts_beach(chart, tile)) {
     for (x, y) in [(0.25, 0.2), (0.75, 0.2), (0.25, 0.8), (0.75, 0.8)] {
       color = color_at(tab, "#traffic", F64(tile.x) + x, F64(tile.y) + y)
       expect not is_mark_on_plate(color)

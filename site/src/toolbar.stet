@@ -51,10 +51,10 @@ pub view Toolbar() {
       </ToolButton>
     </div>
     <div class="controls">
-      if play.limits.land_left(play.chart) is some(left) and play.level.allowance != 0 {
+      if play.limits.allows_land() and play.limits.land_left(play.chart) is some(left) {
         <span class="land-left">"{left.with_noun("tile", "tiles")} left"</span>
       }
-      if play.limits.beaches_left(play.chart) is some(left) and play.level.beaches != 0 {
+      if play.limits.allows_beaches() and play.limits.beaches_left(play.chart) is some(left) {
         <span class="beaches-left">"{left.with_noun("beach", "beaches")} left"</span>
       }
       <IconButton runs={:undo} disabled={not editing.can_undo}>

@@ -1,8 +1,8 @@
 // The sentences that tell the player what's happening.
 import ./rules/chart { Chart, Refusal }
-import ./rules/game { Limits }
 import ./rules/ledger { Fate }
 import ./rules/level { Level }
+import ./rules/limits { Limits, NewLand }
 import ./rules/names { Names }
 import ./rules/people { People }
 import ./rules/salvage { Damage }
@@ -131,20 +131,17 @@ pub fn brief(level: Level, names: Names) -> Text {
 }
 
 pub fn hint(tool: Tool, limits: Limits, chart: Chart) -> Text {
-  if tool is :add_beach and limits.beaches == 0 { return Refusal.no_beaches.reason }
-  if tool is not :add_beach and limits.allowance == 0 {
-    return "The land and the first beaches stay put here. Pick “Add beach”."
-  }
-
-  usual_hint(tool, limits.allows_settlers(), chart.is_full())
+  hint_for(tool, limits.new_land(), limits.allows_beaches(), chart.is_full())
 }
 
-table usual_hint(tool: Tool, allows_settlers: Bool, is_full: Bool) -> Str {
-  :raise      | _     | true  => "This sea holds eight villages, so new land stays bare rock."
-  :raise      | true  | false => "A lone rock steers the current. Four tiles together draw settlers."
-  :raise      | false | false => "A rock beside a track pushes it away. A tile on a coast reaches out to catch it."
-  :dig        | _     | _     => "Click or drag over land to give it back to the sea."
-  :turn_beach | true  | _     => "Click an island to move its beach to the next side."
-  :turn_beach | false | _     => "These villages like their beaches where they are. Move the current instead."
-  :add_beach  | _     | _     => "Pick a marked tile to add a beach, or an extra beach to remove it."
+table hint_for(tool: Tool, new_land: NewLand, allows_beaches: Bool, is_full: Bool) -> Str {
+  :add_beach  | _        | true  | _     => "Pick a marked tile to add a beach, or an extra beach to remove it."
+  :add_beach  | _        | false | _     => Refusal.no_beaches.reason
+  _           | :nothing | _     | _     => "The land and the first beaches stay put here. Pick “Add beach”."
+  :raise      | _        | _     | true  => "This sea holds eight villages, so new land stays bare rock."
+  :raise      | :islands | _     | false => "A lone rock steers the current. Four tiles together draw settlers."
+  :raise      | :rocks   | _     | false => "A rock beside a track pushes it away. A tile on a coast reaches out to catch it."
+  :dig        | _        | _     | _     => "Click or drag over land to give it back to the sea."
+  :turn_beach | :islands | _     | _     => "Click an island to move its beach to the next side."
+  :turn_beach | :rocks   | _     | _     => "These villages like their beaches where they are. Move the current instead."
 }

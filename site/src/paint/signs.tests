@@ -1,6 +1,6 @@
-import ../rules/game { limits_of }
 import ../rules/helpers { at, open_sea_with }
 import ../rules/level { Level }
+import ../rules/limits { Limits }
 import ../rules/waters { Waters }
 
 // A letter is a little over half as wide as it's tall.
@@ -52,7 +52,7 @@ test "however long a name is, its plate lies within the sea" (lengths: [u8; 4]) 
 
 test "large or on a phone, the names on a new open sea move clear of the marks and the tracks" {
   chart = open_sea_with([])
-  marked = grid.all_tiles.filter(tile => limits_of(:open_sea).accepts_beach(chart, tile))
+  marked = grid.all_tiles.filter(tile => Limits(:open_sea).accepts_beach(chart, tile))
   forecasts = Waters(:single, chart).forecasts()
   for sign in laid_out(chart, labels_of(chart), forecasts, each(0.36, 0.67), marked: marked) {
     for tile in marked {

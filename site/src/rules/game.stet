@@ -1,73 +1,12 @@
-// One level being played: its ocean, and what the player is allowed to do to it.
+// One level being played: its ocean, and the names of its villages.
 import unicode
-import ./chart { Chart, Refusal, tiles_to_settle }
-import ./grid { Tile }
+import ./chart { Chart }
 import ./ledger { carries_on }
 import ./level { Level }
 import ./names { Names }
 import ./ocean { Ending, Ocean, has_drifted }
 import ./people { People }
-import ./tools { Tool }
 import ./waters { Waters }
-
-// In a puzzle, the land and the beaches that it began with stay put, and there's only so much more.
-pub data Limits { given: Chart, allowance: Int?, beaches: Int? }
-
-pub fn limits_of(level: Level) -> Limits {
-  Limits { given: level.first_chart(), allowance: level.allowance, beaches: level.beaches }
-}
-
-// This is none if there's no limit.
-pub fn Limits.land_left(self, chart: Chart) -> Int? {
-  (try @allowance) + @given.land.tiles().size - chart.land.tiles().size
-}
-
-// This is none if there's no limit.
-pub fn Limits.beaches_left(self, chart: Chart) -> Int? {
-  (try @beaches) - chart.villages.sum(village => Int(village.extra_beaches.size))
-}
-
-// The tiles that the player has spent in a puzzle, and can dig up to use again.
-pub fn Limits.spent_tiles(self, chart: Chart) -> List<Tile> {
-  if @allowance is none { return [] }
-  chart.land.tiles().filter(tile => not @given.land.has(tile))
-}
-
-pub fn Limits.allows_settlers(self) -> Bool { (@allowance else return true) >= tiles_to_settle }
-
-// Whether the tool would put a new beach on this tile.
-pub fn Limits.accepts_beach(self, chart: Chart, tile: Tile) -> Bool {
-  edited = @edited(chart, :add_beach, tile) catch _ { return false }
-  edited.has_extra_beach(tile)
-}
-
-// The chart as it would be after the tool was used. It fails with a Refusal.
-pub fn Limits.edited(self, chart: Chart, tool: Tool, tile: Tile) -> Chart {
-  claim if succeeds and @land_left(result) is some(left) { left >= 0 }
-  claim if succeeds and @allowance is some(allowed) {
-    result.land.tiles().size <= @given.land.tiles().size + allowed
-  }
-
-  claim if succeeds and @beaches is some(allowed) {
-    result.villages.sum(village => Int(village.extra_beaches.size)) <= allowed
-  }
-
-  if tool is :raise and @allowance == 0 { fail Refusal.no_land }
-  if tool is :add_beach and @beaches == 0 { fail Refusal.no_beaches }
-  if @allowance is not none {
-    if tool is :dig and @given.land.has(tile) { fail Refusal.bedrock }
-    if tool is :turn_beach
-        and chart.village_at(tile) is some(village)
-        and @given.villages.any(first => first.people == village.people) {
-      fail Refusal.old_beach
-    }
-  }
-
-  changed = tool.used_on(copy chart, tile)
-  if @land_left(changed) is some(spare) and spare < 0 { fail Refusal.out_of_land }
-  if @beaches_left(changed) is some(spare) and spare < 0 { fail Refusal.out_of_beaches }
-  changed
-}
 
 // Undo doesn't turn `next_people` back, so new settlers never inherit the letters or the names of
 // those who've gone. The names are kept apart from the chart, which is all that Undo brings back.

@@ -1,11 +1,14 @@
 import random
+import ./chart { Refusal }
 import ./goal
+import ./grid { Tile }
 import ./helpers { at, block, limone }
 import ./ledger { Ledger }
-import ./people { People }
+import ./limits { Limits }
+import ./tools { Tool }
 
 fn Game.use(edit self, tool: Tool, tiles: [Tile]) {
-  limits = limits_of(@level)
+  limits = Limits(@level)
   var chart = copy @ocean.waters.chart
   for tile in tiles { chart = limits.edited(chart, tool, tile) }
   @reshape(chart)
@@ -62,7 +65,7 @@ test "a puzzle keeps what it began with, and gives back land that's dug up" {
   expect game.use(:raise, [at(14, 3)]) fails Refusal.out_of_land
   game.use(:dig, [at(10, 3)])
   expect game.use(:raise, [at(14, 3)]) succeeds
-  expect limits_of(:no_reply).spent_tiles(game.ocean.waters.chart) == [at(12, 3), at(14, 3)]
+  expect Limits(:no_reply).spent_tiles(game.ocean.waters.chart) == [at(12, 3), at(14, 3)]
 }
 
 test "settlers who come after an Undo are new people" {
@@ -143,7 +146,7 @@ test "Add beach removes an extra beach, even under a first one, and the first pu
   expect helpers.extras(game.ocean.waters.chart)[0] == [at(17, 3)]
   expect game.use(:add_beach, [at(16, 7)]) fails Refusal.first_beach
 
-  limits = limits_of(Level.all[each(1..=7)])
+  limits = Limits(Level.all[each(1..=7)])
   for tile in grid.all_tiles {
     expect limits.edited(limits.given, :add_beach, tile) fails Refusal.no_beaches
   }
@@ -172,7 +175,7 @@ test "under any run of tools, the extra beaches are those of a plain list" (seed
   set_time_limit(5m)
   var dice = random.new(seed), chart = Level.open_sea.first_chart(), model = List<(People, Tile)>()
   var next_number = 4
-  limits = limits_of(:open_sea)
+  limits = Limits(:open_sea)
   for _ in 0..60 {
     tool = [Tool.add_beach, :add_beach, :add_beach, :raise, :dig, :turn_beach][dice.below(6)]
     tile = at(4 + dice.below(8), 6 + dice.below(5))
@@ -193,7 +196,7 @@ test "under any run of tools, the extra beaches are those of a plain list" (seed
 }
 
 test "one extra beach never wins Return of Post, even if everyone is already everyone's pen pal" {
-  limits = limits_of(:return_of_post)
+  limits = Limits(:return_of_post)
   var ledger = Ledger(), tried = 0
   for from in limits.given.villages {
     for to in limits.given.villages {

@@ -6,16 +6,23 @@ import ./goal { Goal }
 import ./gyre { Gyre }
 import ./maps
 
-pub table Level     | title: Str              | gyre: Gyre | goal: Goal    | allowance: Int? | beaches: Int? {
-  open_sea          | "The Open Sea"          | :single    | :a_pal_each   | none            | none
-  anybody_there     | "Anybody There?"        | :single    | :a_pal_each   | 7               | 0
-  no_reply          | "No Reply"              | :single    | :a_pal_each   | 2               | 0
-  edge_of_the_world | "The Edge of the World" | :single    | :a_pal_each   | 2               | 0
-  chain_letter      | "Chain Letter"          | :single    | :chain_letter | 3               | 0
-  threes_company    | "Three's Company"       | :single    | :all_pals     | 3               | 0
-  two_eyes          | "Two Eyes"              | :twin      | :a_pal_each   | 3               | 0
-  grand_tour        | "The Grand Tour"        | :twin      | :chain_letter | 3               | 0
-  return_of_post    | "Return of Post"        | :single    | :both_ways    | 0               | 2
+// The most land and the most extra beaches that a puzzle lets the player add.
+pub data Puzzle { tile_limit: Int, beach_limit: Int }
+
+fn of_tiles(count: Int) -> Puzzle { Puzzle { tile_limit: count, beach_limit: 0 } }
+
+fn of_beaches(count: Int) -> Puzzle { Puzzle { tile_limit: 0, beach_limit: count } }
+
+pub table Level     | title: Str              | gyre: Gyre | goal: Goal    | puzzle: Puzzle? {
+  open_sea          | "The Open Sea"          | :single    | :a_pal_each   | none
+  anybody_there     | "Anybody There?"        | :single    | :a_pal_each   | of_tiles(7)
+  no_reply          | "No Reply"              | :single    | :a_pal_each   | of_tiles(2)
+  edge_of_the_world | "The Edge of the World" | :single    | :a_pal_each   | of_tiles(2)
+  chain_letter      | "Chain Letter"          | :single    | :chain_letter | of_tiles(3)
+  threes_company    | "Three's Company"       | :single    | :all_pals     | of_tiles(3)
+  two_eyes          | "Two Eyes"              | :twin      | :a_pal_each   | of_tiles(3)
+  grand_tour        | "The Grand Tour"        | :twin      | :chain_letter | of_tiles(3)
+  return_of_post    | "Return of Post"        | :single    | :both_ways    | of_beaches(2)
 }
 
 pub Level is Json

@@ -2,11 +2,12 @@
 // it.
 import json { Json }
 import ./chart { Chart }
-import ./game { Game, limits_of }
+import ./game { Game }
 import ./grid { Column, Direction, Point, Row, Tile }
 import ./land { Land }
 import ./ledger { Entry }
 import ./level { Level }
+import ./limits { Limits }
 import ./ocean { Ocean, Sighting }
 import ./people { People }
 import ./waters { Waters }
@@ -141,9 +142,9 @@ pub fn SavedGame.chart(self, level: Level) -> Chart {
   }
 
   // No puzzle that allows a beach lets anything else move, so there it's as good as a new one.
-  limits = limits_of(level)
+  limits = Limits(level)
   for (home, tile) in beaches {
-    if level.beaches is none or limits.accepts_beach(restored, tile) {
+    if limits.puzzle is none or limits.accepts_beach(restored, tile) {
       restored.restore_beach(home, tile)
     }
   }
