@@ -166,8 +166,8 @@ pub fn Chart.add_beach(edit self, tile: Tile) {
   @villages[index].extra_beaches.push(tile)
 }
 
-// Gives a village back a beach from a save, if it could have kept it. That's less than a new one
-// needs, since another island or a first beach may have come later.
+// Gives the village at `home` back a beach, if it has room for one and the tile is free water
+// beside its island. That's all that a beach needs to last, and less than a new one needs.
 pub fn Chart.restore_beach(edit self, home: Tile, tile: Tile) {
   claim @has_shores_of(old self)
 

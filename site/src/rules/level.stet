@@ -25,6 +25,11 @@ pub table Level     | title: Str              | gyre: Gyre | goal: Goal    | puz
   return_of_post    | "Return of Post"        | :single    | :both_ways    | of_beaches(2)
 }
 
+// No puzzle allows both, which the reading of its saved beaches relies on.
+claim every level: Level {
+  if level.puzzle is some(puzzle) { puzzle.tile_limit == 0 or puzzle.beach_limit == 0 }
+}
+
 pub Level is Json
 
 // The levels number their villages from different places, so that the player meets new ones.

@@ -80,3 +80,14 @@ pub fn Limits.accepts_beach(self, chart: Chart, tile: Tile) -> Bool {
   edited = @edited(chart, :add_beach, tile) catch _ { return false }
   edited.has_extra_beach(tile)
 }
+
+// Gives the village at `home` back a beach from a save, if play could have left it there.
+pub fn Limits.restore_beach(self, edit chart: Chart, home: Tile, tile: Tile) {
+  claim chart.has_shores_of(old chart)
+
+  // On the open sea, a beach can last on a tile that would now refuse one, since another island may
+  // come alongside or a first beach move onto it. In a puzzle that allows beaches, the land and the
+  // first beaches never change, so a tile that refuses a beach has never had one.
+  if @puzzle is not none and not @accepts_beach(chart, tile) { return }
+  chart.restore_beach(home, tile)
+}

@@ -141,14 +141,9 @@ pub fn SavedGame.chart(self, level: Level) -> Chart {
     }
   }
 
-  // No puzzle that allows a beach lets anything else move, so there it's as good as a new one.
+  // The beaches come last, since a puzzle judges each by all of its villages.
   limits = Limits(level)
-  for (home, tile) in beaches {
-    if limits.puzzle is none or limits.accepts_beach(restored, tile) {
-      restored.restore_beach(home, tile)
-    }
-  }
-
+  for (home, tile) in beaches { limits.restore_beach(edit restored, home, tile) }
   restored
 }
 
