@@ -3,9 +3,9 @@ import widgets/dialog
 import widgets/shortcuts
 import widgets/toasts
 import widgets/tooltips
-import ./editing
 import ./help { Help }
 import ./levels_view { Briefing, Stamps }
+import ./notice
 import ./play
 import ./pointer
 import ./post_office { PostOffice }
@@ -33,7 +33,7 @@ view Page() {
   <div
     class="page light"
     on.mount={pointer.watch_buttons()}
-    on.pointerdown={editing.move_on()}
+    on.pointerdown={notice.dismiss_on(:press_anywhere)}
     on.keydown={
       if shelf.is_waiting { return }
       if @listener.press(event, toolbar.commands) is some(id) { toolbar.run(id) }

@@ -2,6 +2,7 @@
 import browser
 import ./editing
 import ./news
+import ./notice
 import ./paint/beaches
 import ./paint/pen
 import ./paint/ripples { Ripples }
@@ -115,7 +116,7 @@ pub view Sea() {
     on.pointerleave={editing.look_away()}
     on.blur={
       editing.point_at(none)
-      editing.move_on()
+      notice.dismiss_on(:move_focus_off_sea)
     }
     on.contextmenu={event.prevent_default()}
     on.keydown={press_key(event)}
@@ -126,15 +127,18 @@ pub view Sea() {
   <Remark/>
 }
 
-// Only the hint takes up room on the page, so nothing that's said in its place can move the sea.
+// A notice comes before a preview's words, and either before the tool's hint. Only the hint takes
+// up room on the page, so nothing that's said in its place can move the sea.
 view Remark() {
   live hint = words.hint(editing.tool, play.limits, play.chart)
-  live has_news = not editing.remark.is_empty()
+  live latest: Text =
+    notice.text else words.changes(play.forecasts, editing.preview else play.forecasts, play.names)
+  live has_news = not @latest.is_empty()
 
   <div class="hint-room" data-hint={@hint}>
     <div class="rail">
-      <p class="remark" class.news={@has_news} class.refused={editing.was_refused} role="status">
-        if @has_news { {editing.remark} } else { <span class="muted">{@hint}</span> }
+      <p class="remark" class.news={@has_news} class.refused={notice.is_refusal} role="status">
+        if @has_news { {@latest} } else { <span class="muted">{@hint}</span> }
       </p>
     </div>
   </div>

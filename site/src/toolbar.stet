@@ -2,6 +2,7 @@
 import icons { Icon }
 import widgets/shortcuts { Command }
 import ./editing
+import ./notice
 import ./play
 import ./rules/tools { Tool }
 
@@ -19,7 +20,7 @@ pub const commands: List<Command<Action>> = [
 ]
 
 pub fn run(chosen: Action) {
-  editing.move_on()
+  notice.dismiss_on(:give_command)
   match chosen {
     :choose(tool) => editing.choose(tool)
     :undo => editing.step_back()

@@ -71,9 +71,7 @@ fn same_beach(forecasts: [Forecast], wanted: Forecast) -> read Forecast? {
   })
 }
 
-pub fn new_beach(builder: People, names: Names) -> Text {
-  "{names.shown(builder)} has a new beach."
-}
+pub fn new_beach(owner: People, names: Names) -> Text { "{names.shown(owner)} has a new beach." }
 
 pub fn status(fate: Fate, names: Names) -> Text {
   match fate {

@@ -45,9 +45,10 @@ pub fn traffic(pen: Pen, ocean: Ocean, forecasts: [Forecast], text_height: F64) 
   beaches.numbers(pen, forecasts, text_height)
 }
 
-pub fn cursor(pen: Pen, tile: Tile, preview: [Forecast]) {
-  for forecast in preview { post.possible_track(pen, forecast) }
-  shade = if preview.is_empty() { "transparent" } else { "rgb(245 224 169 / 0.5)" }
+pub fn cursor(pen: Pen, tile: Tile, preview: List<Forecast>?) {
+  tracks = preview else List<Forecast>()
+  for forecast in tracks { post.possible_track(pen, forecast) }
+  shade = if tracks.is_empty() { "transparent" } else { "rgb(245 224 169 / 0.5)" }
   slab(pen, shade, F64(tile.x), F64(tile.y), 1.0, 1.0, radius: 0.25)
   stroke(pen, paper, 0.05)
 }

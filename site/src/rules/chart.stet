@@ -147,6 +147,10 @@ pub fn Chart.has_extra_beach(self, tile: Tile) -> Bool {
   @villages.any(village => village.extra_beaches.has(tile))
 }
 
+pub fn Chart.owner_of_extra_beach(self, tile: Tile) -> People? {
+  @villages.first_where(village => village.extra_beaches.has(tile))?.people
+}
+
 pub fn Chart.add_beach(edit self, tile: Tile) {
   claim @has_shores_of(old self)
   claim if fails { identical(self, old self) } else { @has_extra_beach(tile) }
