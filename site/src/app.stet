@@ -3,11 +3,11 @@ import widgets/dialog
 import widgets/shortcuts
 import widgets/toasts
 import widgets/tooltips
+import ./double_click
 import ./help { Help }
 import ./levels_view { Briefing, Stamps }
 import ./notice
 import ./play
-import ./pointer
 import ./post_office { PostOffice }
 import ./rules/game
 import ./rules/saved
@@ -32,7 +32,7 @@ view Page() {
 
   <div
     class="page light"
-    on.mount={pointer.watch_buttons()}
+    on.mount={double_click.watch_buttons()}
     on.pointerdown={notice.dismiss_on(:press_anywhere)}
     on.keydown={
       if shelf.is_waiting { return }

@@ -1,20 +1,12 @@
-// What the player means by a mouse or a finger, on a page that can change under it.
+// Which point of the sea a mouse or a finger means, even if the sea moves under it.
 import browser
 import ./rules/grid { Point }
-
-// A press this soon after a click, and this near it, is the rest of a double click.
-const double_click_ms = 500.0
-const double_click_pixels = 10.0
 
 // Where a press began, in tiles and in the window, and how many tiles there were to a pixel.
 data Click { on_sea: Point, in_window: Point, scale: F64 }
 
 // By pointer, the presses that haven't yet been let go or dragged off their first tile.
 var clicks = Map<Int, Click>()
-
-data ButtonClick { button: Element, in_window: Point, time_stamp: F64 }
-
-var last_button_click: ButtonClick? = none
 
 fn scale_of(event: PointerEvent) -> F64 { F64(grid.columns) / event.width }
 
@@ -49,26 +41,3 @@ pub fn release(event: PointerEvent) -> Point {
 }
 
 pub fn forget(event: PointerEvent) { _ = @clicks.swap_remove(event.id) }
-
-// This hears every button, including those of Stet's dialogs and toasts, before it can be removed.
-pub fn watch_buttons() {
-  document.on_click(event => {
-    button = event.target_element?.closest("button") else return
-
-    // A click that's made with a key has no place.
-    if event.detail == 0 { return }
-    point = Point { x: event.client_x, y: event.client_y }
-    @last_button_click = ButtonClick {
-      button,
-      in_window: point,
-      time_stamp: window.performance.now(),
-    }
-  }, capture: true)
-}
-
-pub fn was_meant_for_a_button(event: PointerEvent) -> Bool {
-  click = @last_button_click else return false
-  event.time_stamp - click.time_stamp <= double_click_ms
-    and in_window(event).distance_to(click.in_window) <= double_click_pixels
-    and not click.button.check_visibility()
-}

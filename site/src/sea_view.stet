@@ -1,5 +1,6 @@
 // The picture of the sea. The scenery is painted when it changes, and the traffic on every frame.
 import browser
+import ./double_click
 import ./editing
 import ./news
 import ./notice
@@ -68,7 +69,7 @@ fn animate(canvas: HTMLCanvasElement) {
 }
 
 fn press(event: PointerEvent) {
-  if pointer.was_meant_for_a_button(event) { return }
+  if double_click.was_meant_for_a_button(event) { return }
   match event.button {
     0 => editing.press(editing.tool, event.id, pointer.press(event))
     2 => editing.press(:dig, event.id, pointer.press(event))
