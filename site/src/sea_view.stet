@@ -4,10 +4,9 @@ import ./double_click
 import ./editing
 import ./news
 import ./notice
-import ./paint/beaches
 import ./paint/pen
 import ./paint/ripples { Ripples }
-import ./paint/scene
+import ./paint/scene { Frame }
 import ./paint/signs { Label }
 import ./paint/towns
 import ./play
@@ -29,7 +28,7 @@ var labels: List<Label> = []
 // In tiles. On a small screen, names don't shrink with the rest of the picture.
 live text_height = max(0.36, 9.5 * F64(grid.columns) / @width)
 
-live names =
+live name_signs =
   signs.laid_out(play.chart, @labels, play.forecasts, @text_height, marked: editing.beach_sites)
 
 fn watch_size(element: HTMLElement) {
@@ -39,15 +38,7 @@ fn watch_size(element: HTMLElement) {
   }).observe(element)
 }
 
-fn measure_names(brush: pen.Pen) {
-  measured = play.chart.villages.map(village => {
-    towns.label(brush, village, play.names.shown(village.people))
-  })
-
-  // Even an equal list would have the names laid out again, which is too slow for every frame.
-  if measured != @labels { @labels = measured }
-}
-
+// Runs the sea's clock, by the browser's frames.
 fn animate(canvas: HTMLCanvasElement) {
   var foam = Ripples(), last_frame = await Window.next_frame()
   loop {
@@ -56,16 +47,34 @@ fn animate(canvas: HTMLCanvasElement) {
     last_frame = now
     session.advance(seconds)
     foam.advance(play.waters.current, seconds)
-
-    brush = pen.fresh(canvas, @pixels) else continue
-    measure_names(brush)
-    foam.paint(brush, play.waters.current)
-    scene.flags_and_names(brush, play.towns, @names, play.game.ocean.seconds, @text_height)
-    beaches.sites(brush, editing.beach_sites, @names)
-    if editing.cursor is some(tile) { scene.cursor(brush, tile, editing.preview) }
-    scene.traffic(brush, play.game.ocean, play.forecasts, @text_height)
-    for splash in news.recent_splashes { splash.paint(brush) }
+    paint_frame(canvas, foam)
   }
+}
+
+fn paint_frame(canvas: HTMLCanvasElement, foam: Ripples) {
+  brush = pen.fresh(canvas, @pixels) else return
+  measure_names(brush)
+  scene.traffic(brush, Frame {
+    ocean: play.game.ocean,
+    foam,
+    settled: play.towns,
+    name_signs: @name_signs,
+    sites: editing.beach_sites,
+    cursor: editing.cursor,
+    preview: if editing.preview is some(tracks) { tracks[..] } else { [] },
+    forecasts: play.forecasts,
+    splashes: news.recent_splashes,
+    text_height: @text_height,
+  })
+}
+
+fn measure_names(brush: pen.Pen) {
+  measured = play.chart.villages.map(village => {
+    towns.label(brush, village, play.names.shown(village.people))
+  })
+
+  // Even an equal list would have the names laid out again, which is too slow for every frame.
+  if measured != @labels { @labels = measured }
 }
 
 fn press(event: PointerEvent) {
@@ -97,8 +106,7 @@ pub view Sea() {
     restart on @scenery is none, @pixels, play.waters, play.towns
 
     brush = pen.fresh(@scenery else return, @pixels) else return
-    scene.scenery(brush, play.waters, play.towns)
-    scene.pegs(brush, play.limits.spent_tiles(play.chart))
+    scene.scenery(brush, play.waters, play.towns, play.limits.spent_tiles(play.chart))
   }
 
   <div

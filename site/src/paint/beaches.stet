@@ -52,10 +52,10 @@ pub fn numbers(pen: Pen, forecasts: [Forecast], text_height: F64) {
 
 // Marks the tiles that would accept a beach. A mark is cut away round any name that had no other
 // place.
-pub fn sites(pen: Pen, tiles: [Tile], names: [Sign]) {
+pub fn sites(pen: Pen, tiles: [Tile], name_signs: [Sign]) {
   for tile in tiles {
     placed(pen, tile.center(), 1.0, () => {
-      for sign in names {
+      for sign in name_signs {
         if not sign.plate.overlaps(signs.mark_on(tile)) { continue }
         (corner, size) =
           (sign.plate.middle - sign.plate.reach - tile.center(), sign.plate.reach * 2.0)

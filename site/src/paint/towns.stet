@@ -68,7 +68,7 @@ pub fn label(pen: Pen, village: Village, called: Str) -> Label {
 }
 
 // `text_height` is in tiles. A name that's wider than the sea is squeezed to fit its plate.
-pub fn name(pen: Pen, sign: Sign, text_height: F64) {
+pub fn name_sign(pen: Pen, sign: Sign, text_height: F64) {
   pen.font = name_font
   pen.text_align = :center
   pen.text_baseline = :middle
