@@ -29,10 +29,12 @@ live is_drawing = @stroke is not none and not @is_aiming
 // nothing.
 pub live preview = try_at_cursor()
 
-// The tiles to mark, which are those that would accept a beach.
-pub live beach_sites = grid.all_tiles.filter(tile => {
-  @tool is :add_beach and play.limits.accepts_beach(play.chart, tile)
-})
+// The sea shows them only while Add beach is picked.
+pub live beach_sites = if @tool is :add_beach {
+  play.limits.beach_sites(play.chart)
+} else {
+  List<Tile>()
+}
 
 fn try_at_cursor() -> List<Forecast>? {
   if @is_drawing { return none }

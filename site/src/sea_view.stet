@@ -29,7 +29,7 @@ var labels: List<Label> = []
 live text_height = max(0.36, 9.5 * F64(grid.columns) / @width)
 
 live name_signs =
-  signs.laid_out(play.chart, @labels, play.forecasts, @text_height, marked: editing.beach_sites)
+  signs.laid_out(play.chart, @labels, play.forecasts, @text_height, sites: editing.beach_sites)
 
 fn watch_size(element: HTMLElement) {
   ResizeObserver(_ => {

@@ -93,25 +93,25 @@ fn colors_near(tab: BrowserTab, x: F64, y: F64) -> List<TestColor> {
   })
 }
 
-// Whether the plus that marks a site is in the middle of a tile.
-fn is_marked(tab: BrowserTab, x: Int, y: Int) -> Bool {
+// Whether a site's plus is in the middle of a tile.
+fn shows_site(tab: BrowserTab, x: Int, y: Int) -> Bool {
   color_at(tab, "#traffic", F64(x) + 0.5, F64(y) + 0.5) == paper
     and color_at(tab, "#traffic", F64(x) + 0.25, F64(y) + 0.25).a > 60
 }
 
 const paper = TestColor { r: 0xff, g: 0xfa, b: 0xf0, a: 255 }
 
-test "the tiles that would accept a beach are marked while its tool is picked" {
+test "the sites for a beach are shown while its tool is picked" {
   tab = open_paused()
   tab.press("4")
   wait(250ms)
-  expect [14, 15, 16, 17, 18].filter(x => is_marked(tab, x, 3)) == [16, 17]
+  expect [14, 15, 16, 17, 18].filter(x => shows_site(tab, x, 3)) == [16, 17]
   add_beaches(tab, [(14, 5), (16, 7)])
   wait(250ms)
-  expect not is_marked(tab, 17, 3) and is_marked(tab, 5, 4)
+  expect not shows_site(tab, 17, 3) and shows_site(tab, 5, 4)
   tab.press("1")
   wait(250ms)
-  expect not is_marked(tab, 5, 4)
+  expect not shows_site(tab, 5, 4)
 }
 
 // The pixels across a place, which are dark where they meet a digit.
@@ -215,12 +215,12 @@ test "on a phone, a long name is written whole within the sea, before and after 
   }
 }
 
-// A mark's sand, painted over a name's plate, would let less of the sea through than either.
-fn is_mark_on_plate(color: TestColor) -> Bool {
+// A site's sand, painted over a name's plate, would let less of the sea through than either.
+fn is_site_on_plate(color: TestColor) -> Bool {
   185 <= color.a <= 192 and color.r - color.b > -25 and 110 < color.r < 140
 }
 
-test "no mark is painted over a name, even where the name has no room to move" {
+test "no site is painted over a name, even where the name has no room to move" {
   set_time_limit(3m)
   tab = open_paused()
   tab.press("4")
@@ -232,16 +232,16 @@ test "no mark is painted over a name, even where the name has no room to move" {
 
   wait(250ms)
   chart = samples.open_sea_with([])
-  var plates_on_marks = 0
-  for tile in grid.all_tiles.filter(tile => Limits(:open_sea).accepts_beach(chart, tile)) {
+  var plates_on_sites = 0
+  for tile in Limits(:open_sea).beach_sites(chart) {
     for (x, y) in [(0.25, 0.2), (0.75, 0.2), (0.25, 0.8), (0.75, 0.8)] {
       color = color_at(tab, "#traffic", F64(tile.x) + x, F64(tile.y) + y)
-      expect not is_mark_on_plate(color)
-      if is_plate(color) { plates_on_marks += 1 }
+      expect not is_site_on_plate(color)
+      if is_plate(color) { plates_on_sites += 1 }
     }
   }
 
-  expect (plates_on_marks > 0) == is_crowded
+  expect (plates_on_sites > 0) == is_crowded
 }
 
 // On a small sea, no pixel of a dot has just its village's color. Foam is fainter than this.

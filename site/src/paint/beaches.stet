@@ -1,10 +1,11 @@
-// Paints the beaches: their jetties, their numbers, and the places where another could go.
+// Paints the beaches: their jetties, their numbers, and the sites where another could go.
 import browser
 import ../rules/chart { Chart, Village }
 import ../rules/grid { Point, Tile }
 import ../rules/waters { Forecast }
 import ./pen { Pen, disc, ink, line, paper, placed, slab }
 import ./signs { Sign }
+import ./sizes { badge_reach, font_size, site_reach }
 import ./sprites
 
 pub fn jetties(pen: Pen, chart: Chart, village: Village) {
@@ -36,13 +37,14 @@ pub fn numbers(pen: Pen, forecasts: [Forecast], text_height: F64) {
   })
 
   points = numbered.map(badge => badge.2)
-  pen.font = "bold 20px sans-serif"
+  reach = badge_reach * text_height
+  pen.font = "bold {font_size}px sans-serif"
   pen.text_align = :center
   pen.text_baseline = :middle
   for i, (number, people, point) in numbered {
-    at = point + Point { x: 1.3 * text_height * place_in_row(points, i) }
-    placed(pen, at.kept_inside(0.65 * text_height, 0.65 * text_height), text_height / 20.0, () => {
-      disc(pen, people.culture().color, 0.0, 0.0, 13.0)
+    at = point + Point { x: 2.0 * reach * place_in_row(points, i) }
+    placed(pen, at.kept_inside(reach, reach), text_height / font_size, () => {
+      disc(pen, people.culture().color, 0.0, 0.0, badge_reach * font_size)
       disc(pen, paper, 0.0, 0.0, 10.0)
       pen.fill_style = ink
       pen.fill_text("{number}", 0, 1.5)
@@ -50,13 +52,12 @@ pub fn numbers(pen: Pen, forecasts: [Forecast], text_height: F64) {
   }
 }
 
-// Marks the tiles that would accept a beach. A mark is cut away round any name that had no other
-// place.
+// Each is a square with a plus on it, cut away round any name that had no other place.
 pub fn sites(pen: Pen, tiles: [Tile], name_signs: [Sign]) {
   for tile in tiles {
     placed(pen, tile.center(), 1.0, () => {
       for sign in name_signs {
-        if not sign.plate.overlaps(signs.mark_on(tile)) { continue }
+        if not sign.plate.overlaps(signs.site_patch(tile)) { continue }
         (corner, size) =
           (sign.plate.middle - sign.plate.reach - tile.center(), sign.plate.reach * 2.0)
         pen.begin_path()
@@ -65,7 +66,8 @@ pub fn sites(pen: Pen, tiles: [Tile], name_signs: [Sign]) {
         pen.clip(fill_rule: :evenodd)
       }
 
-      slab(pen, "rgb(245 224 169 / 0.35)", -0.4, -0.4, 0.8, 0.8, radius: 0.2)
+      side = 2.0 * site_reach
+      slab(pen, "rgb(245 224 169 / 0.35)", -site_reach, -site_reach, side, side, radius: 0.2)
       line(pen, paper, 0.06, [(-0.13, 0.0), (0.13, 0.0)])
       line(pen, paper, 0.06, [(0.0, -0.13), (0.0, 0.13)])
     })

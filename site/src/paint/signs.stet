@@ -1,7 +1,8 @@
-// Finds a place for each village's name, near its island and clear of the tracks and marks.
+// Finds a place for each village's name, near its island and clear of the tracks and sites.
 import ../rules/chart { Chart, Village }
 import ../rules/grid { Direction, Point, Tile }
 import ../rules/waters { Forecast }
+import ./sizes { badge_reach, plate_margin, plate_reach_down, site_reach }
 
 // A name's plate, or something that one shouldn't cover. `reach` is from its middle to a corner.
 pub data Patch { middle: Point, reach: Point }
@@ -24,8 +25,7 @@ fn Patch.covers_any(self, others: [Patch]) -> Bool { others.any(other => @overla
 
 fn Patch.covered(self, others: [Patch]) -> Int { others.count(other => @overlaps(other)) }
 
-// The mark on a tile that would accept a beach.
-pub fn mark_on(tile: Tile) -> Patch { square(tile.center(), 0.4) }
+pub fn site_patch(site: Tile) -> Patch { square(site.center(), site_reach) }
 
 // `text_height` is in tiles. Where nowhere is clear, a name goes where it covers least.
 pub fn laid_out(
@@ -33,20 +33,20 @@ pub fn laid_out(
   labels: [Label],
   forecasts: [Forecast],
   text_height: F64,
-  marked: [Tile] = [],
+  sites: [Tile] = [],
 ) -> List<Sign> {
-  marks = marked.map(mark_on)
+  site_patches = sites.map(site_patch)
   dots = forecasts.flat_map(forecast => forecast.track.waypoints.map(at => square(at.point, 0.15)))
   var solids = chart.land.tiles().map(tile => square(tile.center(), 0.5))
   for forecast in forecasts {
     solids.push(square(forecast.track.end().point, 0.3))
     if forecast.number() is none { continue }
-    solids.push(square(forecast.track.waypoints[0].point, 0.65 * text_height))
+    solids.push(square(forecast.track.waypoints[0].point, badge_reach * text_height))
   }
 
   var signs = List<Sign>()
   for label in labels {
-    plate = clearest(plates_for(chart, label, text_height), signs, solids, marks, dots)
+    plate = clearest(plates_for(chart, label, text_height), signs, solids, site_patches, dots)
     signs.push(Sign { name: label.name, plate })
   }
 
@@ -57,13 +57,13 @@ fn clearest(
   choices: [Patch],
   signs: [Sign],
   solids: [Patch],
-  marks: [Patch],
+  sites: [Patch],
   dots: [Patch],
 ) -> Patch {
   // This runs at each step of a drag, and most names find a clear place in a few tries.
   plates = signs.map(sign => sign.plate)
   for choice in choices {
-    if choice.covers_any(plates) or choice.covers_any(solids) or choice.covers_any(marks) {
+    if choice.covers_any(plates) or choice.covers_any(solids) or choice.covers_any(sites) {
       continue
     }
 
@@ -71,7 +71,7 @@ fn clearest(
   }
 
   least = choices.min_by(choice => {
-    (choice.covered(plates), choice.covered(solids), choice.covered(marks), choice.covered(dots))
+    (choice.covered(plates), choice.covered(solids), choice.covered(sites), choice.covered(dots))
   })
 
   least else panic("there's always a choice")
@@ -79,10 +79,10 @@ fn clearest(
 
 // The best comes first, and is due south of the island.
 fn plates_for(chart: Chart, label: Label, text_height: F64) -> List<Patch> {
-  // The plate has a margin, and is never wider than the sea.
+  // The plate is never wider than the sea.
   reach = Point {
-    x: min((label.length + 1.0) / 2.0 * text_height, grid.middle.x),
-    y: 0.7 * text_height,
+    x: min((label.length / 2.0 + plate_margin) * text_height, grid.middle.x),
+    y: plate_reach_down * text_height,
   }
 
   var plates = List<Patch>()

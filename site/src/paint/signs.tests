@@ -50,12 +50,12 @@ test "however long a name is, its plate lies within the sea" (lengths: [u8; 4]) 
   }
 }
 
-test "large or on a phone, the names on a new open sea move clear of the marks and the tracks" {
+test "large or on a phone, the names on a new open sea move clear of the sites and the tracks" {
   chart = open_sea_with([])
-  marked = grid.all_tiles.filter(tile => Limits(:open_sea).accepts_beach(chart, tile))
+  sites = Limits(:open_sea).beach_sites(chart)
   forecasts = Waters(:single, chart).forecasts()
-  for sign in laid_out(chart, labels_of(chart), forecasts, each(0.36, 0.67), marked: marked) {
-    for tile in marked {
+  for sign in laid_out(chart, labels_of(chart), forecasts, each(0.36, 0.67), sites: sites) {
+    for tile in sites {
       gap = tile.center() - sign.plate.middle
       expect max(gap.x.abs() - sign.plate.reach.x, gap.y.abs() - sign.plate.reach.y) >= 0.4
     }
@@ -64,10 +64,10 @@ test "large or on a phone, the names on a new open sea move clear of the marks a
   }
 }
 
-test "four long names on a phone cover marks sooner than each other" {
+test "four long names on a phone cover sites sooner than each other" {
   chart = open_sea_with([])
   labels = labels_of(chart).map(label => Label { ..label, length: 18.0 })
-  laid = laid_out(chart, labels, Waters(:single, chart).forecasts(), 0.67, marked: grid.all_tiles)
+  laid = laid_out(chart, labels, Waters(:single, chart).forecasts(), 0.67, sites: grid.all_tiles)
   for sign in laid {
     expect laid.count(other => other.plate.overlaps(sign.plate)) == 1
   }

@@ -6,6 +6,7 @@ import ../rules/town { Town }
 import ./beaches
 import ./pen { Pen, line, paper, placed, scatter, slab }
 import ./signs { Label, Sign }
+import ./sizes { font_size, plate_margin, plate_reach_down }
 import ./sprites
 
 pub fn buildings(pen: Pen, chart: Chart, town: Town) {
@@ -59,12 +60,11 @@ pub fn flags(pen: Pen, town: Town, seconds: F64) {
   })
 }
 
-// The font is set large and scaled down, since tiny fonts are rounded.
-const name_font = "italic bold 20px Georgia, serif"
+const name_font = "italic bold {font_size}px Georgia, serif"
 
 pub fn label(pen: Pen, village: Village, called: Str) -> Label {
   pen.font = name_font
-  Label { village, name: called, length: pen.measure_text(called).width / 20.0 }
+  Label { village, name: called, length: pen.measure_text(called).width / font_size }
 }
 
 // `text_height` is in tiles. A name that's wider than the sea is squeezed to fit its plate.
@@ -72,11 +72,22 @@ pub fn name_sign(pen: Pen, sign: Sign, text_height: F64) {
   pen.font = name_font
   pen.text_align = :center
   pen.text_baseline = :middle
-  scale = text_height / 20.0
+  scale = text_height / font_size
   width = 2.0 * sign.plate.reach.x / scale
+  (reach, margin) = (plate_reach_down * font_size, plate_margin * font_size)
+
+  // The plate stops a pixel short at its foot, and the name may go a pixel into its margins.
   placed(pen, sign.plate.middle, scale, () => {
-    slab(pen, "rgb(16 48 72 / 0.6)", -width / 2.0, -14.0, width, 27.0, radius: 13.0)
+    slab(
+      pen,
+      "rgb(16 48 72 / 0.6)",
+      -width / 2.0,
+      -reach,
+      width,
+      2.0 * reach - 1.0,
+      radius: reach - 1.0,
+    )
     pen.fill_style = paper
-    pen.fill_text(sign.name, 0, 0, max_width: width - 19.0)
+    pen.fill_text(sign.name, 0, 0, max_width: width - (2.0 * margin - 1.0))
   })
 }

@@ -81,6 +81,11 @@ pub fn Limits.accepts_beach(self, chart: Chart, tile: Tile) -> Bool {
   edited.has_extra_beach(tile)
 }
 
+// A site is a tile that would accept a beach.
+pub fn Limits.beach_sites(self, chart: Chart) -> List<Tile> {
+  grid.all_tiles.filter(tile => @accepts_beach(chart, tile))
+}
+
 // Gives the village at `home` back a beach from a save, if play could have left it there.
 pub fn Limits.restore_beach(self, edit chart: Chart, home: Tile, tile: Tile) {
   claim chart.has_shores_of(old chart)
