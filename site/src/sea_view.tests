@@ -139,7 +139,7 @@ test "an extra beach has a jetty and a dotted track, and its village's beaches a
   expect one.has(true) and two.has(true) and one != two
 }
 
-test "Rosehip's dots are plain to see where its name used to hide them" {
+test "Rosehip's name doesn't hide the dots that pass just south of its island" {
   tab = open_sea()
   expect [19.0, 19.5, 20.0].all(x => has_dots(tab, :rose, x, 14.65))
 }

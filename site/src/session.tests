@@ -181,7 +181,7 @@ test "the page plays on from a save that has the largest number for a people" {
   expect tally(tab) == ["1", "0", "0", "1"] and not is_water(tab, 8, 2)
 }
 
-test "a sea can be edited and started over, though its save has the largest counts of both" {
+test "a sea can be edited and started over, though its save has two huge counts that are ignored" {
   tab = open_blank_tab()
   tab.store(:local, save_key, `
     {"games": [["open_sea", {"land": [], "villages": [], "next_people": 0, "bottles": [],

@@ -1,21 +1,14 @@
 import ./rules/chart { Village }
-import ./rules/grid { Point, Tile }
-import ./rules/helpers { at, block, coralie, iris, limone, open_sea_with }
-import ./rules/land { Land }
+import ./rules/grid { Tile }
+import ./rules/helpers { Nudge, at, coralie, iris, limone, open_sea_with, track_in_lagoon }
 import ./rules/people { People }
 import ./rules/waters { Waters }
 
-// In fiftieths of a tile.
-type Nudge = Int where -20 <= it <= 20
-
-// A lagoon of one tile has laps of every size up to that, and near the rim it's open to the edge.
 fn forecast_in(pool: Tile, x: Nudge, y: Nudge) -> Forecast {
-  rocks = block(pool.x - 1, pool.y - 1, 3, 3).filter(tile => tile != pool and not tile.is_on_rim())
-  start = pool.center() + Point { x: F64(x), y: F64(y) } / 50.0
   Forecast {
     village: Village { people: coralie, home: pool, facing: :east },
     beach: :first,
-    track: Waters(:single, Chart(Land.from_tiles(rocks))).track(coralie, start),
+    track: track_in_lagoon(pool, x, y),
   }
 }
 

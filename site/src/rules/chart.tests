@@ -51,8 +51,8 @@ fn walk(tiles: [Tile], start: Tile) -> List<Tile> {
   }
 }
 
-// Where a village stands after a tile is dug, in the ticket's words. The tiles are in reading
-// order.
+// Where a village stands after a tile is dug: on a largest piece, as near as it can be to where it
+// stood, then northernmost, then westernmost. The tiles are in reading order.
 fn home_after(tiles: [Tile], home: Tile, dug: Tile) -> Tile? {
   rest = walk(tiles, home).filter(tile => tile != dug)
   rest.min_by(tile => {

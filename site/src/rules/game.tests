@@ -2,22 +2,12 @@ import random
 import ./chart { Refusal }
 import ./goal
 import ./grid { Tile }
-import ./helpers { at, block, limone }
-import ./ledger { Ledger }
+import ./helpers { at, block, ledger_of, limone, run, use }
 import ./limits { Limits }
 import ./tools { Tool }
 
-fn Game.use(edit self, tool: Tool, tiles: [Tile]) {
-  limits = Limits(@level)
-  var chart = copy @ocean.waters.chart
-  for tile in tiles { chart = limits.edited(chart, tool, tile) }
-  @reshape(chart)
-  @settle()
-}
-
-fn Game.wait_for_post(edit self) {
-  for _ in 0..8 { _ = @advance(5.0) }
-}
+// This is long enough for any letter to arrive and be answered.
+const long_wait = 40.0
 
 fn Game.is_won(self) -> Bool {
   @level.goal.progress(goal.routes_of(@ocean.waters.forecasts()), @ocean.ledger).is_complete()
@@ -40,18 +30,18 @@ fn solution(level: Level) -> List<List<Tile>> {
 test "no puzzle solves itself, and each can be solved with what it allows" {
   level = Level.all[each(1..Level.all.size)]
   var game = Game(level), raised = List<Tile>()
-  game.wait_for_post()
+  run(edit game, long_wait, step: 5.0)
   expect not game.is_won()
   for stage in solution(level) {
-    game.use(:dig, raised)
-    game.use(:raise, stage)
-    game.wait_for_post()
+    use(edit game, :dig, raised)
+    use(edit game, :raise, stage)
+    run(edit game, long_wait, step: 5.0)
     raised = stage
   }
 
   if level is :return_of_post {
-    game.use(:add_beach, [at(5, 7), at(21, 10)])
-    game.wait_for_post()
+    use(edit game, :add_beach, [at(5, 7), at(21, 10)])
+    run(edit game, long_wait, step: 5.0)
   }
 
   expect game.is_won()
@@ -59,51 +49,51 @@ test "no puzzle solves itself, and each can be solved with what it allows" {
 
 test "a puzzle keeps what it began with, and gives back land that's dug up" {
   var game = Game(:no_reply)
-  expect game.use(:dig, [at(3, 10)]) fails Refusal.bedrock
-  expect game.use(:turn_beach, [at(3, 10)]) fails Refusal.old_beach
-  game.use(:raise, [at(10, 3), at(10, 3), at(12, 3), at(12, 3)])
-  expect game.use(:raise, [at(14, 3)]) fails Refusal.out_of_land
-  game.use(:dig, [at(10, 3)])
-  expect game.use(:raise, [at(14, 3)]) succeeds
+  expect use(edit game, :dig, [at(3, 10)]) fails Refusal.bedrock
+  expect use(edit game, :turn_beach, [at(3, 10)]) fails Refusal.old_beach
+  use(edit game, :raise, [at(10, 3), at(10, 3), at(12, 3), at(12, 3)])
+  expect use(edit game, :raise, [at(14, 3)]) fails Refusal.out_of_land
+  use(edit game, :dig, [at(10, 3)])
+  expect use(edit game, :raise, [at(14, 3)]) succeeds
   expect Limits(:no_reply).spent_tiles(game.ocean.waters.chart) == [at(12, 3), at(14, 3)]
 }
 
 test "settlers who come after an Undo are new people" {
   var game = Game(:anybody_there)
-  game.use(:raise, block(18, 7, 2, 2))
-  game.wait_for_post()
+  use(edit game, :raise, block(18, 7, 2, 2))
+  run(edit game, long_wait, step: 5.0)
   expect game.is_won()
   game.reshape(game.level.first_chart())
-  game.use(:raise, block(18, 7, 2, 2))
+  use(edit game, :raise, block(18, 7, 2, 2))
   expect not game.is_won()
 }
 
 test "moving one village's beach doesn't send another's letter astray" {
   var game = Game(:open_sea)
-  game.use(:raise, [at(2, 7)])
+  use(edit game, :raise, [at(2, 7)])
   expect game.ocean.waters.forecasts()[0].track.fate == :delivered(limone)
-  for _ in 0..13 { _ = game.advance(1.0) }
+  run(edit game, 13)
 
   // Coralie's first letter is well on its way when Iris Cay's beach moves.
-  game.use(:turn_beach, [at(11, 10)])
-  game.wait_for_post()
+  use(edit game, :turn_beach, [at(11, 10)])
+  run(edit game, long_wait, step: 5.0)
   expect game.ocean.ledger.entries[0].fate == :delivered(limone)
 }
 
 test "a coast that's built out to a passing bottle catches it" {
   var game = Game(:threes_company)
-  for _ in 0..46 { _ = game.advance(0.25) }
+  run(edit game, 11.5, step: 0.25)
 
   // This tile joins Heather, and is a ninth of a tile from Madder's first bottle.
-  game.use(:raise, [at(18, 12)])
-  game.wait_for_post()
+  use(edit game, :raise, [at(18, 12)])
+  run(edit game, long_wait, step: 5.0)
   heather = game.ocean.waters.chart.villages[2].people
   expect game.ocean.ledger.entries[0].fate == :delivered(heather)
 }
 
 test "a letter creeps on through slack water" {
   var game = Game(:grand_tour)
-  game.use(:raise, [at(15, 11)])
+  use(edit game, :raise, [at(15, 11)])
   _ = game.advance(1.0)
   entries = game.ocean.ledger.entries
   letter = entries.find_where(entry => entry.from.original_name() == "Samphire")
@@ -124,7 +114,7 @@ test "however the land is edited, villages keep to their own islands and bottles
   set_time_limit(5m)
   var game = Game(:open_sea)
   for stroke in strokes {
-    game.use(stroke.0, block(stroke.1, stroke.2, 2, 2)) catch Refusal(_) { continue }
+    use(edit game, stroke.0, block(stroke.1, stroke.2, 2, 2)) catch Refusal(_) { continue }
     _ = game.advance(1.3)
     chart = game.ocean.waters.chart
     for village in chart.villages {
@@ -140,11 +130,11 @@ test "however the land is edited, villages keep to their own islands and bottles
 
 test "Add beach removes an extra beach, even under a first one, and the first puzzles refuse it" {
   var game = Game(:open_sea)
-  game.use(:add_beach, [at(16, 7), at(17, 3)])
-  game.use(:turn_beach, [at(16, 5)])
-  game.use(:add_beach, [at(16, 7)])
+  use(edit game, :add_beach, [at(16, 7), at(17, 3)])
+  use(edit game, :turn_beach, [at(16, 5)])
+  use(edit game, :add_beach, [at(16, 7)])
   expect helpers.extras(game.ocean.waters.chart)[0] == [at(17, 3)]
-  expect game.use(:add_beach, [at(16, 7)]) fails Refusal.first_beach
+  expect use(edit game, :add_beach, [at(16, 7)]) fails Refusal.first_beach
 
   limits = Limits(Level.all[each(1..=7)])
   for tile in grid.all_tiles {
@@ -163,7 +153,8 @@ fn owners_of(chart: Chart, tile: Tile) -> List<People> {
     .map(village => village.people)
 }
 
-// Who would get a new beach here, in the ticket's words.
+// Who would get a new beach here: the one village beside the tile, if the tile is free and the
+// village has room.
 fn taker_of(chart: Chart, model: [(People, Tile)], tile: Tile) -> People? {
   [owner] = owners_of(chart, tile) else return none
   is_taken = model.any(beach => beach.1 == tile)
@@ -197,14 +188,9 @@ test "under any run of tools, the extra beaches are those of a plain list" (seed
 
 test "one extra beach never wins Return of Post, even if everyone is already everyone's pen pal" {
   limits = Limits(:return_of_post)
-  var ledger = Ledger(), tried = 0
-  for from in limits.given.villages {
-    for to in limits.given.villages {
-      bottle = ledger.launch(from.people)
-      ledger.record(bottle, :delivered(to.people))
-    }
-  }
-
+  everyone = limits.given.villages.map(village => village.people)
+  ledger = ledger_of(everyone.flat_map(from => everyone.map(to => (from, to))))
+  var tried = 0
   for tile in grid.all_tiles {
     chart = limits.edited(limits.given, :add_beach, tile) catch _ { continue }
     routes = goal.routes_of(Waters(Level.return_of_post.gyre, chart).forecasts())
@@ -217,21 +203,21 @@ test "one extra beach never wins Return of Post, even if everyone is already eve
 
 test "Return of Post allows two extra beaches and nothing else, and gives back one that's removed" {
   var game = Game(:return_of_post)
-  game.use(:add_beach, [at(5, 7), at(3, 5)])
-  expect game.use(:add_beach, [at(21, 10)]) fails Refusal.out_of_beaches
-  expect game.use(:raise, [at(5, 7)]) fails Refusal.no_land
-  expect game.use(:dig, [at(4, 7)]) fails Refusal.bedrock
-  expect game.use(:turn_beach, [at(4, 6)]) fails Refusal.old_beach
-  game.use(:add_beach, [at(3, 5)])
-  expect game.use(:add_beach, [at(21, 10)]) succeeds
+  use(edit game, :add_beach, [at(5, 7), at(3, 5)])
+  expect use(edit game, :add_beach, [at(21, 10)]) fails Refusal.out_of_beaches
+  expect use(edit game, :raise, [at(5, 7)]) fails Refusal.no_land
+  expect use(edit game, :dig, [at(4, 7)]) fails Refusal.bedrock
+  expect use(edit game, :turn_beach, [at(4, 6)]) fails Refusal.old_beach
+  use(edit game, :add_beach, [at(3, 5)])
+  expect use(edit game, :add_beach, [at(21, 10)]) succeeds
 }
 
 test "a village that's dug away keeps its name, and settlers on its island have their own" {
   var game = Game(:open_sea)
   rosehip = game.ocean.waters.chart.villages[3].people
   game.rename(rosehip, "Far End")
-  game.use(:dig, block(18, 11, 4, 3))
-  game.use(:raise, block(19, 11, 2, 2))
+  use(edit game, :dig, block(18, 11, 4, 3))
+  use(edit game, :raise, block(19, 11, 2, 2))
   expect game.ocean.waters.chart.villages.map(village => game.names.of(village.people))
     == ["Coralie", "Limone", "Iris Cay", "Bluefjord"]
   expect game.names.of(rosehip) == "Far End"

@@ -1,14 +1,4 @@
-import ./helpers { coralie, iris, limone }
-
-fn ledger_of(arrived: [(People, People)]) -> Ledger {
-  var ledger = Ledger()
-  for letter in arrived {
-    bottle = ledger.launch(letter.0)
-    ledger.record(bottle, :delivered(letter.1))
-  }
-
-  ledger
-}
+import ./helpers { coralie, iris, ledger_of, limone }
 
 fn progress_of(goal: Goal, tracks: [(People, People)], arrived: [(People, People)]) -> (Int, Int) {
   routes = tracks.map(((from, to)) => Route { from, fate: :delivered(to) })

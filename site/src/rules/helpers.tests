@@ -1,8 +1,15 @@
 import ./chart { Chart }
-import ./grid { Column, Direction, Row, Tile, all_tiles }
+import ./game { Game }
+import ./grid { Column, Direction, Point, Row, Tile, all_tiles }
 import ./land { Land }
+import ./ledger { Fate, Ledger }
 import ./level { Level }
+import ./limits { Limits }
+import ./ocean { Ocean }
 import ./people { People }
+import ./tools { Tool }
+import ./track { Track }
+import ./waters { Waters }
 
 pub fn at(x: Column, y: Row) -> Tile { Tile { x, y } }
 
@@ -31,6 +38,55 @@ pub fn neighbors(west_faces: Direction, east_faces: Direction) -> Chart {
   chart.add_village(coralie, at(5, 7), west_faces)
   chart.add_village(limone, at(18, 8), east_faces)
   chart
+}
+
+// In fiftieths of a tile.
+pub type Nudge = Int where -20 <= it <= 20
+
+// The track from a point near the middle of a lagoon of one tile. A lagoon has laps of every size
+// up to that, and near the rim it's open to the edge.
+pub fn track_in_lagoon(pool: Tile, x: Nudge, y: Nudge) -> Track {
+  rocks = block(pool.x - 1, pool.y - 1, 3, 3).filter(tile => tile != pool and not tile.is_on_rim())
+  start = pool.center() + Point { x: F64(x), y: F64(y) } / 50.0
+  Waters(:single, Chart(Land.from_tiles(rocks))).track(coralie, start)
+}
+
+pub fn send(edit ledger: Ledger, from: People, fate: Fate) {
+  bottle = ledger.launch(from)
+  ledger.record(bottle, fate)
+}
+
+// Each pair is the sender and the finder of a letter that has arrived.
+pub fn ledger_of(arrived: [(People, People)]) -> Ledger {
+  var ledger = Ledger()
+  for (from, to) in arrived { send(edit ledger, from, :delivered(to)) }
+  ledger
+}
+
+// Time passes in a whole game, or in an ocean alone.
+pub trait Timed { take_step(edit self, seconds: F64) }
+
+pub Game is Timed {
+  fn take_step(edit self, seconds: F64) { _ = @advance(seconds) }
+}
+
+pub Ocean is Timed {
+  fn take_step(edit self, seconds: F64) { _ = @advance(seconds) }
+}
+
+// Bottles are launched and land only at the end of a step, so a long one is quick but coarse.
+pub fn run<T: Timed>(edit sea: T, seconds: F64, step: F64 = 1.0) {
+  steps = (seconds / step).ceil().to_int() else panic("a step takes some time")
+  for _ in 0..steps { sea.take_step(step) }
+}
+
+// One stroke of a tool, within the level's limits. It fails with a Refusal.
+pub fn use(edit game: Game, tool: Tool, tiles: [Tile]) {
+  limits = Limits(game.level)
+  var chart = copy game.ocean.waters.chart
+  for tile in tiles { chart = limits.edited(chart, tool, tile) }
+  game.reshape(chart)
+  game.settle()
 }
 
 // The page wrote this, without the line breaks, when tabs still merged their games. No Reply has

@@ -1,9 +1,14 @@
-import ./helpers { at, block, coralie, extras, limone, open_sea_with }
+import ./helpers { at, block, coralie, extras, limone, open_sea_with, run, use }
+
+// The game after it has been saved as JSON and read back.
+fn reloaded(game: Game) -> Game {
+  json.decode<SavedGame>(json.encode(SavedGame(game))).restored(game.level)
+}
 
 test "a saved game comes back with the same chart and ledger, and its bottles where they were" {
   var game = Game(Level.all[each(0..Level.all.size)])
-  for _ in 0..23 { _ = game.advance(1.0) }
-  back = json.decode<SavedGame>(json.encode(SavedGame(game))).restored(game.level)
+  run(edit game, 23)
+  back = reloaded(game)
   expect back.ocean.waters == game.ocean.waters and back.next_people == game.next_people
   expect back.ocean.ledger == game.ocean.ledger and back.ocean.seconds == 23.0
   for number, bottle in game.ocean.bottles {
@@ -41,7 +46,7 @@ test "a save from before there was a clock has its bottles where it left them" {
 
 fn with_new_island(saved: SavedGame) -> Game {
   var game = saved.restored(:open_sea)
-  game.raise(block(8, 2, 4, 1))
+  use(edit game, :raise, block(8, 2, 4, 1))
   game
 }
 
@@ -82,32 +87,21 @@ test "whenever a game was saved, it opens with a village on each island of four 
   }
 }
 
-fn Game.run(edit self, seconds: Int) {
-  for _ in 0..seconds { _ = @advance(1.0) }
-}
-
-fn Game.raise(edit self, tiles: [Tile]) {
-  var chart = copy @ocean.waters.chart
-  for tile in tiles { chart.raise(tile) }
-  @reshape(chart)
-  @settle()
-}
-
 test "a bottle comes back from a save on the very track that it was on" (
   rocks: List<Tile>,
   level: Level,
 ) {
   set_time_limit(3m)
   var game = Game(level), chart = level.first_chart()
-  game.run(3)
+  run(edit game, 3)
   for rock in rocks {
     chart.raise(rock) catch _ { continue }
   }
 
   game.reshape(chart)
   game.settle()
-  game.run(4)
-  back = json.decode<SavedGame>(json.encode(SavedGame(game))).restored(level)
+  run(edit game, 4)
+  back = reloaded(game)
   for number, bottle in game.ocean.bottles {
     expect back.ocean.bottles.get(number)?.track.fate == bottle.track.fate
   }
@@ -117,19 +111,19 @@ test "a bottle comes back from a save on the very track that it was on" (
 
 test "a restored game goes on just as the one that was saved" {
   var game = Game(:open_sea)
-  game.run(each(0, 15, 16, 17))
+  run(edit game, each(0.0, 15.0, 16.0, 17.0))
   var back = SavedGame(game).restored(:open_sea)
   for _ in 0..12 {
     expect back.ocean.ledger == game.ocean.ledger
-    game.run(1)
-    back.run(1)
+    run(edit game, 1)
+    run(edit back, 1)
   }
 }
 
 test "the post goes on from a save whose time is absurd" {
   var game =
     SavedGame { ..SavedGame(Game(:open_sea)), seconds: each(-1e300, 1e300) }.restored(:open_sea)
-  game.run(5)
+  run(edit game, 5)
   expect game.ocean.ledger.entries.size == 4
 }
 
@@ -140,8 +134,8 @@ test "any save that can be read can be edited, played and saved again" (
   set_time_limit(3m)
   var game = (json.try_decode<SavedGame>(json.encode(saved)) else return).restored(level)
   game.reshape(level.first_chart())
-  game.run(5)
-  back = json.decode<SavedGame>(json.encode(SavedGame(game))).restored(level)
+  run(edit game, 5)
+  back = reloaded(game)
   expect back.ocean.waters.chart == level.first_chart() and back.ocean.ledger == game.ocean.ledger
 }
 
@@ -149,9 +143,9 @@ test "extra beaches come back in order, even under a first beach or beside a sec
   var game = Game(:open_sea), chart = open_sea_with([at(17, 3), at(16, 7), at(13, 10), at(9, 9)])
   chart.turn_beach(at(16, 5))
   game.reshape(chart)
-  game.raise(block(7, 9, 2, 2))
-  game.run(7)
-  back = json.decode<SavedGame>(json.encode(SavedGame(game))).restored(:open_sea)
+  use(edit game, :raise, block(7, 9, 2, 2))
+  run(edit game, 7)
+  back = reloaded(game)
   expect back == game
   expect extras(back.ocean.waters.chart)
     == [[at(17, 3), at(16, 7)], [], [at(13, 10), at(9, 9)], [], []]
@@ -160,7 +154,7 @@ test "extra beaches come back in order, even under a first beach or beside a sec
 test "a saved beach that's forbidden is dropped, and costs nothing else" {
   var game = Game(:open_sea)
   game.reshape(open_sea_with([at(17, 3), at(16, 7)]))
-  game.run(7)
+  run(edit game, 7)
 
   // Open water, land, a corner, Limone's shore, off the sea twice, the same tile again, and a
   // fourth.
@@ -200,7 +194,7 @@ test "whatever is typed as a name comes back from a save, even if its village ha
   }
 
   game.reshape(Chart(Land.from_tiles([])))
-  expect json.decode<SavedGame>(json.encode(SavedGame(game))).restored(:open_sea) == game
+  expect reloaded(game) == game
 }
 
 test "a saved name that couldn't have been given is dropped, and settlers don't get it" {

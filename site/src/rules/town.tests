@@ -1,12 +1,7 @@
-import ./helpers { at, coralie, iris, limone }
+import ./helpers { at, coralie, iris, ledger_of, limone }
 
 test "a town takes its styles from pen pals, and not from those who only write to it" {
-  var ledger = Ledger()
-  for route in [(coralie, limone), (limone, coralie), (limone, coralie), (iris, coralie)] {
-    bottle = ledger.launch(route.0)
-    ledger.record(bottle, :delivered(route.1))
-  }
-
+  ledger = ledger_of([(coralie, limone), (limone, coralie), (limone, coralie), (iris, coralie)])
   villages =
     [coralie, limone, iris].map(people => Village { people, home: at(1, 1), facing: :east })
   found = towns(villages, ledger)
