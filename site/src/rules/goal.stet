@@ -40,66 +40,85 @@ pub fn Progress.is_complete(self) -> Bool { @done >= @needed }
 
 pub fn Goal.progress(self, routes: [Route], ledger: Ledger) -> Progress {
   spec villages = villages_of(routes)
-
-  // No stamp for pen pals is earned while a village has none.
-  claim if self is :a_pal_each and result.is_complete() {
-    villages.size >= 2 and every us in villages {
-      any them in villages { ledger.are_pen_pals(us, them) }
-    }
-  }
-
-  // Nor is Three's Company won while any two of its villages are strangers.
+  claim if self is :a_pal_each and result.is_complete() { each_has_a_pal(villages, ledger) }
   claim if self is :all_pals and villages.size == 3 and result.is_complete() {
-    every i in 0..3 {
-      every j in 0..i { ledger.are_pen_pals(villages[i], villages[j]) }
+    all_three_are_pals(villages, ledger)
+  }
+
+  claim if self is :both_ways {
+    result.is_complete() == each_writes_both_ways(villages, routes, ledger)
+  }
+
+  // It takes two to write, so emptying the sea wins nothing.
+  everyone = villages_of(routes)
+  count = max(everyone.size, 2)
+  match self {
+    :a_pal_each => Progress { done: count_with_a_pal(everyone, ledger), needed: count }
+    :all_pals => Progress { done: count_pairs(everyone, ledger), needed: count * (count - 1) / 2 }
+    :chain_letter => Progress { done: longest_chain(everyone, routes, ledger), needed: count }
+    :both_ways => Progress { done: count_in_touch(everyone, routes, ledger), needed: count }
+  }
+}
+
+spec fn each_has_a_pal(villages: [People], ledger: Ledger) -> Bool {
+  villages.size >= 2 and every us in villages {
+    any them in villages { ledger.are_pen_pals(us, them) }
+  }
+}
+
+spec fn all_three_are_pals(villages: [People], ledger: Ledger) -> Bool {
+  villages.size == 3 and every i in 0..3 {
+    every j in 0..i { ledger.are_pen_pals(villages[i], villages[j]) }
+  }
+}
+
+// This doesn't call `are_in_touch`, so that a slip there can't change the claim too.
+spec fn each_writes_both_ways(villages: [People], routes: [Route], ledger: Ledger) -> Bool {
+  villages.size >= 2 and every us in villages {
+    any them in villages {
+      ledger.are_pen_pals(us, them)
+        and routes.has(Route { from: us, fate: :delivered(them) })
+        and routes.has(Route { from: them, fate: :delivered(us) })
     }
   }
+}
 
-  // Return of Post is won just when every village has a pen pal, and each has a track to the other.
-  claim if self is :both_ways {
-    result.is_complete()
-      == (villages.size >= 2 and every us in villages {
-        any them in villages {
-          ledger.are_pen_pals(us, them)
-            and routes.has(Route { from: us, fate: :delivered(them) })
-            and routes.has(Route { from: them, fate: :delivered(us) })
-        }
-      })
-  }
+fn count_pals(us: People, everyone: [People], ledger: Ledger) -> Int {
+  everyone.count(them => ledger.are_pen_pals(us, them))
+}
 
-  everyone = villages_of(routes)
-  pal_counts = everyone.map(us => Int(everyone.count(them => ledger.are_pen_pals(us, them))))
+fn count_with_a_pal(everyone: [People], ledger: Ledger) -> Int {
+  everyone.count(us => count_pals(us, everyone, ledger) > 0)
+}
 
-  // Three villages have six friendships between them only if each has two.
+fn count_pairs(everyone: [People], ledger: Ledger) -> Int {
+  claim if everyone.size == 3 and result >= 3 { all_three_are_pals(everyone, ledger) }
+
+  // Three villages make three pairs only if each has two pals.
   prove if everyone.size == 3 {
     every us in everyone {
-      everyone.count(them => ledger.are_pen_pals(us, them))
+      count_pals(us, everyone, ledger)
         == Int(ledger.are_pen_pals(us, everyone[0]))
           + Int(ledger.are_pen_pals(us, everyone[1]))
           + Int(ledger.are_pen_pals(us, everyone[2]))
     }
   }
 
-  // It takes two to write, so emptying the sea wins nothing.
-  count = max(everyone.size, 2)
-  match self {
-    :a_pal_each => Progress { done: pal_counts.count(pals => pals > 0), needed: count }
-    :all_pals => Progress { done: pal_counts.sum() / 2, needed: count * (count - 1) / 2 }
-    :chain_letter => {
-      longest = everyone.map(first => chain_length(routes, ledger, first)).max() else 0
-      Progress { done: longest, needed: count }
-    }
-    :both_ways => {
-      done = everyone.count(us => everyone.any(them => are_in_touch(routes, ledger, us, them)))
-      Progress { done, needed: count }
-    }
-  }
+  everyone.sum(us => count_pals(us, everyone, ledger)) / 2
+}
+
+fn count_in_touch(everyone: [People], routes: [Route], ledger: Ledger) -> Int {
+  everyone.count(us => everyone.any(them => are_in_touch(routes, ledger, us, them)))
 }
 
 fn are_in_touch(routes: [Route], ledger: Ledger, us: People, them: People) -> Bool {
   ledger.are_pen_pals(us, them)
     and routes.has(Route { from: us, fate: :delivered(them) })
     and routes.has(Route { from: them, fate: :delivered(us) })
+}
+
+fn longest_chain(everyone: [People], routes: [Route], ledger: Ledger) -> Int {
+  everyone.map(first => chain_length(routes, ledger, first)).max() else 0
 }
 
 // A link is a track that leads to a new village, which has had a letter from this one. The link

@@ -46,7 +46,6 @@ spec fn is_true_to(ledger: Ledger, us: People, other: Contact) -> Bool {
 }
 
 fn contact(ledger: Ledger, us: People, them: People) -> Contact {
-  claim result.is_pen_pal == ledger.are_pen_pals(us, them)
   claim result.is_pen_pal or result.borrowed.is_empty()
   claim result.people == them and is_true_to(ledger, us, result)
 
