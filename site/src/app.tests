@@ -36,7 +36,7 @@ test "all nine stamps and four tools can be reached on a phone" {
 
   for tool in ["Add beach", "Move beach", "Dig", "Raise land"] {
     tab.click(tool)
-    expect tab.attribute(tool, "aria-pressed") == "true"
+    expect helpers.is_on(tab, tool)
   }
 
   expect tab.count(css(".stamp")) == 9

@@ -29,7 +29,7 @@ live is_drawing = @stroke is not none and not @is_aiming
 // nothing.
 pub live preview = try_at_cursor()
 
-// The sea shows them only while Add beach is picked.
+// The sites that the sea shows, which is none of them unless Add beach is picked.
 pub live beach_sites = if @tool is :add_beach {
   play.limits.beach_sites(play.chart)
 } else {

@@ -57,11 +57,11 @@ test "the game's keys do nothing while a name is typed, and work again afterward
     for key in ["p", "2", "ctrl+z"] { tab.press_in(target, key) }
   }
 
-  expect tab.attribute("Pause", "aria-pressed") == "true" and tab.is_enabled("Undo")
-  expect tab.attribute("Raise land", "aria-pressed") == "true"
+  expect helpers.is_on(tab, "Pause") and tab.is_enabled("Undo")
+  expect helpers.is_on(tab, "Raise land")
   tab.press("escape")
   tab.press("2")
-  expect tab.attribute("Dig", "aria-pressed") == "true"
+  expect helpers.is_on(tab, "Dig")
 }
 
 test "Escape and Cancel change nothing, a long name is refused, and an empty one is the original" {

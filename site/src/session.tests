@@ -239,7 +239,7 @@ test "the newest tab carries on, and the other waits until it's told to play" {
   expect is_waiting(first)
   first.click("Play here")
   expect first.texts(css(".brief h2")) == ["No Reply"]
-  expect first.attribute("Raise land", "aria-pressed") == "true"
+  expect helpers.is_on(first, "Raise land")
 }
 
 test "what a tab played while storage was full is saved later, and another carries on from it" {

@@ -15,6 +15,7 @@ pub fn Tool.used_on(self, take chart: Chart, tile: Tile) -> Chart {
     }
   }
 
+  // Until then, it keeps every extra beach that the player hasn't taken away or stranded.
   claim if succeeds {
     every was in before.villages {
       @spares_beaches(was, result, tile) or @digs_last_tile(before, was, tile)
