@@ -217,9 +217,17 @@ fn Ocean.post_letters(edit self) {
   claim every i in (old @ledger.entries).size..@ledger.entries.size { is_just_posted(self, i) }
 
   for forecast in @waters.forecasts() {
+    invariant identical(@seconds, old @seconds) and identical(@waters, old @waters)
+    invariant every i in (old @ledger.entries).size..@ledger.entries.size {
+      is_just_posted(self, i)
+    }
+
     if not @is_worth_writing(forecast) { continue }
     point = @waters.chart.launch_point(forecast.village, forecast.beach)
     _ = @launch(forecast.village.people, point)
+
+    // Without this step, the last claim takes a long search.
+    prove is_just_posted(self, @ledger.entries.size - 1)
   }
 }
 
