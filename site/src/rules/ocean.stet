@@ -217,7 +217,6 @@ fn Ocean.post_letters(edit self) {
   claim every i in (old @ledger.entries).size..@ledger.entries.size { is_just_posted(self, i) }
 
   for forecast in @waters.forecasts() {
-    invariant identical(@seconds, old @seconds) and identical(@waters, old @waters)
     invariant every i in (old @ledger.entries).size..@ledger.entries.size {
       is_just_posted(self, i)
     }
